@@ -1,0 +1,20 @@
+// The routes for customers, who don't sign in.
+import error
+import json { Json }
+import server/http { Anyone, Request }
+import server/verbs { Verbs }
+import ./collection { ArticleId }
+import ./state { database }
+
+pub fn add_routes(edit router: http.Router<Text>) {
+  router.read("GET /articles/:article", show_article)
+}
+
+data ArticleReply is Json { article: Text, title: Text, body: Text }
+
+fn show_article(_: Anyone, request: Request, article: ArticleId) -> ArticleReply {
+  database.read(request, state => {
+    found = error.found(state.published.articles.get(article))
+    ArticleReply { article, title: found.title, body: found.body }
+  })
+}
