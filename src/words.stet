@@ -1,0 +1,33 @@
+// Splits articles and searches into words, in the same way for both.
+import text_search
+import unicode
+
+// Returns the runs of letters and digits in `text`, in lower case and without accents. An
+// apostrophe doesn't end a word, so "can't" and "cant" are the same.
+pub fn words_in(text: Str) -> List<Text> {
+  folded = text_search.fold(unicode.nfc(text)).replace("'", "")
+  unicode.split_where(folded, c => not is_word_char(c)).filter_map(word => {
+    if word.is_empty() { none } else { Text(word) }
+  })
+}
+
+fn is_word_char(c: Char) -> Bool {
+  // Many scripts write their vowels as marks.
+  unicode.is_letter(c)
+    or unicode.is_digit(c)
+    or unicode.category(c) is :nonspacing_mark | :spacing_mark
+}
+
+pub type QueryText = Text where it.char_count() <= 200, "must be at most 200 characters"
+
+// The different words of a search, in order of spelling. Searches with the same words are one
+// search, so a pin or a protection can't be missed by typing them another way.
+pub data Query { words: List<Text> }
+
+pub fn Query.new(text: Str) -> Query {
+  var words = words_in(text).sorted()
+  words.dedup()
+  Query { words }
+}
+
+pub fn Query.key(self) -> Text { @words.join(" ") }
