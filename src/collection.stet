@@ -1,6 +1,7 @@
 // What a search runs against. The published collection is saved, and a proposed one is a copy of it
 // with a draft applied.
 import server/store
+import ./words { words_in }
 
 // An article's id is chosen by its writer and is part of its address, as in "reset-password".
 pub type ArticleId = Text where is_article_id(it), "must be 1 to 80 of a-z, 0-9 and -"
@@ -14,7 +15,19 @@ fn is_article_id(text: Str) -> Bool {
   1 <= text.size <= 80 and text.bytes.all(byte => byte is 'a'..='z' | '0'..='9' | '-')
 }
 
-pub data Article { title: Title, body: Body }
+// How often an article uses one word.
+pub data Mentions { in_title: u32 = 0, in_body: u32 = 0 }
+
+// An article's words are counted once, as it's drafted, and saved with it.
+pub data Article { title: Title, body: Body, word_count: Size, mentions: Map<Text, Mentions> }
+
+pub fn Article.new(take title: Title, take body: Body) -> Article {
+  (title_words, body_words) = (words_in(title), words_in(body))
+  var mentions = Map<Text, Mentions>()
+  for word in title_words { mentions.get_or_insert(word, Mentions {}).in_title += 1 }
+  for word in body_words { mentions.get_or_insert(word, Mentions {}).in_body += 1 }
+  Article { title, body, word_count: title_words.size + body_words.size, mentions }
+}
 
 pub data Collection { articles: store.Table<Text, Article> = store.Table() }
 pub Collection is store.Tables

@@ -1,0 +1,67 @@
+// Ranks a collection's articles for a search. Customers' searches and previews both come through
+// `rank`, which is given nothing but the collection and the words.
+//
+// The score is BM25, in whole points for each word, so that ties are exact and a score is exactly
+// the sum of the parts that a preview shows.
+import ./collection { Article, Collection, Mentions }
+import ./words { Query }
+
+// An article that a search found.
+pub data Hit { article: Text, score: Int }
+
+// A word to look for, and how much it counts in this collection.
+pub data Term { word: Text, articles_with_word: Int, rarity: Int }
+
+// `terms` has one for each word of the search, and `hits` has the best first.
+pub data Ranking { terms: List<Term>, hits: List<Hit> }
+
+pub fn rank(collection: Collection, query: Query) -> Ranking {
+  terms = query.words.map(word => weigh(collection, word))
+  var hits = List<Hit>()
+  for row in collection.articles.all() {
+    score = terms.sum(term => term.points(row.value()))
+    if score > 0 { hits.push(Hit { article: row.key(), score }) }
+  }
+
+  hits.sort_with(comes_before)
+  Ranking { terms, hits }
+}
+
+// Ties go by id, which is the same in a preview as after its release. An order of arrival isn't.
+pub fn comes_before(a: Hit, b: Hit) -> Bool {
+  if a.score != b.score { a.score > b.score } else { a.article < b.article }
+}
+
+fn weigh(collection: Collection, word: Str) -> Term {
+  var articles_with_word = 0
+  for row in collection.articles.all() {
+    if row.value().mentions.has(word) { articles_with_word += 1 }
+  }
+
+  Term { word, articles_with_word, rarity: rarity(articles_with_word, collection.articles.size()) }
+}
+
+// This is at least 1, even for a word that's in every article.
+fn rarity(articles_with_word: Int, articles: Int) -> Int {
+  odds = (F64(articles) + 1.0) / (F64(articles_with_word) + 0.5)
+  (1000.0 * odds.ln()).ceil().to_int() else panic("a count's logarithm is small")
+}
+
+// A mention in the title counts as this many in the body.
+const title_weight = 5
+
+// BM25 compares an article's length with the average. A fixed length is used instead, so that an
+// edit can't move the scores of searches that have none of its words.
+const usual_length = 200
+
+pub fn Term.points(self, article: Article) -> Int {
+  mentions = article.mentions.get(@word) else return 0
+  points_for(@rarity, mentions, article.word_count)
+}
+
+// This is rarity * n * (k + 1) / (n + k * (1 - b + b * length / usual_length)), with k = 1.2 and
+// b = 0.75. It rounds up, so that any mention finds the article.
+fn points_for(word_rarity: Int, mentions: Mentions, length: Int) -> Int {
+  n = title_weight * Int(mentions.in_title) + Int(mentions.in_body)
+  (word_rarity * n * 22 * usual_length).ceil_div((10 * n + 3) * usual_length + 9 * length)
+}

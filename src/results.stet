@@ -1,0 +1,30 @@
+// A page of search results, as it's sent.
+import json { Json }
+import server/http
+import ./collection { Collection }
+import ./ranking { Ranking }
+import ./words { QueryText }
+
+// How many results are on a page, unless the client asks for another number.
+pub const first_page = 10
+
+pub type PageSize = Int where 1 <= it <= 100
+
+pub data Wanted is http.Query { q: QueryText, offset: u32 = 0, limit: PageSize = first_page }
+
+// `position` counts from 1.
+pub data Result is Json { position: Int, article: Text, title: Text, score: Int }
+pub data Results is Json { total: Int, results: List<Result> }
+
+pub fn page(collection: Collection, ranked: Ranking, wanted: Wanted) -> Results {
+  var results = List<Result>()
+  for at in Int(wanted.offset)..min(Int(wanted.offset) + wanted.limit, ranked.hits.size) {
+    hit = ranked.hits[at]
+    title = collection.articles.read(hit.article, article => Text(article.title))
+      else panic("a hit is in the collection that was ranked")
+
+    results.push(Result { position: at + 1, article: hit.article, title, score: hit.score })
+  }
+
+  Results { total: ranked.hits.size, results }
+}
