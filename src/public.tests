@@ -1,16 +1,16 @@
-// These tests run the real server on a simulated network, disk and clock.
 import server/scenarios { anonymous }
+import ./scenes { with_server }
 
-fn with_server(scene: fn()) { scenarios.run(main, scene) }
+with scenarios
 
-test "a new help center has no articles" with scenarios {
+test "a new help center has no articles" {
   with_server(() => {
     expect anonymous().get("/articles/refunds").status() == 404
     expect anonymous().get("/articles/Not_An_Id").status() == 404
   })
 }
 
-test "a search is checked as it comes in" with scenarios {
+test "a search is checked as it comes in" {
   with_server(() => {
     expect anonymous().get("/search?q=refund").body == `{"total":0,"results":[]}`
     expect anonymous().get("/search?q=%3F").int_at("total") == 0

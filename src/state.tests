@@ -1,0 +1,27 @@
+// These tests break each rule in `State.rules` on purpose. The routes never do, so nothing else
+// would notice if a rule were weakened or removed.
+
+// Each role has a member of that name.
+fn sample_state() -> State {
+  var state = State {}
+  for role in Role.all { state.roles.put(role.name, [role]) }
+  state
+}
+
+fn is_allowed(member: Str, make_edit: fn(edit State)) -> Bool {
+  before = sample_state()
+  var after = copy before
+  var tx = saved_state.fake_tx(member, Moment.epoch(), if member == "admin" { 1 } else { 0 })
+  make_edit(edit after)
+  saved_state.run_rules(before, after, edit tx)
+  tx.broken_rule is none
+}
+
+fn who_may(make_edit: fn(edit State)) -> List<Str> {
+  ["admin", "writer", "lead", "editor", ""].filter(member => is_allowed(member, make_edit))
+}
+
+test "only an admin changes roles" {
+  expect who_may(state => state.roles.put("writer", [:editor])) == ["admin"]
+  expect who_may(state => state.roles.remove("lead")) == ["admin"]
+}
