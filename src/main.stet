@@ -9,12 +9,14 @@ import server/http
 import server/members
 import server/saved_state
 import ./accounts
+import ./drafts
 import ./public
 import ./state { admin_role, database }
 
 fn add_routes(edit router: http.Router<Text>) {
   public.add_routes(edit router)
   accounts.add_routes(edit router)
+  drafts.add_routes(edit router)
   router.health("/healthz", () => true)
 }
 

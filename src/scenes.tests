@@ -1,6 +1,6 @@
 // Helpers for the tests that run the real server on a simulated network, disk and clock.
 import json
-import server/scenarios { TestClient, anonymous, as_user }
+import server/scenarios { Reply, TestClient, anonymous, as_user }
 import ./main
 
 pub fn with_server(scene: fn()) {
@@ -27,4 +27,26 @@ pub fn person(name: Str, roles: [Str]) -> Text {
 pub fn hire(name: Str, roles: [Str]) -> TestClient {
   expect logged_in("admin").post("/staff", person(name, roles)).status() == 201
   logged_in(name)
+}
+
+// One person with every role, for the tests that aren't about roles.
+pub fn hire_ann() -> TestClient { hire("ann", ["writer", "lead", "editor"]) }
+
+// Returns the draft's path.
+pub fn new_draft(writer: TestClient) -> Text {
+  "/drafts/{writer.post("/drafts", `{"name":"Spring"}`).text_at("id")}"
+}
+
+pub fn put_article(writer: TestClient, draft: Str, id: Str, title: Str, body: Str = "") -> Reply {
+  writer.put("{draft}/articles/{id}", json.object().put("title", title).put("body", body).finish())
+}
+
+// Each article is its id, its title and its body. Returns the draft's path.
+pub fn draft_of(writer: TestClient, articles: [(Str, Str, Str)]) -> Text {
+  draft = new_draft(writer)
+  for (id, title, body) in articles {
+    expect put_article(writer, draft, id, title, body).status() == 200
+  }
+
+  draft
 }

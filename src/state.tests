@@ -5,6 +5,7 @@
 fn sample_state() -> State {
   var state = State {}
   for role in Role.all { state.roles.put(role.name, [role]) }
+  state.drafts.put("d", Draft { name: "Spring" })
   state
 }
 
@@ -24,4 +25,18 @@ fn who_may(make_edit: fn(edit State)) -> List<Str> {
 test "only an admin changes roles" {
   expect who_may(state => state.roles.put("writer", [:editor])) == ["admin"]
   expect who_may(state => state.roles.remove("lead")) == ["admin"]
+}
+
+fn draft_removal(edit state: State, revision: Int) {
+  state.drafts.put("d", Draft { name: "Spring", revision })
+  state.changes.put(("d", "articles", "tax"), :remove_article("tax"))
+}
+
+test "only a writer changes a draft" {
+  expect who_may(state => draft_removal(edit state, 1)) == ["writer"]
+  expect who_may(state => state.remove_draft("d")) == ["writer"]
+}
+
+test "an edit gives its draft a new revision" {
+  expect who_may(state => draft_removal(edit state, 0)).is_empty()
 }

@@ -1,0 +1,21 @@
+// The changes that a draft can hold.
+import json { Json }
+import ./collection { Article, ArticleId }
+
+pub type Change = put_article(ArticleId, Article) | remove_article(ArticleId)
+
+// These names are in routes and in the store's keys.
+pub type Kind = articles
+pub Kind is Json
+
+// What a change is to. A draft has at most one change for each, so their order doesn't matter.
+pub data Target { kind: Kind, name: Text }
+
+pub fn Change.target(self) -> Target {
+  match self {
+    :put_article(id, _) | :remove_article(id) => Target { kind: :articles, name: id }
+  }
+}
+
+// The key of a draft's change to this target.
+pub fn Target.key_in(self, draft: Str) -> (Text, Text, Text) { (draft, @kind.name, @name) }

@@ -1,0 +1,149 @@
+// The routes for drafts. A draft is a set of changes that's previewed and released as one, and any
+// writer may work on any draft.
+import error
+import json { Json }
+import server/http { Created, Reply, Request, Response, SignedIn }
+import server/verbs { Verbs }
+import ./access
+import ./changes { Change, Kind, Target }
+import ./collection { Article, ArticleId, Body, Title }
+import ./state { database, Draft, max_changes, max_drafts }
+
+pub fn add_routes(edit router: http.Router<Text>) {
+  router.read("GET /drafts", list)
+  router.write("POST /drafts", create)
+  router.read("GET /drafts/:id", show)
+  router.write("DELETE /drafts/:id", discard)
+  router.write("DELETE /drafts/:id/articles/:article", remove_article)
+  router.write("DELETE /drafts/:id/changes/:kind/:name", undo_change)
+
+  // A byte of an article can take six in JSON.
+  router.with(http.Options { max_body: 131_072 }, group => {
+    group.write("PUT /drafts/:id/articles/:article", put_article)
+  })
+}
+
+data Summary is Json { id: Text, name: Text, revision: Int }
+data Summaries is Json { drafts: List<Summary> }
+
+fn summary(id: Str, draft: Draft) -> Summary {
+  Summary { id, name: draft.name, revision: draft.revision }
+}
+
+fn list(caller: SignedIn<Text>, request: Request) -> Summaries {
+  database.read(request, state => {
+    access.permit_reading(state, caller)
+    Summaries { drafts: state.drafts.all().map(row => summary(row.key(), row.value())) }
+  })
+}
+
+data NewDraft is Json { name: Title }
+
+fn create(caller: SignedIn<Text>, request: Request, new: NewDraft) -> Response {
+  database.write(request, caller, (state, tx) => {
+    access.permit(state, tx, :writer)
+    if state.drafts.size() >= max_drafts {
+      fail error.conflict("There are too many drafts.", "too_many_drafts")
+    }
+
+    (id, draft) = (tx.new_id(), Draft { name: new.name })
+    state.drafts.insert(id, draft)
+    Created(summary(id, draft)).respond()
+  })
+}
+
+// Only the fields that suit its kind are sent.
+data ShownChange is Json {
+  kind: Kind,
+  name: Text,
+  title: Text? = none,
+  body: Text? = none,
+  removed: Bool? = none,
+}
+
+data ShownDraft is Json { id: Text, name: Text, revision: Int, changes: List<ShownChange> }
+
+fn show(caller: SignedIn<Text>, request: Request, id: Str) -> ShownDraft {
+  database.read(request, state => {
+    access.permit_reading(state, caller)
+    Draft { name, revision } = error.found(state.drafts.get(id))
+    ShownDraft { id, name, revision, changes: state.changes_in(id).map(shown_change) }
+  })
+}
+
+fn shown_change(change: Change) -> ShownChange {
+  Target { kind, name } = change.target()
+  match change {
+    :put_article(_, article) => ShownChange { kind, name, title: article.title, body: article.body }
+    :remove_article(_) => ShownChange { kind, name, removed: true }
+  }
+}
+
+fn discard(caller: SignedIn<Text>, request: Request, id: Str) -> Response {
+  database.write(request, caller, (state, tx) => {
+    access.permit(state, tx, :writer)
+    if not state.drafts.has(id) { fail error.not_found() }
+    state.remove_draft(id)
+    http.empty(204)
+  })
+}
+
+data NewArticle is Json { title: Title, body: Body }
+
+fn put_article(
+  caller: SignedIn<Text>,
+  request: Request,
+  id: Str,
+  article: ArticleId,
+  new: NewArticle,
+) -> Response {
+  save_change(caller, request, id, :put_article(article, Article(new.title, new.body)))
+}
+
+fn remove_article(
+  caller: SignedIn<Text>,
+  request: Request,
+  id: Str,
+  article: ArticleId,
+) -> Response {
+  save_change(caller, request, id, :remove_article(article))
+}
+
+// This replaces any change that the draft already has to the same target.
+fn save_change(caller: SignedIn<Text>, request: Request, id: Str, change: Change) -> Response {
+  database.write(request, caller, (state, tx) => {
+    access.permit(state, tx, :writer)
+    draft = error.found(state.drafts.get(id)).revised()
+
+    // It's most likely a typing mistake, which would leave the real article published.
+    if change is :remove_article(article) and not state.published.articles.has(article) {
+      fail error.not_found("That article isn't published.")
+    }
+
+    state.drafts.put(id, draft)
+    state.changes.put(change.target().key_in(id), change)
+    if state.changes.count_under(id) > max_changes {
+      fail error.conflict("The draft has too many changes.", "too_many_changes")
+    }
+
+    http.json_of(200, summary(id, draft))
+  })
+}
+
+fn undo_change(
+  caller: SignedIn<Text>,
+  request: Request,
+  id: Str,
+  kind: Kind,
+  name: Str,
+) -> Response {
+  database.write(request, caller, (state, tx) => {
+    access.permit(state, tx, :writer)
+    draft = error.found(state.drafts.get(id)).revised()
+    key = Target { kind, name }.key_in(id)
+    if not state.changes.has(key) { fail error.not_found() }
+    state.drafts.put(id, draft)
+    state.changes.remove(key)
+    http.json_of(200, summary(id, draft))
+  })
+}
