@@ -1,6 +1,6 @@
-// The changes that a draft can hold.
+// The changes that a draft can hold, and what each does to a collection.
 import json { Json }
-import ./collection { Article, ArticleId }
+import ./collection { Article, ArticleId, Collection }
 
 pub type Change = put_article(ArticleId, Article) | remove_article(ArticleId)
 
@@ -9,7 +9,7 @@ pub type Kind = articles
 pub Kind is Json
 
 // What a change is to. A draft has at most one change for each, so their order doesn't matter.
-pub data Target { kind: Kind, name: Text }
+pub data Target is Json { kind: Kind, name: Text }
 
 pub fn Change.target(self) -> Target {
   match self {
@@ -19,3 +19,13 @@ pub fn Change.target(self) -> Target {
 
 // The key of a draft's change to this target.
 pub fn Target.key_in(self, draft: Str) -> (Text, Text, Text) { (draft, @kind.name, @name) }
+
+// A preview does this to a copy of the published collection, and a release to the real one.
+pub fn apply_all(edit collection: Collection, changes: [Change]) {
+  for change in changes {
+    match change {
+      :put_article(id, article) => collection.articles.put(id, article)
+      :remove_article(id) => collection.articles.remove(id)
+    }
+  }
+}

@@ -31,3 +31,8 @@ pub fn Article.new(take title: Title, take body: Body) -> Article {
 
 pub data Collection { articles: store.Table<Text, Article> = store.Table() }
 pub Collection is store.Tables
+
+pub fn Collection.is_unchanged(self, before: Collection) -> Bool {
+  Collection { articles } = self  // A new table won't compile until it's listed here.
+  articles.all_changes(before.articles, (_, _, _) => false)
+}

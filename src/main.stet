@@ -10,13 +10,17 @@ import server/members
 import server/saved_state
 import ./accounts
 import ./drafts
+import ./previews
 import ./public
+import ./releases
 import ./state { admin_role, database }
 
 fn add_routes(edit router: http.Router<Text>) {
   public.add_routes(edit router)
   accounts.add_routes(edit router)
   drafts.add_routes(edit router)
+  previews.add_routes(edit router)
+  releases.add_routes(edit router)
   router.health("/healthz", () => true)
 }
 

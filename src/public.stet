@@ -4,10 +4,8 @@ import json { Json }
 import server/http { Anyone, Request }
 import server/verbs { Verbs }
 import ./collection { ArticleId }
-import ./ranking
 import ./results { Results, Wanted }
 import ./state { database }
-import ./words { Query }
 
 pub fn add_routes(edit router: http.Router<Text>) {
   router.read("GET /search", search)
@@ -15,9 +13,7 @@ pub fn add_routes(edit router: http.Router<Text>) {
 }
 
 fn search(_: Anyone, request: Request, wanted: Wanted) -> Results {
-  database.read(request, state => {
-    results.page(state.published, ranking.rank(state.published, Query(wanted.q)), wanted)
-  })
+  database.read(request, state => results.search(state.published, wanted))
 }
 
 data ArticleReply is Json { article: Text, title: Text, body: Text }

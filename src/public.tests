@@ -1,5 +1,5 @@
 import server/scenarios { anonymous }
-import ./scenes { with_server }
+import ./scenes { found, hire_ann, new_draft, put_article, try_release, with_server }
 
 with scenarios
 
@@ -17,5 +17,22 @@ test "a search is checked as it comes in" {
     for bad in ["", "q={"a".repeat(201)}", "q=a&limit=0", "q=a&limit=101", "q=a&offset=-1"] {
       expect anonymous().get("/search?{bad}").status() == 400
     }
+  })
+}
+
+test "results come in pages, and an article can be read" {
+  with_server(() => {
+    ann = hire_ann()
+    draft = new_draft(ann)
+    for i in 10..22 { _ = put_article(ann, draft, "a{i}", "Tax", "Part {i}") }
+    expect try_release(ann, draft).status() == 201
+
+    expect found("tax") == "a10 a11 a12 a13 a14 a15 a16 a17 a18 a19"
+    rest = anonymous().get("/search?q=tax&offset=10")
+    expect rest.int_at("total") == 12 and rest.int_at("results.size") == 2
+    expect rest.int_at("results.0.position") == 11 and rest.text_at("results.0.article") == "a20"
+    expect anonymous().get("/search?q=tax&offset=4294967295").json_at("results") == "[]"
+    expect anonymous().get("/articles/a21").body
+      == `{"article":"a21","title":"Tax","body":"Part 21"}`
   })
 }

@@ -2,8 +2,8 @@
 import json { Json }
 import server/http
 import ./collection { Collection }
-import ./ranking { Ranking }
-import ./words { QueryText }
+import ./ranking
+import ./words { Query, QueryText }
 
 // How many results are on a page, unless the client asks for another number.
 pub const first_page = 10
@@ -16,7 +16,8 @@ pub data Wanted is http.Query { q: QueryText, offset: u32 = 0, limit: PageSize =
 pub data Result is Json { position: Int, article: Text, title: Text, score: Int }
 pub data Results is Json { total: Int, results: List<Result> }
 
-pub fn page(collection: Collection, ranked: Ranking, wanted: Wanted) -> Results {
+pub fn search(collection: Collection, wanted: Wanted) -> Results {
+  ranked = ranking.rank(collection, Query(wanted.q))
   var results = List<Result>()
   for at in Int(wanted.offset)..min(Int(wanted.offset) + wanted.limit, ranked.hits.size) {
     hit = ranked.hits[at]

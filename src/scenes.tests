@@ -50,3 +50,21 @@ pub fn draft_of(writer: TestClient, articles: [(Str, Str, Str)]) -> Text {
 
   draft
 }
+
+pub fn stamp_of(reader: TestClient, draft: Str) -> Text {
+  reader.get("{draft}/preview").json_at("stamp")
+}
+
+pub fn try_release(editor: TestClient, draft: Str) -> Reply {
+  editor.post("/releases", stamp_of(editor, draft))
+}
+
+pub fn publish(ann: TestClient, articles: [(Str, Str, Str)]) {
+  expect try_release(ann, draft_of(ann, articles)).status() == 201
+}
+
+// The ids that a customer's search finds, with spaces between them.
+pub fn found(query: Str) -> Text {
+  reply = anonymous().get("/search?q={query.percent_encode()}")
+  List.filled_by(reply.int_at("results.size"), i => reply.text_at("results.{i}.article")).join(" ")
+}

@@ -1,7 +1,8 @@
 // The stored data, and the rules that every change to it has to pass.
+import json { Json }
 import server/saved_state { Tx }
 import server/store
-import ./changes { Change }
+import ./changes { apply_all, Change, Target }
 import ./collection { Collection, Title }
 
 // No role includes another, so an editor can't lift the protection that blocks a release.
@@ -18,9 +19,13 @@ pub data Draft { name: Title, revision: Int = 0 }
 
 pub fn Draft.revised(self) -> Draft { Draft { ..self, revision: @revision + 1 } }
 
+pub data Release { name: Text, editor: Text, at: Moment, changed: List<Target> }
+
 pub type State {
   pub roles: store.Table<Text, List<Role>> = store.Table(),  // by member
-  pub published: Collection = Collection {},
+  pub readonly published: Collection = Collection {},
+  pub readonly last_release: Int = 0,
+  pub readonly releases: store.Table<Int, Release> = store.Table(),  // by number, from 1
   pub drafts: store.Table<Text, Draft> = store.Table(),
   pub changes: store.Table<(Text, Text, Text), Change> = store.Table(),  // by `Target.key_in`
 }
@@ -40,20 +45,58 @@ pub fn State.remove_draft(edit self, draft: Str) {
   _ = @changes.remove_range(:under(draft))
 }
 
+// Names the version of everything that a preview is worked out from. `State.rules` doesn't let any
+// of that change while the stamp stays the same.
+pub data Stamp is Json { draft: Text, draft_revision: Int, last_release: Int }
+
+// Returns none if there's no such draft.
+pub fn State.stamp(self, draft: Str) -> Stamp? {
+  draft_revision = (try @drafts.get(draft)).revision
+  Stamp { draft, draft_revision, last_release: @last_release }
+}
+
+// What would be published if the draft were released now. The copy shares the rows that the draft
+// leaves alone, so it's cheap.
+pub fn State.proposed(self, draft: Str) -> Collection {
+  var collection = copy @published
+  apply_all(edit collection, @changes_in(draft))
+  collection
+}
+
+// Publishes the draft's changes, and removes the draft.
+pub fn State.publish(edit self, draft: Str, editor: Str, now: Moment) -> Release {
+  name = @drafts.get(draft)?.name else panic("only a draft that exists is released")
+  drafted = @changes_in(draft)
+  apply_all(edit @published, drafted)
+  @remove_draft(draft)
+
+  release = Release { name, editor, at: now, changed: drafted.map(change => change.target()) }
+  @last_release += 1
+  @releases.put(@last_release, release)
+  release
+}
+
 pub State is saved_state.Stored {
   keeps_members = true
 
   // This runs after every change, whichever route made it. If a rule is broken, nothing is saved.
   fn rules(before: State, after: State, edit tx: Tx) {
     // A new table won't compile until it's listed here.
-    State { roles, published, drafts, changes } = after
+    State { roles, published, last_release, releases, drafts, changes } = after
+    is_release = last_release == before.last_release + 1
 
     by_admin = roles.all_changes(before.roles, (_, _, _) => tx.role >= admin_role)
     tx.guard_rule("only an admin changes roles", by_admin)
 
     is_writer = before.has_role(tx.user_id, :writer)
-    by_writer = drafts.all_changes(before.drafts, (_, _, _) => is_writer)
-      and changes.all_changes(before.changes, (_, _, _) => is_writer)
+    by_writer = drafts.all_changes(
+      before.drafts,
+      (_, _, new) => is_writer or (is_release and new is none),
+    )
+      and changes.all_changes(
+        before.changes,
+        (_, _, new) => is_writer or (is_release and new is none),
+      )
     tx.guard_rule("only a writer changes a draft", by_writer)
 
     is_revised = changes.all_changes(before.changes, ((draft, _, _), _, _) => {
@@ -62,7 +105,17 @@ pub State is saved_state.Stored {
 
     tx.guard_rule("an edit gives its draft a new revision", is_revised)
 
-    is_unchanged = published.articles.all_changes(before.published.articles, (_, _, _) => false)
-    tx.guard_rule("only a release changes what's published", is_unchanged)
+    only_by_release = is_release or published.is_unchanged(before.published)
+    tx.guard_rule("only a release changes what's published", only_by_release)
+
+    by_editor =
+      last_release == before.last_release or (is_release and before.has_role(tx.user_id, :editor))
+    tx.guard_rule("only an editor releases", by_editor)
+
+    is_logged = releases.all_changes(before.releases, (number, _, _) => {
+      is_release and number == last_release
+    })
+
+    tx.guard_rule("the record of an earlier release never changes", is_logged)
   }
 }

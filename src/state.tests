@@ -1,5 +1,6 @@
 // These tests break each rule in `State.rules` on purpose. The routes never do, so nothing else
 // would notice if a rule were weakened or removed.
+import ./collection { Article }
 
 // Each role has a member of that name.
 fn sample_state() -> State {
@@ -39,4 +40,18 @@ test "only a writer changes a draft" {
 
 test "an edit gives its draft a new revision" {
   expect who_may(state => draft_removal(edit state, 0)).is_empty()
+}
+
+test "only a release changes what's published" {
+  expect who_may(state => state.published.articles.put("tax", Article("Tax", ""))).is_empty()
+}
+
+test "only an editor releases" {
+  expect who_may(state => { _ = state.publish("d", "Ed", Moment.epoch()) }) == ["editor"]
+  expect who_may(state => state.last_release -= 1).is_empty()
+}
+
+test "the record of an earlier release never changes" {
+  record = Release { name: "Forged", editor: "Ed", at: Moment.epoch(), changed: [] }
+  expect who_may(state => state.releases.put(0, record)).is_empty()
 }

@@ -1,0 +1,53 @@
+// The routes for releasing a draft, and for the list of releases.
+import error
+import json { Json }
+import server/http { Created, Reply, Request, Response, SignedIn }
+import server/verbs { Verbs }
+import ./access
+import ./changes { Target }
+import ./results { PageSize }
+import ./state { database, Release, Stamp }
+
+pub fn add_routes(edit router: http.Router<Text>) {
+  router.read("GET /releases", list)
+  router.write("POST /releases", release)
+}
+
+data ShownRelease is Json {
+  number: Int,
+  name: Text,
+  editor: Text,
+  at: Moment,
+  changed: List<Target>,
+}
+
+fn shown(number: Int, saved: Release) -> ShownRelease {
+  Release { name, editor, at, changed } = saved
+  ShownRelease { number, name, editor, at, changed }
+}
+
+data Wanted is http.Query { from: Text = "", limit: PageSize = 20 }
+data Releases is Json { releases: List<ShownRelease>, next: Text? }
+
+fn list(caller: SignedIn<Text>, request: Request, wanted: Wanted) -> Releases {
+  database.read(request, state => {
+    access.permit_reading(state, caller)
+    newest_first = state.releases.all().reversed()
+    page = newest_first.page(wanted.from, wanted.limit, (number, saved) => shown(number, saved))
+    Releases { releases: page.items, next: page.next }
+  })
+}
+
+// The body is the stamp of the preview that the editor read.
+fn release(caller: SignedIn<Text>, request: Request, stamp: Stamp) -> Response {
+  database.write(request, caller, (state, tx) => {
+    access.permit(state, tx, :editor)
+    if error.found(state.stamp(stamp.draft)) != stamp {
+      fail error.conflict("Something has changed since that preview.", "stale_preview")
+    }
+
+    editor = tx.members.get(tx.user_id) else panic("a caller is a member")
+    saved = state.publish(stamp.draft, editor.name, tx.now)
+    Created(shown(state.last_release, saved)).respond()
+  })
+}

@@ -1,0 +1,85 @@
+import tasks
+import server/scenarios { anonymous, power_loss, start }
+import ./scenes {
+  draft_of, found, hire, hire_ann, publish, put_article, stamp_of, try_release, with_server,
+}
+
+with scenarios
+
+test "customers get the previewed results after the release, and the old ones until then" {
+  with_server(() => {
+    ann = hire_ann()
+    publish(ann, [("m", "Tax", ""), ("old", "Tax forms", "")])
+    published = anonymous().get("/search?q=tax+forms").body
+
+    draft = draft_of(ann, [("z", "Tax", ""), ("a", "Tax", "")])
+    expect ann.delete("{draft}/articles/old").status() == 200
+    previewed = ann.get("{draft}/search?q=tax+forms").body
+    expect anonymous().get("/search?q=tax+forms").body == published
+
+    released = try_release(ann, draft)
+    expect released.int_at("number") == 2 and released.int_at("changed.size") == 3
+    power_loss()
+    start([])
+    expect anonymous().get("/search?q=tax+forms").body == previewed
+    expect found("tax forms") == "a m z"
+    expect ann.get(draft).status() == 404
+    expect ann.get("/releases").json_at("releases.0") == released.body
+  })
+}
+
+test "a stamp is stale once its draft is edited, or another is released" {
+  with_server(() => {
+    ann = hire_ann()
+    draft = draft_of(ann, [("a", "Tax", "")])
+    before_edit = stamp_of(ann, draft)
+    _ = put_article(ann, draft, "b", "Tax")
+    expect ann.post("/releases", before_edit).text_at("error") == "stale_preview"
+
+    before_other = stamp_of(ann, draft)
+    publish(ann, [("c", "Tax", "")])
+    expect ann.post("/releases", before_other).text_at("error") == "stale_preview"
+    expect found("tax") == "c"
+    expect try_release(ann, draft).status() == 201 and found("tax") == "a b c"
+  })
+}
+
+test "it takes an editor to release" {
+  with_server(() => {
+    wes = hire("wes", ["writer", "lead"])
+    draft = draft_of(wes, [("a", "Tax", "")])
+    expect try_release(wes, draft).status() == 403
+    expect try_release(hire("ed", ["editor"]), draft).text_at("editor") == "ed"
+  })
+}
+
+test "when a release races an edit, what goes out is what was previewed" {
+  with_server(() => {
+    ann = hire_ann()
+    draft = draft_of(ann, [("a", "Tax", "")])
+    stamp = stamp_of(ann, draft)
+    statuses = simulate(only: [], () => tasks.map_index(2, i => {
+      if i == 0 {
+        ann.post("/releases", stamp).status()
+      } else {
+        put_article(ann, draft, "b", "Tax").status()
+      }
+    }))
+
+    expect (statuses == [201, 404] and found("tax") == "a")
+      or (statuses == [409, 200] and found("tax") == "")
+  })
+}
+
+test "whatever fails, a release is whole or absent, and a retry doesn't repeat it" {
+  with_server(() => {
+    ann = hire_ann()
+    stamp = stamp_of(ann, draft_of(ann, [("a", "Tax", ""), ("b", "Tax", "")]))
+    retrying = ann.with_header("idempotency-key", "k")
+    reply = simulate(() => retrying.post("/releases", stamp))
+    expect found("tax") == "a b" or (found("tax") == "" and reply.end is not :status(201))
+
+    expect retrying.post("/releases", stamp).int_at("number") == 1
+    expect found("tax") == "a b" and ann.get("/releases").int_at("releases.size") == 1
+  })
+}
