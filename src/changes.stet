@@ -1,11 +1,15 @@
 // The changes that a draft can hold, and what each does to a collection.
 import json { Json }
-import ./collection { Article, ArticleId, Collection }
+import ./collection { Article, ArticleId, Collection, Synonyms }
 
-pub type Change = put_article(ArticleId, Article) | remove_article(ArticleId)
+// An empty list removes what was there.
+pub type Change =
+  | put_article(ArticleId, Article)
+  | remove_article(ArticleId)
+  | set_synonyms(Text, Synonyms)
 
 // These names are in routes and in the store's keys.
-pub type Kind = articles
+pub type Kind = articles | synonyms
 pub Kind is Json
 
 // What a change is to. A draft has at most one change for each, so their order doesn't matter.
@@ -14,6 +18,7 @@ pub data Target is Json { kind: Kind, name: Text }
 pub fn Change.target(self) -> Target {
   match self {
     :put_article(id, _) | :remove_article(id) => Target { kind: :articles, name: id }
+    :set_synonyms(word, _) => Target { kind: :synonyms, name: word }
   }
 }
 
@@ -26,6 +31,8 @@ pub fn apply_all(edit collection: Collection, changes: [Change]) {
     match change {
       :put_article(id, article) => collection.articles.put(id, article)
       :remove_article(id) => collection.articles.remove(id)
+      :set_synonyms(word, also) if also.is_empty() => collection.synonyms.remove(word)
+      :set_synonyms(word, also) => collection.synonyms.put(word, also)
     }
   }
 }

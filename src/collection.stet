@@ -29,10 +29,18 @@ pub fn Article.new(take title: Title, take body: Body) -> Article {
   Article { title, body, word_count: title_words.size + body_words.size, mentions }
 }
 
-pub data Collection { articles: store.Table<Text, Article> = store.Table() }
+// The other words that a search for some word also finds.
+pub type Synonyms = List<Text> where it.size <= 5
+
+pub data Collection {
+  articles: store.Table<Text, Article> = store.Table(),
+  synonyms: store.Table<Text, Synonyms> = store.Table(),  // by the word that's searched for
+}
+
 pub Collection is store.Tables
 
 pub fn Collection.is_unchanged(self, before: Collection) -> Bool {
-  Collection { articles } = self  // A new table won't compile until it's listed here.
+  Collection { articles, synonyms } = self  // A new table won't compile until it's listed here.
   articles.all_changes(before.articles, (_, _, _) => false)
+    and synonyms.all_changes(before.synonyms, (_, _, _) => false)
 }

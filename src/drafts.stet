@@ -6,8 +6,9 @@ import server/http { Created, Reply, Request, Response, SignedIn }
 import server/verbs { Verbs }
 import ./access
 import ./changes { Change, Kind, Target }
-import ./collection { Article, ArticleId, Body, Title }
+import ./collection { Article, ArticleId, Body, Synonyms, Title }
 import ./state { database, Draft, max_changes, max_drafts }
+import ./words { only_word, QueryText }
 
 pub fn add_routes(edit router: http.Router<Text>) {
   router.read("GET /drafts", list)
@@ -15,6 +16,7 @@ pub fn add_routes(edit router: http.Router<Text>) {
   router.read("GET /drafts/:id", show)
   router.write("DELETE /drafts/:id", discard)
   router.write("DELETE /drafts/:id/articles/:article", remove_article)
+  router.write("PUT /drafts/:id/synonyms/:word", set_synonyms)
   router.write("DELETE /drafts/:id/changes/:kind/:name", undo_change)
 
   // A byte of an article can take six in JSON.
@@ -59,6 +61,7 @@ data ShownChange is Json {
   title: Text? = none,
   body: Text? = none,
   removed: Bool? = none,
+  also: List<Text>? = none,
 }
 
 data ShownDraft is Json { id: Text, name: Text, revision: Int, changes: List<ShownChange> }
@@ -76,6 +79,7 @@ fn shown_change(change: Change) -> ShownChange {
   match change {
     :put_article(_, article) => ShownChange { kind, name, title: article.title, body: article.body }
     :remove_article(_) => ShownChange { kind, name, removed: true }
+    :set_synonyms(_, also) => ShownChange { kind, name, also }
   }
 }
 
@@ -107,6 +111,26 @@ fn remove_article(
   article: ArticleId,
 ) -> Response {
   save_change(caller, request, id, :remove_article(article))
+}
+
+data NewSynonyms is Json { also: List<QueryText> }
+
+fn set_synonyms(
+  caller: SignedIn<Text>,
+  request: Request,
+  id: Str,
+  word: QueryText,
+  new: NewSynonyms,
+) -> Response {
+  searched = error.check_field("word", only_word(word), "must be one word")
+  var others = Set<Text>()
+  for text in new.also {
+    other = error.check_field("also", only_word(text), "must have one word in each item")
+    if other != searched { others.add(other) }
+  }
+
+  also = error.check_field("also", Synonyms.of(others.keys()), "must have at most 5 words")
+  save_change(caller, request, id, :set_synonyms(searched, also))
 }
 
 // This replaces any change that the draft already has to the same target.

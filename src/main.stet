@@ -14,11 +14,13 @@ import ./previews
 import ./public
 import ./releases
 import ./state { admin_role, database }
+import ./tuning
 
 fn add_routes(edit router: http.Router<Text>) {
   public.add_routes(edit router)
   accounts.add_routes(edit router)
   drafts.add_routes(edit router)
+  tuning.add_routes(edit router)
   previews.add_routes(edit router)
   releases.add_routes(edit router)
   router.health("/healthz", () => true)

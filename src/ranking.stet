@@ -10,26 +10,41 @@ import ./words { Query }
 pub data Hit { article: Text, score: Int }
 
 // A word to look for, and how much it counts in this collection.
-pub data Term { word: Text, articles_with_word: Int, rarity: Int }
+pub data Term { word: Text, articles_with_word: Int, weight: Int }
 
-// `terms` has one for each word of the search, and `hits` has the best first.
-pub data Ranking { terms: List<Term>, hits: List<Hit> }
+// One word of a search. `terms` has the word itself, and then its synonyms.
+pub data Sought { word: Text, terms: List<Term> }
+
+// `hits` has the best first.
+pub data Ranking { sought: List<Sought>, hits: List<Hit> }
 
 pub fn rank(collection: Collection, query: Query) -> Ranking {
-  terms = query.words.map(word => weigh(collection, word))
+  sought = query.words.map(word => look_up(collection, word))
   var hits = List<Hit>()
   for row in collection.articles.all() {
-    score = terms.sum(term => term.points(row.value()))
+    score = sought.sum(word => word.points(row.value()))
     if score > 0 { hits.push(Hit { article: row.key(), score }) }
   }
 
   hits.sort_with(comes_before)
-  Ranking { terms, hits }
+  Ranking { sought, hits }
 }
 
 // Ties go by id, which is the same in a preview as after its release. An order of arrival isn't.
 pub fn comes_before(a: Hit, b: Hit) -> Bool {
   if a.score != b.score { a.score > b.score } else { a.article < b.article }
+}
+
+fn look_up(collection: Collection, word: Str) -> Sought {
+  typed = weigh(collection, word)
+  var terms: List<Term> = [typed]
+  for synonym in collection.synonyms.get(word) else [] {
+    // However rare a synonym is, it counts for at most half of the word that was typed.
+    term = weigh(collection, synonym)
+    terms.push(Term { ..term, weight: min(term.weight, typed.weight).ceil_div(2) })
+  }
+
+  Sought { word, terms }
 }
 
 fn weigh(collection: Collection, word: Str) -> Term {
@@ -38,7 +53,7 @@ fn weigh(collection: Collection, word: Str) -> Term {
     if row.value().mentions.has(word) { articles_with_word += 1 }
   }
 
-  Term { word, articles_with_word, rarity: rarity(articles_with_word, collection.articles.size()) }
+  Term { word, articles_with_word, weight: rarity(articles_with_word, collection.articles.size()) }
 }
 
 // This is at least 1, even for a word that's in every article.
@@ -54,14 +69,21 @@ const title_weight = 5
 // edit can't move the scores of searches that have none of its words.
 const usual_length = 200
 
-pub fn Term.points(self, article: Article) -> Int {
-  mentions = article.mentions.get(@word) else return 0
-  points_for(@rarity, mentions, article.word_count)
+// Only the best of a word's terms counts, so an article gains nothing by listing synonyms.
+pub fn Sought.points(self, article: Article) -> Int {
+  var best = 0
+  for term in @terms { best = max(best, term.points(article)) }
+  best
 }
 
-// This is rarity * n * (k + 1) / (n + k * (1 - b + b * length / usual_length)), with k = 1.2 and
+pub fn Term.points(self, article: Article) -> Int {
+  mentions = article.mentions.get(@word) else return 0
+  points_for(@weight, mentions, article.word_count)
+}
+
+// This is weight * n * (k + 1) / (n + k * (1 - b + b * length / usual_length)), with k = 1.2 and
 // b = 0.75. It rounds up, so that any mention finds the article.
-fn points_for(word_rarity: Int, mentions: Mentions, length: Int) -> Int {
+fn points_for(weight: Int, mentions: Mentions, length: Int) -> Int {
   n = title_weight * Int(mentions.in_title) + Int(mentions.in_body)
-  (word_rarity * n * 22 * usual_length).ceil_div((10 * n + 3) * usual_length + 9 * length)
+  (weight * n * 22 * usual_length).ceil_div((10 * n + 3) * usual_length + 9 * length)
 }

@@ -48,3 +48,20 @@ test "the points are BM25's, worked out by hand" {
 test "the weakest mention still finds its article" {
   expect points_for(rarity(1_000_000, 1_000_000), Mentions { in_body: 1 }, 20_000) == 1
 }
+
+test "a synonym goes one way, and only one step" {
+  var help = collection_of([("a", "Refund", ""), ("b", "Repay", ""), ("c", "Credit", "")])
+  help.synonyms.put("refund", ["repay"])
+  help.synonyms.put("repay", ["credit"])
+  expect order(help, "refund") == ["a", "b"]
+  expect order(help, "repay") == ["b", "c"]
+}
+
+test "a rare synonym doesn't beat the word that was typed, and synonyms don't add up" {
+  var help = collection_of([("a", "Repay credit", ""), ("b", "Repay x", ""), ("c", "Credit x", "")])
+  for id in ["x", "y", "z"] { help.articles.put(id, Article("Refund x", "")) }
+  help.synonyms.put("refund", ["repay", "credit"])
+  expect order(help, "refund") == ["x", "y", "z", "a", "b", "c"]
+  hits = rank(help, Query("refund")).hits
+  expect hits[3].score == hits[5].score
+}

@@ -5,7 +5,7 @@ import server/http { Created, Reply, Request, Response, SignedIn }
 import server/verbs { Verbs }
 import ./access
 import ./changes { Target }
-import ./results { PageSize }
+import ./results { Paging }
 import ./state { database, Release, Stamp }
 
 pub fn add_routes(edit router: http.Router<Text>) {
@@ -26,14 +26,13 @@ fn shown(number: Int, saved: Release) -> ShownRelease {
   ShownRelease { number, name, editor, at, changed }
 }
 
-data Wanted is http.Query { from: Text = "", limit: PageSize = 20 }
 data Releases is Json { releases: List<ShownRelease>, next: Text? }
 
-fn list(caller: SignedIn<Text>, request: Request, wanted: Wanted) -> Releases {
+fn list(caller: SignedIn<Text>, request: Request, paging: Paging) -> Releases {
   database.read(request, state => {
     access.permit_reading(state, caller)
     newest_first = state.releases.all().reversed()
-    page = newest_first.page(wanted.from, wanted.limit, (number, saved) => shown(number, saved))
+    page = newest_first.page(paging.from, paging.limit, (number, saved) => shown(number, saved))
     Releases { releases: page.items, next: page.next }
   })
 }

@@ -12,6 +12,9 @@ pub type PageSize = Int where 1 <= it <= 100
 
 pub data Wanted is http.Query { q: QueryText, offset: u32 = 0, limit: PageSize = first_page }
 
+// For the other lists. `from` is the `next` of the page before.
+pub data Paging is http.Query { from: Text = "", limit: PageSize = 50 }
+
 // `position` counts from 1.
 pub data Result is Json { position: Int, article: Text, title: Text, score: Int }
 pub data Results is Json { total: Int, results: List<Result> }

@@ -20,6 +20,12 @@ fn is_word_char(c: Char) -> Bool {
 
 pub type QueryText = Text where it.char_count() <= 200, "must be at most 200 characters"
 
+// Returns none unless `text` has exactly one word.
+pub fn only_word(text: Str) -> Text? {
+  [word] = words_in(text) else return none
+  word
+}
+
 // The different words of a search, in order of spelling. Searches with the same words are one
 // search, so a pin or a protection can't be missed by typing them another way.
 pub data Query { words: List<Text> }

@@ -21,3 +21,6 @@ test "that holds whatever character is in a word" {
     expect Query(query.key()) == query
   }
 }
+
+expect only_word(" Café! ") == "cafe"
+expect only_word("log in") is none and only_word("?") is none
