@@ -32,15 +32,21 @@ pub fn Article.new(take title: Title, take body: Body) -> Article {
 // The other words that a search for some word also finds.
 pub type Synonyms = List<Text> where it.size <= 5
 
+// The articles that come first for some search, in this order, whatever their words are.
+pub type Pins = List<ArticleId> where it.size <= 10, "must have at most 10 articles"
+
 pub data Collection {
   articles: store.Table<Text, Article> = store.Table(),
   synonyms: store.Table<Text, Synonyms> = store.Table(),  // by the word that's searched for
+  pins: store.Table<Text, Pins> = store.Table(),          // by `Query.key`
 }
 
 pub Collection is store.Tables
 
 pub fn Collection.is_unchanged(self, before: Collection) -> Bool {
-  Collection { articles, synonyms } = self  // A new table won't compile until it's listed here.
+  // A new table won't compile until it's listed here.
+  Collection { articles, synonyms, pins } = self
   articles.all_changes(before.articles, (_, _, _) => false)
     and synonyms.all_changes(before.synonyms, (_, _, _) => false)
+    and pins.all_changes(before.pins, (_, _, _) => false)
 }

@@ -6,9 +6,9 @@ import server/http { Created, Reply, Request, Response, SignedIn }
 import server/verbs { Verbs }
 import ./access
 import ./changes { Change, Kind, Target }
-import ./collection { Article, ArticleId, Body, Synonyms, Title }
+import ./collection { Article, ArticleId, Body, Pins, Synonyms, Title }
 import ./state { database, Draft, max_changes, max_drafts }
-import ./words { only_word, QueryText }
+import ./words { only_word, Query, QueryText }
 
 pub fn add_routes(edit router: http.Router<Text>) {
   router.read("GET /drafts", list)
@@ -17,6 +17,7 @@ pub fn add_routes(edit router: http.Router<Text>) {
   router.write("DELETE /drafts/:id", discard)
   router.write("DELETE /drafts/:id/articles/:article", remove_article)
   router.write("PUT /drafts/:id/synonyms/:word", set_synonyms)
+  router.write("PUT /drafts/:id/pins/:query", set_pins)
   router.write("DELETE /drafts/:id/changes/:kind/:name", undo_change)
 
   // A byte of an article can take six in JSON.
@@ -62,6 +63,7 @@ data ShownChange is Json {
   body: Text? = none,
   removed: Bool? = none,
   also: List<Text>? = none,
+  articles: List<ArticleId>? = none,
 }
 
 data ShownDraft is Json { id: Text, name: Text, revision: Int, changes: List<ShownChange> }
@@ -80,6 +82,7 @@ fn shown_change(change: Change) -> ShownChange {
     :put_article(_, article) => ShownChange { kind, name, title: article.title, body: article.body }
     :remove_article(_) => ShownChange { kind, name, removed: true }
     :set_synonyms(_, also) => ShownChange { kind, name, also }
+    :set_pins(_, articles) => ShownChange { kind, name, articles }
   }
 }
 
@@ -131,6 +134,21 @@ fn set_synonyms(
 
   also = error.check_field("also", Synonyms.of(others.keys()), "must have at most 5 words")
   save_change(caller, request, id, :set_synonyms(searched, also))
+}
+
+data NewPins is Json { articles: Pins }
+
+fn set_pins(
+  caller: SignedIn<Text>,
+  request: Request,
+  id: Str,
+  query: QueryText,
+  new: NewPins,
+) -> Response {
+  key = Query(query).key()
+  error.check(not key.is_empty(), "The search has no words.")
+  error.check(Set.of(new.articles).size == new.articles.size, "An article is pinned twice.")
+  save_change(caller, request, id, :set_pins(key, new.articles))
 }
 
 // This replaces any change that the draft already has to the same target.

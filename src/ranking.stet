@@ -3,11 +3,11 @@
 //
 // The score is BM25, in whole points for each word, so that ties are exact and a score is exactly
 // the sum of the parts that a preview shows.
-import ./collection { Article, Collection, Mentions }
+import ./collection { Article, Collection, Mentions, Pins }
 import ./words { Query }
 
-// An article that a search found.
-pub data Hit { article: Text, score: Int }
+// An article that a search found. If it's pinned, `pin` is its place among the pins, from 0.
+pub data Hit { article: Text, pin: Int?, score: Int }
 
 // A word to look for, and how much it counts in this collection.
 pub data Term { word: Text, articles_with_word: Int, weight: Int }
@@ -20,10 +20,12 @@ pub data Ranking { sought: List<Sought>, hits: List<Hit> }
 
 pub fn rank(collection: Collection, query: Query) -> Ranking {
   sought = query.words.map(word => look_up(collection, word))
+  pins: Pins = collection.pins.get(query.key()) else []
   var hits = List<Hit>()
   for row in collection.articles.all() {
     score = sought.sum(word => word.points(row.value()))
-    if score > 0 { hits.push(Hit { article: row.key(), score }) }
+    pin = pins.find_where(pinned => pinned == row.key())
+    if score > 0 or pin is not none { hits.push(Hit { article: row.key(), pin, score }) }
   }
 
   hits.sort_with(comes_before)
@@ -32,7 +34,13 @@ pub fn rank(collection: Collection, query: Query) -> Ranking {
 
 // Ties go by id, which is the same in a preview as after its release. An order of arrival isn't.
 pub fn comes_before(a: Hit, b: Hit) -> Bool {
+  if a.pin != b.pin { return is_pinned_above(a.pin, b.pin) }
   if a.score != b.score { a.score > b.score } else { a.article < b.article }
+}
+
+pub fn is_pinned_above(pin: Int?, other: Int?) -> Bool {
+  place = pin else return false
+  place < (other else return true)
 }
 
 fn look_up(collection: Collection, word: Str) -> Sought {

@@ -65,3 +65,10 @@ test "a rare synonym doesn't beat the word that was typed, and synonyms don't ad
   hits = rank(help, Query("refund")).hits
   expect hits[3].score == hits[5].score
 }
+
+test "pins come first in their order, for just that search, and only if the article exists" {
+  var help = collection_of([("a", "Tax form", ""), ("b", "Tax", ""), ("c", "Contact", "")])
+  help.pins.put("form tax", ["c", "gone", "b"])
+  expect order(help, "Tax form?") == ["c", "b", "a"]
+  expect order(help, "tax form help") == ["a", "b"]
+}

@@ -16,7 +16,7 @@ pub data Wanted is http.Query { q: QueryText, offset: u32 = 0, limit: PageSize =
 pub data Paging is http.Query { from: Text = "", limit: PageSize = 50 }
 
 // `position` counts from 1.
-pub data Result is Json { position: Int, article: Text, title: Text, score: Int }
+pub data Result is Json { position: Int, article: Text, title: Text, pinned: Bool, score: Int }
 pub data Results is Json { total: Int, results: List<Result> }
 
 pub fn search(collection: Collection, wanted: Wanted) -> Results {
@@ -27,7 +27,13 @@ pub fn search(collection: Collection, wanted: Wanted) -> Results {
     title = collection.articles.read(hit.article, article => Text(article.title))
       else panic("a hit is in the collection that was ranked")
 
-    results.push(Result { position: at + 1, article: hit.article, title, score: hit.score })
+    results.push(Result {
+      position: at + 1,
+      article: hit.article,
+      title,
+      pinned: hit.pin is not none,
+      score: hit.score,
+    })
   }
 
   Results { total: ranked.hits.size, results }

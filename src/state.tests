@@ -45,6 +45,7 @@ test "an edit gives its draft a new revision" {
 test "only a release changes what's published" {
   expect who_may(state => state.published.articles.put("tax", Article("Tax", ""))).is_empty()
   expect who_may(state => state.published.synonyms.put("tax", ["vat"])).is_empty()
+  expect who_may(state => state.published.pins.put("tax", ["tax"])).is_empty()
 }
 
 test "only an editor releases" {

@@ -32,3 +32,24 @@ test "synonyms are single words, and a word has at most five" {
     expect ann.put("{draft}/synonyms/a", `{"also":["b","c","d","e","f"]}`).status() == 200
   })
 }
+
+test "pins are drafted, released and removed" {
+  with_server(() => {
+    ann = hire_ann()
+    publish(ann, [("form", "Tax form", ""), ("help", "Contact us", "")])
+    draft = new_draft(ann)
+    expect ann.put("{draft}/pins/Tax%20form", `{"articles":["help","help"]}`).status() == 400
+    expect ann.put("{draft}/pins/%3F", `{"articles":["help"]}`).status() == 400
+    expect ann.put("{draft}/pins/Tax%20form", `{"articles":["help"]}`).status() == 200
+    expect ann.get("{draft}/search?q=tax+form").json_at("results.0.pinned") == "true"
+    expect found("tax form") == "form"
+
+    expect try_release(ann, draft).status() == 201 and found("tax form") == "help form"
+    expect ann.get("/pins").json_at("pins") == `[{"query":"form tax","articles":["help"]}]`
+
+    removal = new_draft(ann)
+    expect ann.put("{removal}/pins/form%20tax", `{"articles":[]}`).status() == 200
+    expect try_release(ann, removal).status() == 201 and found("tax form") == "form"
+    expect ann.get("/pins").json_at("pins") == "[]"
+  })
+}
