@@ -13,6 +13,7 @@ import ./drafts
 import ./previews
 import ./public
 import ./releases
+import ./searches
 import ./state { admin_role, database }
 import ./tuning
 
@@ -21,6 +22,7 @@ fn add_routes(edit router: http.Router<Text>) {
   accounts.add_routes(edit router)
   drafts.add_routes(edit router)
   tuning.add_routes(edit router)
+  searches.add_routes(edit router)
   previews.add_routes(edit router)
   releases.add_routes(edit router)
   router.health("/healthz", () => true)

@@ -68,3 +68,17 @@ pub fn found(query: Str) -> Text {
   reply = anonymous().get("/search?q={query.percent_encode()}")
   List.filled_by(reply.int_at("results.size"), i => reply.text_at("results.{i}.article")).join(" ")
 }
+
+pub fn common_search(query: Str, expected: Str, top: Int, is_protected: Bool = true) -> Text {
+  json.object()
+    .put("query", query)
+    .put("expected", expected)
+    .put("top", top)
+    .put("protected", is_protected)
+    .finish()
+}
+
+// Returns the search's path.
+pub fn protect(lead: TestClient, query: Str, expected: Str, top: Int) -> Text {
+  "/searches/{lead.post("/searches", common_search(query, expected, top)).text_at("id")}"
+}

@@ -3,7 +3,9 @@ import json { Json }
 import server/saved_state { Tx }
 import server/store
 import ./changes { apply_all, Change, Target }
-import ./collection { Collection, Title }
+import ./collection { ArticleId, Collection, Title }
+import ./results { first_page }
+import ./words { QueryText }
 
 // No role includes another, so an editor can't lift the protection that blocks a release.
 pub type Role = writer | lead | editor
@@ -13,11 +15,18 @@ pub const admin_role = 1
 
 pub const max_drafts = 100
 pub const max_changes = 200  // in one draft
+pub const max_searches = 500
+pub const max_search_words = 12  // in a common search, since a preview ranks them all
 
 // `revision` counts the edits to the draft's changes.
 pub data Draft { name: Title, revision: Int = 0 }
 
 pub fn Draft.revised(self) -> Draft { Draft { ..self, revision: @revision + 1 } }
+
+pub type Top = Int where 1 <= it <= first_page
+
+// `expected` should be among the first `top` results.
+pub data CommonSearch { query: QueryText, expected: ArticleId, top: Top, is_protected: Bool }
 
 pub data Release { name: Text, editor: Text, at: Moment, changed: List<Target> }
 
@@ -28,6 +37,8 @@ pub type State {
   pub readonly releases: store.Table<Int, Release> = store.Table(),  // by number, from 1
   pub drafts: store.Table<Text, Draft> = store.Table(),
   pub changes: store.Table<(Text, Text, Text), Change> = store.Table(),  // by `Target.key_in`
+  pub searches: store.Table<Text, CommonSearch> = store.Table(),
+  pub searches_revision: Int = 0,
 }
 
 pub State is store.Tables
@@ -47,12 +58,22 @@ pub fn State.remove_draft(edit self, draft: Str) {
 
 // Names the version of everything that a preview is worked out from. `State.rules` doesn't let any
 // of that change while the stamp stays the same.
-pub data Stamp is Json { draft: Text, draft_revision: Int, last_release: Int }
+pub data Stamp is Json {
+  draft: Text,
+  draft_revision: Int,
+  last_release: Int,
+  searches_revision: Int,
+}
 
 // Returns none if there's no such draft.
 pub fn State.stamp(self, draft: Str) -> Stamp? {
   draft_revision = (try @drafts.get(draft)).revision
-  Stamp { draft, draft_revision, last_release: @last_release }
+  Stamp {
+    draft,
+    draft_revision,
+    last_release: @last_release,
+    searches_revision: @searches_revision,
+  }
 }
 
 // What would be published if the draft were released now. The copy shares the rows that the draft
@@ -82,7 +103,17 @@ pub State is saved_state.Stored {
   // This runs after every change, whichever route made it. If a rule is broken, nothing is saved.
   fn rules(before: State, after: State, edit tx: Tx) {
     // A new table won't compile until it's listed here.
-    State { roles, published, last_release, releases, drafts, changes } = after
+    State {
+      roles,
+      published,
+      last_release,
+      releases,
+      drafts,
+      changes,
+      searches,
+      searches_revision,
+    } = after
+
     is_release = last_release == before.last_release + 1
 
     by_admin = roles.all_changes(before.roles, (_, _, _) => tx.role >= admin_role)
@@ -104,6 +135,14 @@ pub State is saved_state.Stored {
     })
 
     tx.guard_rule("an edit gives its draft a new revision", is_revised)
+
+    by_lead = searches.all_changes(before.searches, (_, _, _) => before.has_role(tx.user_id, :lead))
+    tx.guard_rule("only a lead changes the common searches", by_lead)
+
+    is_list_revised = searches_revision > before.searches_revision
+      or (searches_revision == before.searches_revision
+        and searches.all_changes(before.searches, (_, _, _) => false))
+    tx.guard_rule("an edit gives the common searches a new revision", is_list_revised)
 
     only_by_release = is_release or published.is_unchanged(before.published)
     tx.guard_rule("only a release changes what's published", only_by_release)

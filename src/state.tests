@@ -57,3 +57,23 @@ test "the record of an earlier release never changes" {
   record = Release { name: "Forged", editor: "Ed", at: Moment.epoch(), changed: [] }
   expect who_may(state => state.releases.put(0, record)).is_empty()
 }
+
+fn add_search(edit state: State, revision: Int) {
+  state.searches.put("s", CommonSearch {
+    query: "tax",
+    expected: "tax",
+    top: 1,
+    is_protected: true,
+  })
+
+  state.searches_revision = revision
+}
+
+test "only a lead changes the common searches" {
+  expect who_may(state => add_search(edit state, 1)) == ["lead"]
+}
+
+test "an edit gives the common searches a new revision" {
+  expect who_may(state => add_search(edit state, 0)).is_empty()
+  expect who_may(state => state.searches_revision -= 1).is_empty()
+}
