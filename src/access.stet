@@ -10,8 +10,15 @@ pub fn permit_reading(state: State, caller: SignedIn<Text>) {
 }
 
 // Call this inside the change, so that a role that has just been taken away doesn't count.
-pub fn permit(state: State, tx: Tx, role: Role) {
-  if not state.has_role(tx.user_id, role) {
+pub fn permit(state: State, tx: Tx, role: Role) { permit_member(state, tx.user_id, role) }
+
+// For long work that comes before a change. The change still has to call `permit`.
+pub fn permit_preparing(state: State, caller: SignedIn<Text>, role: Role) {
+  permit_member(state, caller.id, role)
+}
+
+fn permit_member(state: State, member: Str, role: Role) {
+  if not state.has_role(member, role) {
     fail error.forbidden("You don't have the role for that.", "wrong_role")
   }
 }

@@ -4,13 +4,18 @@ import json { Json }
 import server/http { Request, SignedIn }
 import server/verbs { Verbs }
 import ./access
+import ./rehearsal { Blocker, Outcome, Trial }
 import ./results { Results, Wanted }
-import ./state { database, Stamp }
+import ./searches { ShownSearch }
+import ./state { database, Stamp, State }
 
 pub fn add_routes(edit router: http.Router<Text>) {
   router.read("GET /drafts/:id/search", search)
-  router.read("GET /drafts/:id/preview", preview)
+  router.with(long_rehearsal, group => group.read("GET /drafts/:id/preview", preview))
 }
+
+// For a route that ranks every common search.
+pub const long_rehearsal = http.Options { cpu: 60s, time_limit: 120s }
 
 // Replies with just what GET /search would if the draft were released now.
 fn search(caller: SignedIn<Text>, request: Request, id: Str, wanted: Wanted) -> Results {
@@ -21,11 +26,47 @@ fn search(caller: SignedIn<Text>, request: Request, id: Str, wanted: Wanted) -> 
   })
 }
 
-data Preview is Json { stamp: Stamp }
+// `from` and `to` are the expected article's positions, and `before` and `after` are first pages.
+data SearchReport {
+  search: ShownSearch,
+  outcome: Outcome,
+  from: Int?,
+  to: Int?,
+  before: List<Text>,
+  after: List<Text>,
+}
+
+SearchReport is Json { writes_null = true }
+
+data Preview is Json {
+  stamp: Stamp,
+  can_release: Bool,
+  blockers: List<Blocker>,
+  searches: List<SearchReport>,
+}
 
 fn preview(caller: SignedIn<Text>, request: Request, id: Str) -> Preview {
   database.read(request, state => {
     access.permit_reading(state, caller)
-    Preview { stamp: error.found(state.stamp(id)) }
+    preview_of(state, error.found(state.stamp(id)))
   })
+}
+
+fn preview_of(state: State, stamp: Stamp) -> Preview {
+  proposed = state.proposed(stamp.draft)
+  var blockers = List<Blocker>(), reports = List<SearchReport>()
+  for (id, common) in state.searches.all().to_list() {
+    trial = Trial(state.published, proposed, common.query)
+    if trial.blocker(id, common) is some(blocker) { blockers.push(blocker) }
+    reports.push(SearchReport {
+      search: searches.shown(id, common),
+      outcome: trial.outcome(common),
+      from: trial.before.position(common.expected),
+      to: trial.after.position(common.expected),
+      before: trial.before.first_page(),
+      after: trial.after.first_page(),
+    })
+  }
+
+  Preview { stamp, can_release: blockers.is_empty(), blockers, searches: reports }
 }

@@ -18,6 +18,18 @@ pub data Sought { word: Text, terms: List<Term> }
 // `hits` has the best first.
 pub data Ranking { sought: List<Sought>, hits: List<Hit> }
 
+// Positions count from 1. Returns none if the search didn't find the article.
+pub fn Ranking.position(self, article: Str) -> Int? {
+  (try @hits.find_where(hit => hit.article == article)) + 1
+}
+
+// How many results are on a page, unless the client asks for another number.
+pub const page_size = 10
+
+pub fn Ranking.first_page(self) -> List<Text> {
+  @hits.first_items(page_size).map(hit => hit.article)
+}
+
 pub fn rank(collection: Collection, query: Query) -> Ranking {
   sought = query.words.map(word => look_up(collection, word))
   pins: Pins = collection.pins.get(query.key()) else []

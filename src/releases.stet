@@ -5,12 +5,14 @@ import server/http { Created, Reply, Request, Response, SignedIn }
 import server/verbs { Verbs }
 import ./access
 import ./changes { Target }
+import ./previews { long_rehearsal }
+import ./rehearsal { Blocker }
 import ./results { Paging }
 import ./state { database, Release, Stamp }
 
 pub fn add_routes(edit router: http.Router<Text>) {
   router.read("GET /releases", list)
-  router.write("POST /releases", release)
+  router.with(long_rehearsal, group => group.write("POST /releases", release))
 }
 
 data ShownRelease is Json {
@@ -37,16 +39,34 @@ fn list(caller: SignedIn<Text>, request: Request, paging: Paging) -> Releases {
   })
 }
 
+data Refusal is Json { error: Text, message: Text, blockers: List<Blocker> }
+
 // The body is the stamp of the preview that the editor read.
 fn release(caller: SignedIn<Text>, request: Request, stamp: Stamp) -> Response {
+  verdict = database.read(request, state => {
+    access.permit_preparing(state, caller, :editor)
+    rehearsal.judge(state, stamp)
+  })
+
+  // Even a refusal waits for the write, so that a retry of a release that went out gets its reply.
   database.write(request, caller, (state, tx) => {
     access.permit(state, tx, :editor)
-    if error.found(state.stamp(stamp.draft)) != stamp {
-      fail error.conflict("Something has changed since that preview.", "stale_preview")
+    match verdict {
+      :no_such_draft => fail error.not_found()
+      :stale => fail stale_preview()
+      :blocked(blockers) => {
+        message = "The draft can't be released."
+        http.json(409, json.encode(Refusal { error: "blocked", message, blockers }))
+      }
+      :approved(approval) => {
+        editor = tx.members.get(tx.user_id) else panic("a caller is a member")
+        saved = state.publish(approval, editor.name, tx.now) else fail stale_preview()
+        Created(shown(state.last_release, saved)).respond()
+      }
     }
-
-    editor = tx.members.get(tx.user_id) else panic("a caller is a member")
-    saved = state.publish(stamp.draft, editor.name, tx.now)
-    Created(shown(state.last_release, saved)).respond()
   })
+}
+
+fn stale_preview() -> error.Error {
+  error.conflict("Something has changed since that preview.", "stale_preview")
 }

@@ -2,15 +2,12 @@
 import json { Json }
 import server/http
 import ./collection { Collection }
-import ./ranking
+import ./ranking { page_size }
 import ./words { Query, QueryText }
-
-// How many results are on a page, unless the client asks for another number.
-pub const first_page = 10
 
 pub type PageSize = Int where 1 <= it <= 100
 
-pub data Wanted is http.Query { q: QueryText, offset: u32 = 0, limit: PageSize = first_page }
+pub data Wanted is http.Query { q: QueryText, offset: u32 = 0, limit: PageSize = page_size }
 
 // For the other lists. `from` is the `next` of the page before.
 pub data Paging is http.Query { from: Text = "", limit: PageSize = 50 }

@@ -4,7 +4,8 @@ import server/saved_state { Tx }
 import server/store
 import ./changes { apply_all, Change, Target }
 import ./collection { ArticleId, Collection, Title }
-import ./results { first_page }
+import ./ranking { page_size }
+import ./rehearsal { Approval }
 import ./words { QueryText }
 
 // No role includes another, so an editor can't lift the protection that blocks a release.
@@ -23,7 +24,7 @@ pub data Draft { name: Title, revision: Int = 0 }
 
 pub fn Draft.revised(self) -> Draft { Draft { ..self, revision: @revision + 1 } }
 
-pub type Top = Int where 1 <= it <= first_page
+pub type Top = Int where 1 <= it <= page_size
 
 // `expected` should be among the first `top` results.
 pub data CommonSearch { query: QueryText, expected: ArticleId, top: Top, is_protected: Bool }
@@ -84,9 +85,13 @@ pub fn State.proposed(self, draft: Str) -> Collection {
   collection
 }
 
-// Publishes the draft's changes, and removes the draft.
-pub fn State.publish(edit self, draft: Str, editor: Str, now: Moment) -> Release {
-  name = @drafts.get(draft)?.name else panic("only a draft that exists is released")
+// Publishes an approved draft's changes, and removes the draft. Returns none, and does nothing, if
+// anything that the approval rests on has changed since.
+pub fn State.publish(edit self, approval: Approval, editor: Str, now: Moment) -> Release? {
+  draft = approval.stamp.draft
+  if @stamp(draft) != some(approval.stamp) { return none }
+
+  name = @drafts.get(draft)?.name else panic("a draft that has a stamp exists")
   drafted = @changes_in(draft)
   apply_all(edit @published, drafted)
   @remove_draft(draft)

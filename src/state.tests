@@ -48,8 +48,24 @@ test "only a release changes what's published" {
   expect who_may(state => state.published.pins.put("tax", ["tax"])).is_empty()
 }
 
+fn approval_for(state: State) -> Approval {
+  stamp = state.stamp("d") else panic("the draft is missing")
+  :approved(approval) = rehearsal.judge(state, stamp) else panic("the draft is refused")
+  approval
+}
+
+test "an approval is no use once a search has been added" {
+  var state = sample_state()
+  approval = approval_for(state)
+  add_search(edit state, 1)
+  expect state.publish(approval, "Ed", Moment.epoch()) is none and state.last_release == 0
+}
+
 test "only an editor releases" {
-  expect who_may(state => { _ = state.publish("d", "Ed", Moment.epoch()) }) == ["editor"]
+  expect who_may(state => {
+    expect state.publish(approval_for(state), "Ed", Moment.epoch()) is not none
+  }) == ["editor"]
+
   expect who_may(state => state.last_release -= 1).is_empty()
 }
 
