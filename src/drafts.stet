@@ -7,7 +7,7 @@ import server/verbs { Verbs }
 import ./access
 import ./changes { Change, Kind, Target }
 import ./collection { Article, ArticleId, Body, Pins, Synonyms, Title }
-import ./state { database, Draft, max_changes, max_drafts }
+import ./state { database, Draft, Drafted, max_changes, max_drafts }
 import ./words { only_word, Query, QueryText }
 
 pub fn add_routes(edit router: http.Router<Text>) {
@@ -163,7 +163,7 @@ fn save_change(caller: SignedIn<Text>, request: Request, id: Str, change: Change
     }
 
     state.drafts.put(id, draft)
-    state.changes.put(change.target().key_in(id), change)
+    state.changes.put(change.target().key_in(id), Drafted { change, based_on: state.last_release })
     if state.changes.count_under(id) > max_changes {
       fail error.conflict("The draft has too many changes.", "too_many_changes")
     }

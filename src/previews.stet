@@ -54,7 +54,8 @@ fn preview(caller: SignedIn<Text>, request: Request, id: Str) -> Preview {
 
 fn preview_of(state: State, stamp: Stamp) -> Preview {
   proposed = state.proposed(stamp.draft)
-  var blockers = List<Blocker>(), reports = List<SearchReport>()
+  var blockers = rehearsal.draft_blockers(state, stamp.draft, proposed)
+  var reports = List<SearchReport>()
   for (id, common) in state.searches.all().to_list() {
     trial = Trial(state.published, proposed, common.query)
     if trial.blocker(id, common) is some(blocker) { blockers.push(blocker) }

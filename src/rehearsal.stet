@@ -1,8 +1,9 @@
 // Runs the common searches against a draft, and decides whether it may be released.
 import json { Json }
+import ./changes { Target }
 import ./collection { Collection }
 import ./ranking { Ranking }
-import ./state { CommonSearch, Stamp, State }
+import ./state { CommonSearch, max_articles, Stamp, State }
 import ./words { Query }
 
 // One search's results, in the published collection and in a proposed one.
@@ -30,17 +31,44 @@ fn is_answered(ranked: Ranking, search: CommonSearch) -> Bool {
 }
 
 // A reason to refuse a release.
-pub type Blocker = buried(Buried)
+pub type Blocker =
+  | buried(Buried)
+  | conflict(Target)       // Another release has changed it since the draft's change was saved.
+  | broken_pin(BrokenPin)  // The pinned article wouldn't exist.
+  | too_many_articles
+
 pub Blocker is Json { tag = :member("problem") }
 
 pub data Buried { search: Text, query: Text, expected: Text, top: Int, from: Int?, to: Int? }
 Buried is Json { writes_null = true }
+
+pub data BrokenPin { query: Text, article: Text }
 
 pub fn Trial.blocker(self, id: Str, search: CommonSearch) -> Blocker? {
   CommonSearch { query, expected, top, is_protected } = search
   if not is_protected or @outcome(search) is not :lost { return none }
   (from, to) = (@before.position(expected), @after.position(expected))
   :buried(Buried { search: id, query, expected, top, from, to })
+}
+
+// The blockers that don't come from a search.
+pub fn draft_blockers(state: State, draft: Str, proposed: Collection) -> List<Blocker> {
+  var blockers = List<Blocker>()
+  for row in state.changes.all().under(draft) {
+    target = row.value().change.target()
+    if state.last_release_of(target) > row.value().based_on { blockers.push(:conflict(target)) }
+  }
+
+  for (query, articles) in proposed.pins.all().to_list() {
+    for article in articles {
+      if not proposed.articles.has(article) {
+        blockers.push(:broken_pin(BrokenPin { query, article }))
+      }
+    }
+  }
+
+  if proposed.articles.size() > max_articles { blockers.push(:too_many_articles) }
+  blockers
 }
 
 // Only `judge` makes one of these, and nothing is published without one.
@@ -55,10 +83,11 @@ pub fn judge(state: State, stamp: Stamp) -> Verdict {
   if current != stamp { return :stale }
 
   proposed = state.proposed(stamp.draft)
-  blockers = state.searches.all().to_list().filter_map(((id, search)) => {
+  buried = state.searches.all().to_list().filter_map(((id, search)) => {
     if not search.is_protected { return none }
     Trial(state.published, proposed, search.query).blocker(id, search)
   })
 
+  blockers = draft_blockers(state, stamp.draft, proposed) + buried
   if blockers.is_empty() { :approved(Approval { stamp }) } else { :blocked(blockers) }
 }

@@ -1,5 +1,6 @@
 import tasks
 import server/scenarios
+import ./collection { Article }
 import ./scenes {
   common_search, draft_of, found, hire_ann, new_draft, protect, publish, stamp_of, try_release,
   with_server,
@@ -89,4 +90,47 @@ test "two drafts that are safe apart can't bury an answer by being released at o
     expect found("tax") == ["b m", "a m"][loser]
     expect try_release(ann, drafts[loser]).text_at("error") == "blocked"
   })
+}
+
+test "a draft doesn't overwrite a later release until a writer saves its change again" {
+  with_server(() => {
+    ann = hire_ann()
+    publish(ann, [("tax", "Tax", "first")])
+    slow = draft_of(ann, [("tax", "Tax", "slow"), ("fees", "Fees", "")])
+    publish(ann, [("tax", "Tax", "quick"), ("other", "Other", "")])
+
+    conflict = `[{"problem":"conflict","kind":"articles","name":"tax"}]`
+    expect ann.get("{slow}/preview").json_at("blockers") == conflict
+    _ = scenes.put_article(ann, slow, "fees", "Our fees")
+    expect try_release(ann, slow).json_at("blockers") == conflict
+
+    _ = scenes.put_article(ann, slow, "tax", "Tax", "quick and slow")
+    expect try_release(ann, slow).status() == 201
+  })
+}
+
+test "no release leaves a pin without its article" {
+  with_server(() => {
+    ann = hire_ann()
+    broken = `[{"problem":"broken_pin","query":"vat","article":"tax"}]`
+    draft = new_draft(ann)
+    _ = ann.put("{draft}/pins/vat", `{"articles":["tax"]}`)
+    expect try_release(ann, draft).json_at("blockers") == broken
+    _ = scenes.put_article(ann, draft, "tax", "Tax")
+    expect try_release(ann, draft).status() == 201
+
+    removal = new_draft(ann)
+    _ = ann.delete("{removal}/articles/tax")
+    expect try_release(ann, removal).json_at("blockers") == broken
+    _ = ann.put("{removal}/pins/vat", `{"articles":[]}`)
+    expect try_release(ann, removal).status() == 201
+  })
+}
+
+test "at most 2,000 articles are published" {
+  var proposed = Collection {}
+  for i in 0..2_000 { proposed.articles.put("a{i}", Article("Tax", "")) }
+  expect draft_blockers(State(), "d", proposed).is_empty()
+  proposed.articles.put("more", Article("Tax", ""))
+  expect draft_blockers(State(), "d", proposed) == [:too_many_articles]
 }

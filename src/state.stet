@@ -14,6 +14,7 @@ pub type Role = writer | lead | editor
 // The admin is known by this role in server/members, and gives out the roles above.
 pub const admin_role = 1
 
+pub const max_articles = 2_000  // that are published
 pub const max_drafts = 100
 pub const max_changes = 200  // in one draft
 pub const max_searches = 500
@@ -23,6 +24,9 @@ pub const max_search_words = 12  // in a common search, since a preview ranks th
 pub data Draft { name: Title, revision: Int = 0 }
 
 pub fn Draft.revised(self) -> Draft { Draft { ..self, revision: @revision + 1 } }
+
+// `based_on` is the number of the last release when the change was saved.
+pub data Drafted { change: Change, based_on: Int }
 
 pub type Top = Int where 1 <= it <= page_size
 
@@ -36,13 +40,16 @@ pub type State {
   pub readonly published: Collection = Collection {},
   pub readonly last_release: Int = 0,
   pub readonly releases: store.Table<Int, Release> = store.Table(),  // by number, from 1
+  changed_in: store.Table<(Text, Text), Int> = store.Table(),        // each target's last release
   pub drafts: store.Table<Text, Draft> = store.Table(),
-  pub changes: store.Table<(Text, Text, Text), Change> = store.Table(),  // by `Target.key_in`
+  pub changes: store.Table<(Text, Text, Text), Drafted> = store.Table(),  // by `Target.key_in`
   pub searches: store.Table<Text, CommonSearch> = store.Table(),
   pub searches_revision: Int = 0,
 }
 
 pub State is store.Tables
+
+pub fn State.new() -> State { State {} }
 
 pub const database = saved_state.Database<State>.new()
 
@@ -50,7 +57,14 @@ pub fn State.roles_of(self, member: Str) -> List<Role> { @roles.get(member) else
 
 pub fn State.has_role(self, member: Str, role: Role) -> Bool { @roles_of(member).has(role) }
 
-pub fn State.changes_in(self, draft: Str) -> List<Change> { @changes.all().under(draft).values() }
+pub fn State.changes_in(self, draft: Str) -> List<Change> {
+  @changes.all().under(draft).values().map(drafted => drafted.change)
+}
+
+// Returns 0 if no release has changed it.
+pub fn State.last_release_of(self, target: Target) -> Int {
+  @changed_in.get((target.kind.name, target.name)) else 0
+}
 
 pub fn State.remove_draft(edit self, draft: Str) {
   @drafts.remove(draft)
@@ -99,6 +113,10 @@ pub fn State.publish(edit self, approval: Approval, editor: Str, now: Moment) ->
   release = Release { name, editor, at: now, changed: drafted.map(change => change.target()) }
   @last_release += 1
   @releases.put(@last_release, release)
+  for target in release.changed {
+    @changed_in.put((target.kind.name, target.name), @last_release)
+  }
+
   release
 }
 
@@ -113,6 +131,7 @@ pub State is saved_state.Stored {
       published,
       last_release,
       releases,
+      changed_in,
       drafts,
       changes,
       searches,
@@ -149,7 +168,9 @@ pub State is saved_state.Stored {
         and searches.all_changes(before.searches, (_, _, _) => false))
     tx.guard_rule("an edit gives the common searches a new revision", is_list_revised)
 
-    only_by_release = is_release or published.is_unchanged(before.published)
+    only_by_release = is_release
+      or (published.is_unchanged(before.published)
+        and changed_in.all_changes(before.changed_in, (_, _, _) => false))
     tx.guard_rule("only a release changes what's published", only_by_release)
 
     by_editor =

@@ -30,7 +30,10 @@ test "only an admin changes roles" {
 
 fn draft_removal(edit state: State, revision: Int) {
   state.drafts.put("d", Draft { name: "Spring", revision })
-  state.changes.put(("d", "articles", "tax"), :remove_article("tax"))
+  state.changes.put(("d", "articles", "tax"), Drafted {
+    change: :remove_article("tax"),
+    based_on: 0,
+  })
 }
 
 test "only a writer changes a draft" {
@@ -46,6 +49,7 @@ test "only a release changes what's published" {
   expect who_may(state => state.published.articles.put("tax", Article("Tax", ""))).is_empty()
   expect who_may(state => state.published.synonyms.put("tax", ["vat"])).is_empty()
   expect who_may(state => state.published.pins.put("tax", ["tax"])).is_empty()
+  expect who_may(state => state.changed_in.put(("articles", "tax"), 1)).is_empty()
 }
 
 fn approval_for(state: State) -> Approval {
