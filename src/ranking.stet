@@ -23,6 +23,14 @@ pub fn Ranking.position(self, article: Str) -> Int? {
   (try @hits.find_where(hit => hit.article == article)) + 1
 }
 
+pub fn Ranking.pin_of(self, article: Str) -> Int? {
+  for hit in @hits {
+    if hit.pin is none or hit.article == article { return hit.pin }  // The pinned hits come first.
+  }
+
+  none
+}
+
 // How many results are on a page, unless the client asks for another number.
 pub const page_size = 10
 

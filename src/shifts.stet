@@ -1,0 +1,73 @@
+// How one article's points for each word of a search would change, and why.
+import ./collection { Collection }
+import ./ranking { Ranking, Sought }
+
+pub table Cause | text: Str {
+  added         | "it's new"
+  removed       | "it was removed"
+  edited        | "its text was edited"
+  synonyms      | "the word's synonyms changed"
+  rarity        | "the share of articles with the word changed"
+}
+
+// `synonym` is the word that earns the points, or used to, if that isn't the one that was typed.
+pub data WordShift { word: Text, before: Int, after: Int, cause: Cause, synonym: Text? }
+
+pub fn WordShift.gain(self) -> Int { @after - @before }
+
+// `words` has one for each word of the search.
+pub data Shift { article: Text, pin_before: Int?, pin_after: Int?, words: List<WordShift> }
+
+// A search's results, with the collection that they came from.
+pub data Side { collection: read Collection, ranked: read Ranking }
+
+pub fn Shift.new(before: Side, after: Side, article: Str) -> Shift {
+  Shift {
+    article,
+    pin_before: before.ranked.pin_of(article),
+    pin_after: after.ranked.pin_of(article),
+    words: List.filled_by(before.ranked.sought.size, at => word_shift(before, after, article, at)),
+  }
+}
+
+fn word_shift(before: Side, after: Side, article: Str, at: Int) -> WordShift {
+  (old_sought, new_sought) = (before.ranked.sought[at], after.ranked.sought[at])
+  was = earned(before.collection, article, old_sought)
+  now = earned(after.collection, article, new_sought)
+
+  // The new text under the old weights tells an edit's share of the change from the rest.
+  halfway = earned(after.collection, article, old_sought)
+  cause: Cause = if not before.collection.articles.has(article) {
+    :added
+  } else if not after.collection.articles.has(article) {
+    :removed
+  } else if (halfway.points - was.points).abs() > (now.points - halfway.points).abs() {
+    :edited
+  } else if now.needs_term_missing_from(old_sought) or halfway.needs_term_missing_from(new_sought) {
+    :synonyms
+  } else {
+    :rarity
+  }
+
+  word = new_sought.word
+  term = now.term else was.term
+  synonym = if term == some(word) { none } else { term }
+  WordShift { word, before: was.points, after: now.points, cause, synonym }
+}
+
+// An article's points for one word of a search, and the term that they're for.
+data Earned { points: Int = 0, term: Text? = none }
+
+fn earned(collection: Collection, id: Str, sought: Sought) -> Earned {
+  found = collection.articles.read(id, article => {
+    points = sought.points(article)
+    best = sought.terms.first_where(term => points > 0 and term.points(article) == points)
+    Earned { points, term: best?.word }
+  })
+
+  found else Earned {}
+}
+
+fn Earned.needs_term_missing_from(self, sought: Sought) -> Bool {
+  @term is some(word) and not sought.terms.any(term => term.word == word)
+}

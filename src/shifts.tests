@@ -1,0 +1,47 @@
+import ./collection { Article }
+import ./samples { collection_of }
+import ./words { Query }
+
+fn shift_of(article: Str, published: Collection, proposed: Collection) -> WordShift {
+  (was, now) = (ranking.rank(published, Query("tax")), ranking.rank(proposed, Query("tax")))
+  Shift(
+    Side { collection: published, ranked: was },
+    Side { collection: proposed, ranked: now },
+    article,
+  ).words[0]
+}
+
+fn sample() -> Collection {
+  collection_of([("tax", "Tax", ""), ("vat", "VAT", ""), ("x", "X", "")])
+}
+
+test "a new article gains its points, and makes the word count for less in the others" {
+  var proposed = sample()
+  proposed.articles.put("new", Article("Tax", ""))
+  added = shift_of("new", sample(), proposed)
+  expect added.cause is :added and added.before == 0 and added.after > 0
+  removed = shift_of("new", proposed, sample())
+  expect removed.cause is :removed and removed.gain() == -added.gain()
+  diluted = shift_of("tax", sample(), proposed)
+  expect diluted.cause is :rarity and diluted.gain() < 0
+}
+
+test "an edit is the cause if it does more than the word's rarity does" {
+  var proposed = sample()
+  proposed.articles.put("x", Article("X", "tax"))
+  proposed.articles.put("tax", Article("Tax", "typo"))
+  expect shift_of("x", sample(), proposed).cause is :edited
+  expect shift_of("x", proposed, sample()).cause is :edited
+  expect shift_of("tax", sample(), proposed).cause is :rarity
+}
+
+test "a synonym is named as it comes and as it goes" {
+  var proposed = sample()
+  proposed.synonyms.put("tax", ["vat"])
+  gained = shift_of("vat", sample(), proposed)
+  expect gained.cause is :synonyms and gained.synonym == "vat" and gained.gain() > 0
+  lost = shift_of("vat", proposed, sample())
+  expect lost.cause is :synonyms and lost.synonym == "vat" and lost.after == 0
+  same = shift_of("tax", sample(), proposed)
+  expect same.gain() == 0 and same.synonym is none
+}
