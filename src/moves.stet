@@ -1,7 +1,8 @@
 // Lists the articles that rise or fall in a search, each with its reasons.
 import json { Json }
+import ./ranking { Ranking }
 import ./reasons { own_reasons, Reason, reasons_against }
-import ./shifts { Shift, Side }
+import ./shifts { Shift }
 
 pub type Direction = rises | falls
 
@@ -21,8 +22,8 @@ pub Move is Json { writes_null = true }
 const max_reasons = 10
 
 // Covers the articles on either first page, and `watched` wherever it is.
-pub fn moves_between(before: Side, after: Side, watched: Str?) -> List<Move> {
-  var articles = Set.of(after.ranked.first_page() + before.ranked.first_page())
+pub fn moves_between(before: Ranking, after: Ranking, watched: Str?) -> List<Move> {
+  var articles = Set.of(after.first_page() + before.first_page())
   if watched is some(article) { articles.add(article) }
 
   (old_positions, new_positions) = (positions_in(before), positions_in(after))
@@ -37,11 +38,9 @@ pub fn moves_between(before: Side, after: Side, watched: Str?) -> List<Move> {
       (some(was), some(now)) => {
         // Its rivals are above it on one side and not on the other.
         rivals = if has_risen {
-          before.ranked.hits[..was - 1].filter(
-            hit => is_higher(now, new_positions.get(hit.article))
-          )
+          before.hits[..was - 1].filter(hit => is_higher(now, new_positions.get(hit.article)))
         } else {
-          after.ranked.hits[..now - 1].filter(hit => is_higher(was, old_positions.get(hit.article)))
+          after.hits[..now - 1].filter(hit => is_higher(was, old_positions.get(hit.article)))
         }
 
         rivals.first_items(max_reasons).flat_map(rival => {
@@ -65,9 +64,9 @@ pub fn moves_between(before: Side, after: Side, watched: Str?) -> List<Move> {
   moves
 }
 
-fn positions_in(side: Side) -> Map<Text, Int> {
+fn positions_in(ranked: Ranking) -> Map<Text, Int> {
   var positions = Map<Text, Int>()
-  for at, hit in side.ranked.hits { positions[hit.article] = at + 1 }
+  for at, hit in ranked.hits { positions[hit.article] = at + 1 }
   positions
 }
 

@@ -9,11 +9,7 @@ fn moves_for(
   watched: Str? = none,
 ) -> List<Move> {
   trial = Trial(published, proposed, query)
-  moves_between(
-    Side { collection: published, ranked: trial.before },
-    Side { collection: proposed, ranked: trial.after },
-    watched,
-  )
+  moves_between(trial.before, trial.after, watched)
 }
 
 fn summaries(query: Str, published: Collection, proposed: Collection) -> List<Text> {

@@ -4,13 +4,17 @@ import json { Json }
 import server/http { Request, SignedIn }
 import server/verbs { Verbs }
 import ./access
+import ./collection { ArticleId }
+import ./moves { Move, moves_between }
 import ./rehearsal { Blocker, Outcome, Trial }
 import ./results { Results, Wanted }
 import ./searches { ShownSearch }
 import ./state { database, Stamp, State }
+import ./words { QueryText }
 
 pub fn add_routes(edit router: http.Router<Text>) {
   router.read("GET /drafts/:id/search", search)
+  router.read("GET /drafts/:id/explain", explain)
   router.with(long_rehearsal, group => group.read("GET /drafts/:id/preview", preview))
 }
 
@@ -26,6 +30,25 @@ fn search(caller: SignedIn<Text>, request: Request, id: Str, wanted: Wanted) -> 
   })
 }
 
+// `article` is one to explain even if it's on neither first page.
+data Question is http.Query { q: QueryText, article: ArticleId? = none }
+data Explanation is Json { before: List<Text>, after: List<Text>, moves: List<Move> }
+
+// Explains any search, whether or not it's on the list.
+fn explain(caller: SignedIn<Text>, request: Request, id: Str, question: Question) -> Explanation {
+  database.read(request, state => {
+    access.permit_reading(state, caller)
+    if not state.drafts.has(id) { fail error.not_found() }
+    proposed = state.proposed(id)
+    Trial { before, after } = Trial(state.published, proposed, question.q)
+    Explanation {
+      before: before.first_page(),
+      after: after.first_page(),
+      moves: moves_between(before, after, question.article),
+    }
+  })
+}
+
 // `from` and `to` are the expected article's positions, and `before` and `after` are first pages.
 data SearchReport {
   search: ShownSearch,
@@ -34,6 +57,7 @@ data SearchReport {
   to: Int?,
   before: List<Text>,
   after: List<Text>,
+  moves: List<Move>,
 }
 
 SearchReport is Json { writes_null = true }
@@ -66,6 +90,7 @@ fn preview_of(state: State, stamp: Stamp) -> Preview {
       to: trial.after.position(common.expected),
       before: trial.before.first_page(),
       after: trial.after.first_page(),
+      moves: moves_between(trial.before, trial.after, common.expected),
     })
   }
 

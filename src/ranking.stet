@@ -16,7 +16,7 @@ pub data Term { word: Text, articles_with_word: Int, weight: Int }
 pub data Sought { word: Text, terms: List<Term> }
 
 // `hits` has the best first.
-pub data Ranking { sought: List<Sought>, hits: List<Hit> }
+pub data Ranking { collection: read Collection, sought: List<Sought>, hits: List<Hit> }
 
 // Positions count from 1. Returns none if the search didn't find the article.
 pub fn Ranking.position(self, article: Str) -> Int? {
@@ -39,6 +39,8 @@ pub fn Ranking.first_page(self) -> List<Text> {
 }
 
 pub fn rank(collection: Collection, query: Query) -> Ranking {
+  from collection
+
   sought = query.words.map(word => look_up(collection, word))
   pins: Pins = collection.pins.get(query.key()) else []
   var hits = List<Hit>()
@@ -49,7 +51,7 @@ pub fn rank(collection: Collection, query: Query) -> Ranking {
   }
 
   hits.sort_with(comes_before)
-  Ranking { sought, hits }
+  Ranking { collection, sought, hits }
 }
 
 // Ties go by id, which is the same in a preview as after its release. An order of arrival isn't.

@@ -18,20 +18,17 @@ pub fn WordShift.gain(self) -> Int { @after - @before }
 // `words` has one for each word of the search.
 pub data Shift { article: Text, pin_before: Int?, pin_after: Int?, words: List<WordShift> }
 
-// A search's results, with the collection that they came from.
-pub data Side { collection: read Collection, ranked: read Ranking }
-
-pub fn Shift.new(before: Side, after: Side, article: Str) -> Shift {
+pub fn Shift.new(before: Ranking, after: Ranking, article: Str) -> Shift {
   Shift {
     article,
-    pin_before: before.ranked.pin_of(article),
-    pin_after: after.ranked.pin_of(article),
-    words: List.filled_by(before.ranked.sought.size, at => word_shift(before, after, article, at)),
+    pin_before: before.pin_of(article),
+    pin_after: after.pin_of(article),
+    words: List.filled_by(before.sought.size, at => word_shift(before, after, article, at)),
   }
 }
 
-fn word_shift(before: Side, after: Side, article: Str, at: Int) -> WordShift {
-  (old_sought, new_sought) = (before.ranked.sought[at], after.ranked.sought[at])
+fn word_shift(before: Ranking, after: Ranking, article: Str, at: Int) -> WordShift {
+  (old_sought, new_sought) = (before.sought[at], after.sought[at])
   was = earned(before.collection, article, old_sought)
   now = earned(after.collection, article, new_sought)
 

@@ -4,11 +4,7 @@ import ./words { Query }
 
 fn shift_of(article: Str, published: Collection, proposed: Collection) -> WordShift {
   (was, now) = (ranking.rank(published, Query("tax")), ranking.rank(proposed, Query("tax")))
-  Shift(
-    Side { collection: published, ranked: was },
-    Side { collection: proposed, ranked: now },
-    article,
-  ).words[0]
+  Shift(was, now, article).words[0]
 }
 
 fn sample() -> Collection {
