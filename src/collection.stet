@@ -19,14 +19,21 @@ fn is_article_id(text: Str) -> Bool {
 pub data Mentions { in_title: u32 = 0, in_body: u32 = 0 }
 
 // An article's words are counted once, as it's drafted, and saved with it.
-pub data Article { title: Title, body: Body, word_count: Size, mentions: Map<Text, Mentions> }
+pub data Article {
+  title: Title,
+  body: Body,
+  title_words: List<Text>,
+  word_count: Size,
+  mentions: Map<Text, Mentions>,
+}
 
 pub fn Article.new(take title: Title, take body: Body) -> Article {
   (title_words, body_words) = (words_in(title), words_in(body))
   var mentions = Map<Text, Mentions>()
   for word in title_words { mentions.get_or_insert(word, Mentions {}).in_title += 1 }
   for word in body_words { mentions.get_or_insert(word, Mentions {}).in_body += 1 }
-  Article { title, body, word_count: title_words.size + body_words.size, mentions }
+  word_count = title_words.size + body_words.size
+  Article { title, body, title_words, word_count, mentions }
 }
 
 // The other words that a search for some word also finds.

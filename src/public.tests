@@ -36,3 +36,20 @@ test "results come in pages, and an article can be read" {
       == `{"article":"a21","title":"Tax","body":"Part 21"}`
   })
 }
+
+test "a title is suggested once it's released, and until its removal is" {
+  with_server(() => {
+    ann = hire_ann()
+    suggested = `[{"article":"merger","title":"Our merger"}]`
+    draft = new_draft(ann)
+    _ = put_article(ann, draft, "merger", "Our merger")
+    expect anonymous().get("/suggest?q=mer").json_at("suggestions") == "[]"
+    expect try_release(ann, draft).status() == 201
+
+    removal = new_draft(ann)
+    _ = ann.delete("{removal}/articles/merger")
+    expect anonymous().get("/suggest?q=mer").json_at("suggestions") == suggested
+    expect try_release(ann, removal).status() == 201
+    expect anonymous().get("/suggest?q=mer").json_at("suggestions") == "[]"
+  })
+}
