@@ -4,7 +4,7 @@ import ./collection { Article, ArticleId, Collection, Pins, Synonyms }
 
 // An empty list removes what was there.
 pub type Change =
-  | put_article(ArticleId, Article)
+  | put_article(ArticleId, Frozen<Article>)
   | remove_article(ArticleId)
   | set_synonyms(Text, Synonyms)
   | set_pins(Text, Pins)

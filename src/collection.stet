@@ -42,8 +42,9 @@ pub type Synonyms = List<Text> where it.size <= 5
 // The articles that come first for some search, in this order, whatever their words are.
 pub type Pins = List<ArticleId> where it.size <= 10, "must have at most 10 articles"
 
+// Articles are Frozen so that a search, which reads them all, doesn't copy them.
 pub data Collection {
-  articles: store.Table<Text, Article> = store.Table(),
+  articles: store.Table<Text, Frozen<Article>> = store.Table(),
   synonyms: store.Table<Text, Synonyms> = store.Table(),  // by the word that's searched for
   pins: store.Table<Text, Pins> = store.Table(),          // by `Query.key`
 }

@@ -104,7 +104,7 @@ fn put_article(
   article: ArticleId,
   new: NewArticle,
 ) -> Response {
-  save_change(caller, request, id, :put_article(article, Article(new.title, new.body)))
+  save_change(caller, request, id, :put_article(article, Frozen.of(Article(new.title, new.body))))
 }
 
 fn remove_article(

@@ -68,9 +68,12 @@ test "an article enters or leaves by its own words" {
 
 test "a watched article is explained below the first page too" {
   var published = collection_of([("z", "Tax", "")])
-  for i in 10..30 { published.articles.put("a{i}", Article("Tax", "")) }
+  for i in 10..30 {
+    published.articles.put("a{i}", Frozen.of(Article("Tax", "")))
+  }
+
   var proposed = copy published
-  proposed.articles.put("y", Article("Tax", ""))
+  proposed.articles.put("y", Frozen.of(Article("Tax", "")))
   expect moves_for("tax", published, proposed).is_empty()
   [move] = moves_for("tax", published, proposed, "z") else panic("there isn't one move")
   expect move.from == 21 and move.to == 22 and move.reasons is [:word(why)] and why.rival == "y"

@@ -59,7 +59,7 @@ test "a synonym goes one way, and only one step" {
 
 test "a rare synonym doesn't beat the word that was typed, and synonyms don't add up" {
   var help = collection_of([("a", "Repay credit", ""), ("b", "Repay x", ""), ("c", "Credit x", "")])
-  for id in ["x", "y", "z"] { help.articles.put(id, Article("Refund x", "")) }
+  for id in ["x", "y", "z"] { help.articles.put(id, Frozen.of(Article("Refund x", ""))) }
   help.synonyms.put("refund", ["repay", "credit"])
   expect order(help, "refund") == ["x", "y", "z", "a", "b", "c"]
   hits = rank(help, Query("refund")).hits

@@ -129,8 +129,8 @@ test "no release leaves a pin without its article" {
 
 test "at most 2,000 articles are published" {
   var proposed = Collection {}
-  for i in 0..2_000 { proposed.articles.put("a{i}", Article("Tax", "")) }
+  for i in 0..2_000 { proposed.articles.put("a{i}", Frozen.of(Article("Tax", ""))) }
   expect draft_blockers(State(), "d", proposed).is_empty()
-  proposed.articles.put("more", Article("Tax", ""))
+  proposed.articles.put("more", Frozen.of(Article("Tax", "")))
   expect draft_blockers(State(), "d", proposed) == [:too_many_articles]
 }

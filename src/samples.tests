@@ -6,7 +6,7 @@ import ./words { Query }
 // Each article is its id, its title and its body.
 pub fn collection_of(articles: [(Str, Str, Str)]) -> Collection {
   var made = Collection {}
-  for (id, title, body) in articles { made.articles.put(id, Article(title, body)) }
+  for (id, title, body) in articles { made.articles.put(id, Frozen.of(Article(title, body))) }
   made
 }
 

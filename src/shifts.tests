@@ -13,7 +13,7 @@ fn sample() -> Collection {
 
 test "a new article gains its points, and makes the word count for less in the others" {
   var proposed = sample()
-  proposed.articles.put("new", Article("Tax", ""))
+  proposed.articles.put("new", Frozen.of(Article("Tax", "")))
   added = shift_of("new", sample(), proposed)
   expect added.cause is :added and added.before == 0 and added.after > 0
   removed = shift_of("new", proposed, sample())
@@ -24,8 +24,8 @@ test "a new article gains its points, and makes the word count for less in the o
 
 test "an edit is the cause if it does more than the word's rarity does" {
   var proposed = sample()
-  proposed.articles.put("x", Article("X", "tax"))
-  proposed.articles.put("tax", Article("Tax", "typo"))
+  proposed.articles.put("x", Frozen.of(Article("X", "tax")))
+  proposed.articles.put("tax", Frozen.of(Article("Tax", "typo")))
   expect shift_of("x", sample(), proposed).cause is :edited
   expect shift_of("x", proposed, sample()).cause is :edited
   expect shift_of("tax", sample(), proposed).cause is :rarity

@@ -46,7 +46,8 @@ test "an edit gives its draft a new revision" {
 }
 
 test "only a release changes what's published" {
-  expect who_may(state => state.published.articles.put("tax", Article("Tax", ""))).is_empty()
+  expect who_may(state => state.published.articles.put("tax", Frozen.of(Article("Tax", ""))))
+    .is_empty()
   expect who_may(state => state.published.synonyms.put("tax", ["vat"])).is_empty()
   expect who_may(state => state.published.pins.put("tax", ["tax"])).is_empty()
   expect who_may(state => state.changed_in.put(("articles", "tax"), 1)).is_empty()

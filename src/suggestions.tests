@@ -15,6 +15,6 @@ test "only the last word may be unfinished, and only titles count" {
 
 test "there are at most ten, and ties go by id" {
   var help = Collection {}
-  for i in reverse 10..30 { help.articles.put("a{i}", Article("Tax", "")) }
+  for i in reverse 10..30 { help.articles.put("a{i}", Frozen.of(Article("Tax", ""))) }
   expect ids(help, "t") == List.filled_by(10, i => Text("a{i + 10}"))
 }
