@@ -51,6 +51,8 @@ pub data Collection {
 
 pub Collection is store.Tables
 
+pub fn Collection.synonyms_of(self, word: Str) -> Synonyms { @synonyms.get(word) else [] }
+
 pub fn Collection.is_unchanged(self, before: Collection) -> Bool {
   // A new table won't compile until it's listed here.
   Collection { articles, synonyms, pins } = self

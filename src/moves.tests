@@ -1,5 +1,5 @@
 import ./collection { Article, Collection }
-import ./rehearsal { Trial }
+import ./rehearsal { Stage }
 import ./samples { collection_of }
 
 fn moves_for(
@@ -8,7 +8,8 @@ fn moves_for(
   proposed: Collection,
   watched: Str? = none,
 ) -> List<Move> {
-  trial = Trial(published, proposed, query)
+  stage = Stage(published, proposed, [query])
+  trial = stage.trial(query)
   moves_between(trial.before, trial.after, watched)
 }
 

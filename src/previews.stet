@@ -6,7 +6,7 @@ import server/verbs { Verbs }
 import ./access
 import ./collection { ArticleId }
 import ./moves { Move, moves_between }
-import ./rehearsal { Blocker, Outcome, Trial }
+import ./rehearsal { Blocker, Outcome, Stage, Trial }
 import ./results { Results, Wanted }
 import ./searches { ShownSearch }
 import ./state { database, Stamp, State }
@@ -40,7 +40,8 @@ fn explain(caller: SignedIn<Text>, request: Request, id: Str, question: Question
     access.permit_reading(state, caller)
     if not state.drafts.has(id) { fail error.not_found() }
     proposed = state.proposed(id)
-    Trial { before, after } = Trial(state.published, proposed, question.q)
+    stage = Stage(state.published, proposed, [question.q])
+    Trial { before, after } = stage.trial(question.q)
     Explanation {
       before: before.first_page(),
       after: after.first_page(),
@@ -80,8 +81,10 @@ fn preview_of(state: State, stamp: Stamp) -> Preview {
   proposed = state.proposed(stamp.draft)
   var blockers = rehearsal.draft_blockers(state, stamp.draft, proposed)
   var reports = List<SearchReport>()
-  for (id, common) in state.searches.all().to_list() {
-    trial = Trial(state.published, proposed, common.query)
+  listed = state.searches.all().to_list()
+  stage = Stage(state.published, proposed, listed.map(((_, common)) => common.query[..]))
+  for (id, common) in listed {
+    trial = stage.trial(common.query)
     if trial.blocker(id, common) is some(blocker) { blockers.push(blocker) }
     reports.push(SearchReport {
       search: searches.shown(id, common),

@@ -1,16 +1,17 @@
 // Ranks a collection's articles for a search. Customers' searches and previews both come through
-// `rank`, which is given nothing but the collection and the words.
+// `rank`, which is given nothing but one collection's index and the words.
 //
 // The score is BM25, in whole points for each word, so that ties are exact and a score is exactly
 // the sum of the parts that a preview shows.
 import ./collection { Article, Collection, Mentions, Pins }
+import ./index { Index, Posting }
 import ./words { Query }
 
 // An article that a search found. If it's pinned, `pin` is its place among the pins, from 0.
 pub data Hit { article: Text, pin: Int?, score: Int }
 
 // A word to look for, and how much it counts in this collection.
-pub data Term { word: Text, articles_with_word: Int, weight: Int }
+pub data Term { word: Text, weight: Int }
 
 // One word of a search. `terms` has the word itself, and then its synonyms.
 pub data Sought { word: Text, terms: List<Term> }
@@ -38,20 +39,38 @@ pub fn Ranking.first_page(self) -> List<Text> {
   @hits.first_items(page_size).map(hit => hit.article)
 }
 
-pub fn rank(collection: Collection, query: Query) -> Ranking {
-  from collection
+// The index has to have been made for this query, though it may be for others too.
+pub fn rank(index: Index, query: Query) -> Ranking {
+  from index
 
-  sought = query.words.map(word => look_up(collection, word))
-  pins: Pins = collection.pins.get(query.key()) else []
+  sought = query.words.map(word => look_up(index, word))
+  scores = scores_for(index, sought)
+  pins: Pins = index.collection.pins.get(query.key()) else []
   var hits = List<Hit>()
-  for row in collection.articles.all() {
-    score = sought.sum(word => word.points(row.value()))
-    pin = pins.find_where(pinned => pinned == row.key())
-    if score > 0 or pin is not none { hits.push(Hit { article: row.key(), pin, score }) }
+  for at, (article, _) in index.articles {
+    pin = pins.find_where(pinned => pinned == article)
+    if scores[at] > 0 or pin is not none { hits.push(Hit { article, pin, score: scores[at] }) }
   }
 
   hits.sort_with(comes_before)
-  Ranking { collection, sought, hits }
+  Ranking { collection: index.collection, sought, hits }
+}
+
+// For each article, this is the sum of `Sought.points` over the words.
+fn scores_for(index: Index, sought: [Sought]) -> List<Int> {
+  var scores = List.filled(index.articles.size, 0)
+  for word in sought {
+    var best = List.filled(index.articles.size, 0)
+    for term in word.terms {
+      for Posting { article, mentions, length } in index.postings_of(term.word) {
+        best[article] = max(best[article], points_for(term.weight, mentions, length))
+      }
+    }
+
+    for at, points in best { scores[at] += points }
+  }
+
+  scores
 }
 
 // Ties go by id, which is the same in a preview as after its release. An order of arrival isn't.
@@ -65,25 +84,20 @@ pub fn is_pinned_above(pin: Int?, other: Int?) -> Bool {
   place < (other else return true)
 }
 
-fn look_up(collection: Collection, word: Str) -> Sought {
-  typed = weigh(collection, word)
+fn look_up(index: Index, word: Str) -> Sought {
+  typed = weigh(index, word)
   var terms: List<Term> = [typed]
-  for synonym in collection.synonyms.get(word) else [] {
+  for synonym in index.collection.synonyms_of(word) {
     // However rare a synonym is, it counts for at most half of the word that was typed.
-    term = weigh(collection, synonym)
+    term = weigh(index, synonym)
     terms.push(Term { ..term, weight: min(term.weight, typed.weight).ceil_div(2) })
   }
 
   Sought { word, terms }
 }
 
-fn weigh(collection: Collection, word: Str) -> Term {
-  var articles_with_word = 0
-  for row in collection.articles.all() {
-    if row.value().mentions.has(word) { articles_with_word += 1 }
-  }
-
-  Term { word, articles_with_word, weight: rarity(articles_with_word, collection.articles.size()) }
+fn weigh(index: Index, word: Str) -> Term {
+  Term { word, weight: rarity(index.postings_of(word).size, index.articles.size) }
 }
 
 // This is at least 1, even for a word that's in every article.

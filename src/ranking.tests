@@ -1,4 +1,4 @@
-import ./samples { collection_of, order }
+import ./samples { collection_of, hits_in, order }
 
 test "a search finds the articles that have any of its words" {
   help = collection_of([("a", "Refunds", "Money back"), ("b", "Delivery", ""), ("c", "Tax", "")])
@@ -39,10 +39,10 @@ test "ties go by id, whichever article came first" {
 test "the points are BM25's, worked out by hand" {
   // The rarity is 1000 ln(3 / 1.5), or 694. One mention at the usual length gets just that.
   help = collection_of([("a", "A", "tax" + " x".repeat(198)), ("b", "B", "")])
-  expect rank(help, Query("tax")).hits[0].score == 694
+  expect hits_in(help, "tax")[0].score == 694
 
   // 694 * 5 * 2.2 / (5 + 1.2 * (0.25 + 0.75 / 200)) is 1439.2.
-  expect rank(help, Query("b")).hits[0].score == 1440
+  expect hits_in(help, "b")[0].score == 1440
 }
 
 test "the weakest mention still finds its article" {
@@ -62,7 +62,7 @@ test "a rare synonym doesn't beat the word that was typed, and synonyms don't ad
   for id in ["x", "y", "z"] { help.articles.put(id, Frozen.of(Article("Refund x", ""))) }
   help.synonyms.put("refund", ["repay", "credit"])
   expect order(help, "refund") == ["x", "y", "z", "a", "b", "c"]
-  hits = rank(help, Query("refund")).hits
+  hits = hits_in(help, "refund")
   expect hits[3].score == hits[5].score
 }
 

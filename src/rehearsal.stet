@@ -2,6 +2,7 @@
 import json { Json }
 import ./changes { Target }
 import ./collection { Collection }
+import ./index { Index }
 import ./ranking { Ranking }
 import ./state { CommonSearch, max_articles, Stamp, State }
 import ./words { Query }
@@ -9,9 +10,21 @@ import ./words { Query }
 // One search's results, in the published collection and in a proposed one.
 pub data Trial { before: Ranking, after: Ranking }
 
-pub fn Trial.new(published: Collection, proposed: Collection, text: Str) -> Trial {
+// Both collections, indexed once for all the searches that will be tried.
+pub data Stage { published: Index, proposed: Index }
+
+pub fn Stage.new(published: Collection, proposed: Collection, searches: [Str]) -> Stage {
+  from published, proposed
+
+  queries = searches.map(text => Query(text))
+  Stage { published: Index(published, queries), proposed: Index(proposed, queries) }
+}
+
+pub fn Stage.trial(self, text: Str) -> Trial {
+  from self
+
   query = Query(text)
-  Trial { before: ranking.rank(published, query), after: ranking.rank(proposed, query) }
+  Trial { before: ranking.rank(@published, query), after: ranking.rank(@proposed, query) }
 }
 
 // What becomes of an expected article's place in its top positions.
@@ -83,11 +96,9 @@ pub fn judge(state: State, stamp: Stamp) -> Verdict {
   if current != stamp { return :stale }
 
   proposed = state.proposed(stamp.draft)
-  buried = state.searches.all().to_list().filter_map(((id, search)) => {
-    if not search.is_protected { return none }
-    Trial(state.published, proposed, search.query).blocker(id, search)
-  })
-
+  protected = state.searches.all().to_list().filter(((_, search)) => search.is_protected)
+  stage = Stage(state.published, proposed, protected.map(((_, search)) => search.query[..]))
+  buried = protected.filter_map(((id, search)) => stage.trial(search.query).blocker(id, search))
   blockers = draft_blockers(state, stamp.draft, proposed) + buried
   if blockers.is_empty() { :approved(Approval { stamp }) } else { :blocked(blockers) }
 }

@@ -2,6 +2,7 @@
 import json { Json }
 import server/http
 import ./collection { Collection }
+import ./index { Index }
 import ./ranking { page_size }
 import ./words { Query, QueryText }
 
@@ -17,7 +18,9 @@ pub data Result is Json { position: Int, article: Text, title: Text, pinned: Boo
 pub data Results is Json { total: Int, results: List<Result> }
 
 pub fn search(collection: Collection, wanted: Wanted) -> Results {
-  ranked = ranking.rank(collection, Query(wanted.q))
+  query = Query(wanted.q)
+  indexed = Index(collection, [query])
+  ranked = ranking.rank(indexed, query)
   var results = List<Result>()
   for at in Int(wanted.offset)..min(Int(wanted.offset) + wanted.limit, ranked.hits.size) {
     hit = ranked.hits[at]

@@ -1,6 +1,7 @@
 // Helpers for the tests that need a collection but no server.
 import ./collection { Article, Collection }
-import ./ranking
+import ./index { Index }
+import ./ranking { Hit }
 import ./words { Query }
 
 // Each article is its id, its title and its body.
@@ -10,6 +11,12 @@ pub fn collection_of(articles: [(Str, Str, Str)]) -> Collection {
   made
 }
 
-pub fn order(collection: Collection, query: Str) -> List<Text> {
-  ranking.rank(collection, Query(query)).hits.map(hit => hit.article)
+pub fn hits_in(collection: Collection, text: Str) -> List<Hit> {
+  query = Query(text)
+  indexed = Index(collection, [query])
+  ranking.rank(indexed, query).hits
+}
+
+pub fn order(collection: Collection, text: Str) -> List<Text> {
+  hits_in(collection, text).map(hit => hit.article)
 }

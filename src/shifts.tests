@@ -1,10 +1,11 @@
 import ./collection { Article }
+import ./rehearsal { Stage }
 import ./samples { collection_of }
-import ./words { Query }
 
 fn shift_of(article: Str, published: Collection, proposed: Collection) -> WordShift {
-  (was, now) = (ranking.rank(published, Query("tax")), ranking.rank(proposed, Query("tax")))
-  Shift(was, now, article).words[0]
+  stage = Stage(published, proposed, ["tax"])
+  trial = stage.trial("tax")
+  Shift(trial.before, trial.after, article).words[0]
 }
 
 fn sample() -> Collection {
