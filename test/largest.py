@@ -1,0 +1,126 @@
+#!/usr/bin/env python3
+# Runs the built server at its limits: 2,000 articles of 20,000 bytes, 500 protected searches of 12
+# words that have 5 synonyms each, and a draft of 200 changes. Then it kills the server, and checks
+# that customers get the previewed results. PROGRAM, PORT and URL say what to run, and where.
+import http.client, itertools, json, os, random, signal, subprocess, time
+from concurrent.futures import ThreadPoolExecutor
+
+PASSWORD = "a long test password"
+rng = random.Random(1)
+vocabulary = [f"w{n}" for n in range(20_000)]
+frequencies = list(itertools.accumulate(1 / (n + 10) for n in range(20_000)))
+common_words = vocabulary[:300]
+token = None
+
+
+def start():
+    env = dict(os.environ, ADMIN_NAME="admin", ADMIN_PASSWORD=PASSWORD)
+    child = subprocess.Popen([os.environ["PROGRAM"]], env=env, stdout=subprocess.PIPE)
+    assert child.stdout.readline(), "the server didn't start"
+    return child
+
+
+def call(method, path, body=None, status=200):
+    connection = http.client.HTTPConnection("127.0.0.1", int(os.environ["PORT"]), timeout=150)
+    headers = {"Content-Type": "application/json"}
+    if token:
+        headers["Authorization"] = f"Bearer {token}"
+    connection.request(method, path, None if body is None else json.dumps(body), headers)
+    response = connection.getresponse()
+    reply = response.read()
+    connection.close()
+    assert response.status == status, (method, path, response.status, reply[:500])
+    return json.loads(reply) if reply else None
+
+
+def timed(name, action):
+    began = time.monotonic()
+    result = action()
+    print(f"{name}: {time.monotonic() - began:.3f} s", flush=True)
+    return result
+
+
+def new_draft():
+    return "/drafts/" + call("POST", "/drafts", {"name": "Large"}, 201)["id"]
+
+
+def draft_articles(numbers):
+    draft = new_draft()
+    articles = {
+        f"{draft}/articles/a{n}": {
+            "title": " ".join(rng.choices(vocabulary, cum_weights=frequencies, k=60))[:200],
+            "body": " ".join(rng.choices(vocabulary, cum_weights=frequencies, k=7_000))[:20_000],
+        }
+        for n in numbers
+    }
+    with ThreadPoolExecutor(8) as pool:
+        list(pool.map(lambda item: call("PUT", *item), articles.items()))
+    return draft
+
+
+def release(draft):
+    call("POST", "/releases", call("GET", f"{draft}/preview")["stamp"], 201)
+
+
+def protect_best_answer(query):
+    best = call("GET", f"/search?q={query}")["results"][0]["article"]
+    call("POST", "/searches", {"query": query, "expected": best, "top": 10, "protected": True}, 201)
+
+
+def fill():
+    for first in range(0, 2_000, 200):
+        release(draft_articles(range(first, first + 200)))
+    queries = ["+".join(rng.sample(common_words, 12)) for _ in range(500)]
+    for words in (common_words[:200], common_words[200:]):
+        draft = new_draft()
+        for word in words:
+            call("PUT", f"{draft}/synonyms/{word}", {"also": rng.sample(common_words, 5)})
+        release(draft)
+    with ThreadPoolExecutor(4) as pool:
+        list(pool.map(protect_best_answer, queries))
+
+
+server = start()
+try:
+    admin = call("POST", "/login", {"name": "admin", "password": PASSWORD})
+    token = admin["token"]
+    call("PUT", f"/staff/{admin['id']}/roles", {"roles": ["writer", "lead", "editor"]})
+    timed("fill", fill)
+
+    longest = "q=" + "+".join(common_words)[:200] + "&limit=100"
+    timed("usual search", lambda: call("GET", "/search?q=w3+w500+w9000"))
+    timed("longest search", lambda: call("GET", f"/search?{longest}"))
+    assert len(timed("suggest", lambda: call("GET", "/suggest?q=w"))["suggestions"]) == 10
+
+    draft = draft_articles(range(200))
+    assert len(timed("show draft", lambda: call("GET", draft))["changes"]) == 200
+    assert timed("explain", lambda: call("GET", f"{draft}/explain?{longest}&article=a0"))["moves"]
+
+    # Customers are served while the preview is worked out.
+    with ThreadPoolExecutor(1) as pool:
+        pending = pool.submit(timed, "preview", lambda: call("GET", f"{draft}/preview"))
+        while not pending.done():
+            assert call("GET", "/search?q=w3")["total"] > 0
+            time.sleep(0.1)
+    preview = pending.result()
+    refusal = timed("refusal", lambda: call("POST", "/releases", preview["stamp"], 409))
+    assert refusal["blockers"] == preview["blockers"] != []
+
+    for blocker in refusal["blockers"]:
+        call("DELETE", f"/searches/{blocker['search']}", status=204)
+    stamp = call("GET", f"{draft}/preview")["stamp"]
+    previewed = call("GET", f"{draft}/search?{longest}")
+    timed("release", lambda: call("POST", "/releases", stamp, 201))
+
+    server.kill()
+    server.wait()
+    server = timed("restart", start)
+    assert call("GET", f"/search?{longest}") == previewed
+    for report in preview["searches"][::5]:
+        results = call("GET", f"/search?q={report['search']['query']}")["results"]
+        assert [result["article"] for result in results] == report["after"]
+
+    server.send_signal(signal.SIGTERM)
+    assert server.wait(30) == 0
+finally:
+    server.kill()
