@@ -1,4 +1,5 @@
-import ./collection { Article, Collection }
+import ./collection { Article, ArticleId, Collection }
+import ./model { Edit, Id, Model, spelled, Word, words_of }
 import ./rehearsal { Stage }
 import ./samples { collection_of }
 
@@ -78,4 +79,78 @@ test "a watched article is explained below the first page too" {
   expect moves_for("tax", published, proposed).is_empty()
   [move] = moves_for("tax", published, proposed, "z") else panic("there isn't one move")
   expect move.from == 21 and move.to == 22 and move.reasons is [:word(why)] and why.rival == "y"
+}
+
+fn collection_for(model: Model) -> Collection {
+  var made = Collection {}
+  for id, page in model.pages {
+    made.articles.put(id.name, Frozen.of(Article(page.title.name, spelled(page.body))))
+  }
+
+  for word, also in model.synonyms { made.synonyms.put(word.name, also.map(it => Text(it.name))) }
+  for search, ids in model.pins {
+    made.pins.put(spelled(words_of(search)), ids.map(id => ArticleId(id.name)))
+  }
+
+  made
+}
+
+fn id_named(name: Str) -> Id { Id.from_name(name) else panic("there's no such article") }
+
+test "every move is listed, and its reasons are true" (earlier: List<Edit>, drafted: List<Edit>) {
+  was = Model {}.after(earlier)
+  now = was.after(drafted)
+  (published, proposed) = (collection_for(was), collection_for(now))
+  queries = List.filled_by(7, i => spelled(words_of(i + 1)))
+  stage = Stage(published, proposed, queries.map(query => query[..]))
+  for search in 1..=7 {
+    trial = stage.trial(queries[search - 1])
+    expect trial.after.hits.map(hit => (id_named(hit.article), hit.score))
+      == now.order(search).map(id => (id, now.score(id, search)))
+
+    moves = moves_between(trial.before, trial.after, none)
+    expect moves.size == Id.all.count(id => was.position(id, search) != now.position(id, search))
+    for move in moves {
+      id = id_named(move.article)
+      expect move.from == was.position(id, search) and move.to == now.position(id, search)
+      expect (move.direction is :rises) == ((move.to else 99) < (move.from else 99))
+      expect not move.reasons.is_empty()
+      for reason in move.reasons { expect_true(reason, move, was, now, search) }
+    }
+  }
+}
+
+fn expect_true(reason: Reason, move: Move, was: Model, now: Model, search: Int) {
+  sign = if move.direction is :rises { 1 } else { -1 }
+  rival = match reason {
+    :pin(why) => {
+      pinned = id_named(why.article)
+      expect why.from != why.to
+      expect why.from == pin_in(was, pinned, search) and why.to == pin_in(now, pinned, search)
+      why.rival
+    }
+    :word(why) => {
+      word = Word.from_name(why.word) else panic("there's no such word")
+      (own, other) = (why.change?.points else 0, why.rival_change?.points else 0)
+      expect own
+        == now.points(id_named(move.article), word) - was.points(id_named(move.article), word)
+      if why.rival is some(name) {
+        expect other == now.points(id_named(name), word) - was.points(id_named(name), word)
+      }
+
+      expect sign * (own - other) > 0
+      why.rival
+    }
+  }
+
+  expect (rival is none) == (move.from is none or move.to is none)
+  if rival is some(name) {
+    expect sign * ((move.from else 99) - (was.position(id_named(name), search) else 99)) > 0
+    expect sign * ((move.to else 99) - (now.position(id_named(name), search) else 99)) < 0
+  }
+}
+
+fn pin_in(model: Model, id: Id, search: Int) -> Int? {
+  if not model.pages.has(id) { return none }
+  (try (try model.pins.get(search)).find(id)) + 1
 }

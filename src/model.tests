@@ -1,0 +1,88 @@
+// A slow, plain help center, written from README.md. It calls none of the server's code, and its
+// words and ids are few, so that generated articles often compete and tie.
+pub type Word = fee | form | tax
+pub type Id = a | b | c | d
+
+pub type FewWords = List<Word> where it.size <= 4
+pub type FewIds = List<Id> where it.size <= 2
+
+pub data Page { title: Word, body: FewWords }
+
+// A search is a set of words, so its number has a bit for each.
+pub type Search = Int where 1 <= it <= 7
+
+pub type Edit = write(Id, Page) | remove(Id) | synonyms(Word, FewWords) | pins(Search, FewIds)
+
+pub data Model {
+  pages: Map<Id, Page> = Map(),
+  synonyms: Map<Word, FewWords> = Map(),
+  pins: Map<Int, FewIds> = Map(),
+}
+
+pub fn words_of(search: Int) -> List<Word> {
+  Word.all.filter(word => ((search >> Int(word)) & 1) == 1)
+}
+
+pub fn spelled(words: [Word]) -> Text { words.map(word => word.name).join(" ") }
+
+pub fn Model.after(self, edits: [Edit]) -> Model {
+  var model = copy self
+  for change in edits {
+    match change {
+      :write(id, page) => model.pages[id] = page
+      :remove(id) => _ = model.pages.swap_remove(id)
+      :synonyms(word, also) => model.synonyms[word] = also
+      :pins(search, ids) => model.pins[search] = ids
+    }
+  }
+
+  model
+}
+
+fn Model.weight(self, word: Word) -> Int {
+  having = @pages.count((_, page) => page.title == word or page.body.has(word))
+  (1000.0 * (F64(@pages.size + 1) / (F64(having) + 0.5)).ln()).ceil().to_int()
+    else panic("too large")
+}
+
+fn bm25(page: Page, word: Word, weight: Int) -> Int {
+  n = page.body.count(it => it == word) + if page.title == word { 5 } else { 0 }
+
+  // Both sides are multiplied by 2,000.
+  (weight * n * 4400).ceil_div(2000 * n + 600 + 9 * (1 + page.body.size))
+}
+
+pub fn Model.points(self, id: Id, word: Word) -> Int {
+  page = @pages.get(id) else return 0
+  var best = bm25(page, word, @weight(word))
+  for synonym in @synonyms.get(word) else [] {
+    best = max(best, bm25(page, synonym, (min(@weight(synonym), @weight(word)) + 1) / 2))
+  }
+
+  best
+}
+
+pub fn Model.score(self, id: Id, search: Int) -> Int {
+  words_of(search).sum(word => @points(id, word))
+}
+
+pub fn Model.order(self, search: Int) -> List<Id> {
+  var order = List<Id>()
+  for id in @pins.get(search) else [] {
+    if @pages.has(id) { order.push_unique(id) }
+  }
+
+  for id in Id.all.sorted_by(it => (-@score(it, search), it.name)) {
+    if @score(id, search) > 0 { order.push_unique(id) }
+  }
+
+  order
+}
+
+pub fn Model.position(self, id: Id, search: Int) -> Int? {
+  @order(search).find(id).map(at => at + 1)
+}
+
+pub fn Model.has_broken_pin(self) -> Bool {
+  @pins.any((_, ids) => ids.any(id => not @pages.has(id)))
+}
