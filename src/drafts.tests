@@ -78,3 +78,12 @@ test "there are at most 100 drafts, of 200 changes each" {
     expect scenes.put_article(ann, draft, "a0", "Edited").int_at("revision") == 201
   })
 }
+
+test "the longest name that fits in a path is just not found" {
+  with_server(() => {
+    (ann, long) = (hire_ann(), "x".repeat(4_000))
+    expect ann.delete("{new_draft(ann)}/changes/pins/{long}").status() == 404
+    expect ann.get("/drafts/{long}").status() == 404
+      and ann.delete("/drafts/{long}").status() == 404
+  })
+}

@@ -1,8 +1,14 @@
 // Tests of the whole server, with generated requests.
 import json
+import server/access_test { Customer }
+import server/request_search
 import server/scenarios { anonymous, kill, start, TestClient }
+import server/two_worlds
 import ./model { Edit, Id, Model, Search, spelled, words_of }
-import ./scenes { found, hire_ann, new_draft, protect, put_article, try_release, with_server }
+import ./scenes {
+  draft_of, found, hire, hire_ann, logged_in, new_draft, protect, publish, put_article, try_release,
+  with_server,
+}
 
 with scenarios
 
@@ -76,4 +82,71 @@ fn expect_published(model: Model) {
   for search in 1..=7 {
     expect found(spelled(words_of(search))) == model.order(search).map(id => id.name).join(" ")
   }
+}
+
+// This runs in two worlds, with the draft in only one, and fails if any reply to an outsider
+// differs.
+test "customers can't tell that there's a draft" {
+  set_time_limit(5m)
+  two_worlds.run(with_server, worlds => {
+    (ann, nobody) = (hire_ann(), hire("nobody", []))
+    publish(ann, [("fees", "Fees", "tax"), ("tax", "Tax form", "")])
+    _ = worlds.secretly(owner: ann, outsiders: [anonymous(), nobody], () => {
+      draft = draft_of(ann, [("merger", "Tax merger", "fees"), ("fees", "Form", "")])
+      _ = ann.delete("{draft}/articles/tax")
+      _ = ann.put("{draft}/synonyms/levy", `{"also":["tax"]}`)
+      _ = ann.put("{draft}/pins/tax", `{"articles":["fees"]}`)
+      ann.get("{draft}/preview")
+    })
+
+    for route in ["search", "suggest"] {
+      worlds.also_get(
+        ["tax", "fees+form", "merger", "mer", "levy"].map(query => "/{route}?q={query}")
+      )
+    }
+  })
+}
+
+// All staff work on the one help center, so each "customer" here is a team that shares it.
+fn set_up_team(name: Str) -> Customer {
+  (writer, lead) = (hire("{name}-writer", ["writer"]), hire("{name}-lead", ["lead"]))
+  (editor, nobody) = (hire("{name}-editor", ["editor"]), hire("{name}-nobody", []))
+  first = draft_of(writer, [("tax", "Tax", name), ("fees", "Fees", name)])
+  _ = writer.put("{first}/synonyms/vat", `{"also":["tax"]}`)
+  _ = writer.put("{first}/pins/fees", `{"articles":["fees"]}`)
+  expect try_release(editor, first).status() == 201
+  _ = protect(lead, "tax", "tax", 1)
+
+  draft = draft_of(writer, [("forms", "Tax tax", name), ("spare", "Spare", name)])
+  _ = writer.delete("{draft}/articles/tax")
+  _ = writer.delete("{draft}/changes/articles/spare")
+  for path in ["/search", "/suggest", "{draft}/search", "{draft}/explain"] {
+    _ = writer.get("{path}?q=tax")
+  }
+
+  Customer {
+    people: [writer, lead, editor, nobody],
+    staff: [logged_in("admin")],
+    staff_only: ["/staff/*"],
+    refused: [
+      (writer, "POST PUT DELETE /* except /drafts/* /login /logout /password"),
+      (lead, "POST PUT DELETE /* except /searches/* /login /logout /password"),
+      (editor, "POST PUT DELETE /* except /releases /login /logout /password"),
+      (nobody, "/* except /search /suggest /articles/* /healthz /login /logout /password"),
+    ],
+  }
+}
+
+test "each route refuses those without its role" {
+  set_time_limit(5m)
+  access_test.run(with_server, set_up_team, [
+    :shared("/*"),
+    :shared_reply("GET /articles/:article"),
+  ])
+}
+
+// This fails if a generated request breaks a rule in state.stet, causes a panic or gets a 500.
+test "no sequence of requests breaks a rule" (seed: request_search.Seed) {
+  set_time_limit(5m)
+  request_search.run(with_server, seed, set_up_team)
 }
