@@ -120,12 +120,14 @@ pub fn State.publish(edit self, approval: Approval, editor: Str, now: Moment) ->
   release
 }
 
+fn State.revision_of(self, draft: Str) -> Int { @drafts.get(draft)?.revision else 0 }
+
 pub State is saved_state.Stored {
   keeps_members = true
 
   // This runs after every change, whichever route made it. If a rule is broken, nothing is saved.
   fn rules(before: State, after: State, edit tx: Tx) {
-    // A new table won't compile until it's listed here.
+    // A new table won't compile until it's listed here. Give it a rule.
     State {
       roles,
       published,
@@ -140,9 +142,12 @@ pub State is saved_state.Stored {
 
     is_release = last_release == before.last_release + 1
 
+    // Who may change what.
     by_admin = roles.all_changes(before.roles, (_, _, _) => tx.role >= admin_role)
-    tx.guard_rule("only an admin changes roles", by_admin)
+    kept_by_admin = tx.keeps_rule("only an admin changes roles", by_admin)
+    proved require kept_by_admin
 
+    // A release removes its draft.
     is_writer = before.has_role(tx.user_id, :writer)
     by_writer = drafts.all_changes(
       before.drafts,
@@ -152,35 +157,47 @@ pub State is saved_state.Stored {
         before.changes,
         (_, _, new) => is_writer or (is_release and new is none),
       )
-    tx.guard_rule("only a writer changes a draft", by_writer)
-
-    is_revised = changes.all_changes(before.changes, ((draft, _, _), _, _) => {
-      drafts.get(draft) is none or drafts.get(draft)?.revision != before.drafts.get(draft)?.revision
-    })
-
-    tx.guard_rule("an edit gives its draft a new revision", is_revised)
+    kept_by_writer = tx.keeps_rule("only a writer changes a draft", by_writer)
+    proved require kept_by_writer
 
     by_lead = searches.all_changes(before.searches, (_, _, _) => before.has_role(tx.user_id, :lead))
-    tx.guard_rule("only a lead changes the common searches", by_lead)
+    kept_by_lead = tx.keeps_rule("only a lead changes the common searches", by_lead)
+    proved require kept_by_lead
+
+    by_editor =
+      last_release == before.last_release or (is_release and before.has_role(tx.user_id, :editor))
+    kept_by_editor = tx.keeps_rule("only an editor releases", by_editor)
+    proved require kept_by_editor
+
+    // These three make a stamp stale as soon as anything that its preview read has changed.
+    is_revised = changes.all_changes(before.changes, ((draft, _, _), _, _) => {
+      not drafts.has(draft) or after.revision_of(draft) > before.revision_of(draft)
+    })
+      and drafts.all_changes(before.drafts, (draft, _, new) => {
+        new is none or after.revision_of(draft) >= before.revision_of(draft)
+      })
+
+    kept_revised = tx.keeps_rule("an edit gives its draft a new revision", is_revised)
+    proved require kept_revised
 
     is_list_revised = searches_revision > before.searches_revision
       or (searches_revision == before.searches_revision
         and searches.all_changes(before.searches, (_, _, _) => false))
-    tx.guard_rule("an edit gives the common searches a new revision", is_list_revised)
+    kept_list_revised =
+      tx.keeps_rule("an edit gives the common searches a new revision", is_list_revised)
+    proved require kept_list_revised
 
     only_by_release = is_release
       or (published.is_unchanged(before.published)
         and changed_in.all_changes(before.changed_in, (_, _, _) => false))
-    tx.guard_rule("only a release changes what's published", only_by_release)
-
-    by_editor =
-      last_release == before.last_release or (is_release and before.has_role(tx.user_id, :editor))
-    tx.guard_rule("only an editor releases", by_editor)
+    kept_published = tx.keeps_rule("only a release changes what's published", only_by_release)
+    proved require kept_published
 
     is_logged = releases.all_changes(before.releases, (number, _, _) => {
       is_release and number == last_release
     })
 
-    tx.guard_rule("the record of an earlier release never changes", is_logged)
+    kept_log = tx.keeps_rule("the record of an earlier release never changes", is_logged)
+    proved require kept_log
   }
 }

@@ -43,6 +43,7 @@ test "only a writer changes a draft" {
 
 test "an edit gives its draft a new revision" {
   expect who_may(state => draft_removal(edit state, 0)).is_empty()
+  expect who_may(state => state.drafts.put("d", Draft { name: "Spring", revision: -1 })).is_empty()
 }
 
 test "only a release changes what's published" {
