@@ -42,6 +42,10 @@ pub fn Ranking.first_page(self) -> List<Text> {
 // The index has to have been made for this query, though it may be for others too.
 pub fn rank(index: Index, query: Query) -> Ranking {
   from index
+  claim every i in 1..result.hits.size {
+    spec (a, b) = (result.hits[i - 1], result.hits[i])
+    not is_ahead(b.pin, b.score, b.article, a.pin, a.score, a.article)
+  }
 
   sought = query.words.map(word => look_up(index, word))
   scores = scores_for(index, sought)
@@ -71,6 +75,23 @@ fn scores_for(index: Index, sought: [Sought]) -> List<Int> {
   }
 
   scores
+}
+
+// The order of results: pins in their order, then higher scores, then ids.
+pub spec fn is_ahead(
+  pin: Int?,
+  score: Int,
+  id: Str,
+  other_pin: Int?,
+  other_score: Int,
+  other_id: Str,
+) -> Bool {
+  match (pin, other_pin) {
+    (some(_), none) => true
+    (none, some(_)) => false
+    (some(place), some(other_place)) if place != other_place => place < other_place
+    else => score > other_score or (score == other_score and id < other_id)
+  }
 }
 
 // Ties go by id, which is the same in a preview as after its release. An order of arrival isn't.

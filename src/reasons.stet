@@ -1,6 +1,6 @@
 // Finds the words or the pins that are responsible for a change in an article's position.
 import json { Json }
-import ./ranking { comes_before, Hit, is_pinned_above }
+import ./ranking { comes_before, Hit, is_ahead, is_pinned_above }
 import ./shifts { Cause, Shift, WordShift }
 
 pub type Reason = word(WordReason) | pin(PinReason)
@@ -53,18 +53,68 @@ type Factor = winner_pin | loser_pin | word(Int)
 fn factors(winner: Shift, loser: Shift) -> List<Factor> {
   require winner.words.size == loser.words.size
 
+  // Whenever one article passes another, something is found to be responsible.
+  claim if is_ahead_before(loser, winner) and is_ahead_after(winner, loser) {
+    not result.is_empty()
+  }
+
   var found = List<Factor>()
   if is_pinned_above(winner.pin_after, winner.pin_before) { found.push(:winner_pin) }
   if is_pinned_above(loser.pin_before, loser.pin_after) { found.push(:loser_pin) }
 
   // Words aren't responsible if a pin decides the new order, or if only a pin held the old one.
-  if winner.pin_after is not none or loser.pin_after is not none { return found }
+  if winner.pin_after != loser.pin_after { return found }
   if not comes_before(unpinned_before(loser), unpinned_before(winner)) { return found }
 
-  swings =
-    List.filled_by(winner.words.size, at => (at, winner.words[at].gain() - loser.words[at].gain()))
-  helpful = swings.filter(((_, swing)) => swing > 0).sorted_by(((_, swing)) => -swing)
-  found + helpful.map(((at, _)) => Factor.word(at))
+  found + words_favoring(winner.words, loser.words).map(at => Factor.word(at))
+}
+
+// The words on which one article gains more than another, with the widest gap first.
+fn words_favoring(words: [WordShift], others: [WordShift]) -> List<Int> {
+  require words.size == others.size
+  claim every at in result {
+    0 <= at < words.size and words[at].gain() > others[at].gain()
+  }
+
+  claim if result.is_empty() { total_gain(words) <= total_gain(others) }
+
+  var places = List<Int>()
+  for at in 0..words.size {
+    invariant if places.is_empty() { total_gain(words[..at]) <= total_gain(others[..at]) }
+    invariant every place in places {
+      0 <= place < at and words[place].gain() > others[place].gain()
+    }
+
+    if words[at].gain() > others[at].gain() { places.push(at) }
+  }
+
+  places.sorted_by(at => others[at].gain() - words[at].gain())
+}
+
+spec fn total_gain(words: [WordShift]) -> Int {
+  words.sum(it => it.after) - words.sum(it => it.before)
+}
+
+spec fn is_ahead_before(a: Shift, b: Shift) -> Bool {
+  is_ahead(
+    a.pin_before,
+    a.words.sum(it => it.before),
+    a.article,
+    b.pin_before,
+    b.words.sum(it => it.before),
+    b.article,
+  )
+}
+
+spec fn is_ahead_after(a: Shift, b: Shift) -> Bool {
+  is_ahead(
+    a.pin_after,
+    a.words.sum(it => it.after),
+    a.article,
+    b.pin_after,
+    b.words.sum(it => it.after),
+    b.article,
+  )
 }
 
 fn unpinned_before(shift: Shift) -> Hit {

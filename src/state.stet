@@ -1,5 +1,7 @@
 // The stored data, and the rules that every change to it has to pass.
+import error
 import json { Json }
+import server/http
 import server/saved_state { Tx }
 import server/store
 import ./changes { apply_all, Change, Target }
@@ -80,6 +82,14 @@ pub data Stamp is Json {
   searches_revision: Int,
 }
 
+// Gives `f` what customers may see, and nothing else.
+pub fn read_published<T: Copy + Owned>(
+  request: http.Request,
+  f: pure fn(Collection) -> T fails error.Error,
+) -> T {
+  database.read(request, state => f(state.published))
+}
+
 // Returns none if there's no such draft.
 pub fn State.stamp(self, draft: Str) -> Stamp? {
   draft_revision = (try @drafts.get(draft)).revision
@@ -102,6 +112,14 @@ pub fn State.proposed(self, draft: Str) -> Collection {
 // Publishes an approved draft's changes, and removes the draft. Returns none, and does nothing, if
 // anything that the approval rests on has changed since.
 pub fn State.publish(edit self, approval: Approval, editor: Str, now: Moment) -> Release? {
+  claim (result is not none) == ((old self).stamp(approval.stamp.draft) == some(approval.stamp))
+  claim if result is none { identical(self, old self) }
+
+  // What goes out is the very collection that the previews ranked.
+  claim if result is not none {
+    identical(@published, (old self).proposed(approval.stamp.draft))
+  }
+
   draft = approval.stamp.draft
   if @stamp(draft) != some(approval.stamp) { return none }
 
