@@ -17,7 +17,7 @@ pub data Term { word: Text, weight: Int }
 pub data Sought { word: Text, terms: List<Term> }
 
 // `hits` has the best first.
-pub data Ranking { collection: read Collection, sought: List<Sought>, hits: List<Hit> }
+pub data Ranking { collection: Collection, sought: List<Sought>, hits: List<Hit> }
 
 // Positions count from 1. Returns none if the search didn't find the article.
 pub fn Ranking.position(self, article: Str) -> Int? {
@@ -39,9 +39,13 @@ pub fn Ranking.first_page(self) -> List<Text> {
   @hits.first_items(page_size).map(hit => hit.article)
 }
 
-// The index has to have been made for this query, though it may be for others too.
+// A customer's search.
+pub fn search(collection: Collection, query: Query) -> Ranking {
+  rank(Index(collection, [query]), query)
+}
+
+// The index has to have been made for this query.
 pub fn rank(index: Index, query: Query) -> Ranking {
-  from index
   claim every i in 1..result.hits.size {
     spec (a, b) = (result.hits[i - 1], result.hits[i])
     not is_ahead(b.pin, b.score, b.article, a.pin, a.score, a.article)
@@ -57,7 +61,7 @@ pub fn rank(index: Index, query: Query) -> Ranking {
   }
 
   hits.sort_with(comes_before)
-  Ranking { collection: index.collection, sought, hits }
+  Ranking { collection: copy index.collection, sought, hits }
 }
 
 // For each article, this is the sum of `Sought.points` over the words.

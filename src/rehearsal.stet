@@ -3,7 +3,7 @@ import json { Json }
 import ./changes { Target }
 import ./collection { Collection }
 import ./index { Index }
-import ./ranking { Ranking }
+import ./ranking { Hit, Ranking }
 import ./state { CommonSearch, max_articles, Stamp, State }
 import ./words { Query }
 
@@ -14,17 +14,28 @@ pub data Trial { before: Ranking, after: Ranking }
 pub data Stage { published: Index, proposed: Index }
 
 pub fn Stage.new(published: Collection, proposed: Collection, searches: [Str]) -> Stage {
-  from published, proposed
+  claim identical(result.published.collection, published)
+    and identical(result.proposed.collection, proposed)
 
   queries = searches.map(text => Query(text))
   Stage { published: Index(published, queries), proposed: Index(proposed, queries) }
 }
 
 pub fn Stage.trial(self, text: Str) -> Trial {
-  from self
+  // Both sides are just what a customer would get, ties included.
+  claim if ranking.search(@published.collection, Query(text)) returns found {
+    result.before.hits == found.hits
+  }
+
+  claim if ranking.search(@proposed.collection, Query(text)) returns found {
+    result.after.hits == found.hits
+  }
 
   query = Query(text)
-  Trial { before: ranking.rank(@published, query), after: ranking.rank(@proposed, query) }
+  Trial {
+    before: ranking.rank(@published.only(query), query),
+    after: ranking.rank(@proposed.only(query), query),
+  }
 }
 
 // What becomes of an expected article's place in its top positions.
@@ -39,7 +50,13 @@ pub fn Trial.outcome(self, search: CommonSearch) -> Outcome {
   }
 }
 
+spec fn has_answer(hits: [Hit], search: CommonSearch) -> Bool {
+  any at, hit in hits { at < search.top and hit.article == search.expected }
+}
+
 fn is_answered(ranked: Ranking, search: CommonSearch) -> Bool {
+  claim result == has_answer(ranked.hits, search)
+
   ranked.position(search.expected) is some(position) and position <= search.top
 }
 
@@ -58,6 +75,11 @@ Buried is Json { writes_null = true }
 pub data BrokenPin { query: Text, article: Text }
 
 pub fn Trial.blocker(self, id: Str, search: CommonSearch) -> Blocker? {
+  claim (result is not none)
+    == (search.is_protected
+      and has_answer(@before.hits, search)
+      and not has_answer(@after.hits, search))
+
   CommonSearch { query, expected, top, is_protected } = search
   if not is_protected or @outcome(search) is not :lost { return none }
   (from, to) = (@before.position(expected), @after.position(expected))
@@ -92,13 +114,58 @@ pub type Verdict = approved(Approval) | blocked(List<Blocker>) | stale | no_such
 // This may take seconds, which is too long for a change. So it runs in a read, and `State.publish`
 // then checks that the stamp is still current.
 pub fn judge(state: State, stamp: Stamp) -> Verdict {
+  claim if result is :approved(approval) {
+    approval.stamp == stamp and state.stamp(stamp.draft) == some(stamp)
+  }
+
+  claim if result is :approved(_) {
+    every (_, search) in state.searches.entries() {
+      if search.is_protected {
+        keeps_answer(state.published, state.proposed(stamp.draft), search)
+      }
+    }
+  }
+
   current = state.stamp(stamp.draft) else return :no_such_draft
   if current != stamp { return :stale }
 
   proposed = state.proposed(stamp.draft)
-  protected = state.searches.all().to_list().filter(((_, search)) => search.is_protected)
-  stage = Stage(state.published, proposed, protected.map(((_, search)) => search.query[..]))
-  buried = protected.filter_map(((id, search)) => stage.trial(search.query).blocker(id, search))
-  blockers = draft_blockers(state, stamp.draft, proposed) + buried
+  blockers = draft_blockers(state, stamp.draft, proposed)
+    + buried_searches(state.published, proposed, state.searches.all().to_list())
   if blockers.is_empty() { :approved(Approval { stamp }) } else { :blocked(blockers) }
+}
+
+// If customers find the expected article in its top positions now, they still will.
+spec fn keeps_answer(published: Collection, proposed: Collection, search: CommonSearch) -> Bool {
+  if ranking.search(published, Query(search.query)) returns now {
+    if ranking.search(proposed, Query(search.query)) returns later {
+      has_answer(later.hits, search) or not has_answer(now.hits, search)
+    }
+  }
+}
+
+fn buried_searches(
+  published: Collection,
+  proposed: Collection,
+  searches: [(Text, CommonSearch)],
+) -> List<Blocker> {
+  claim if result.is_empty() {
+    every (_, search) in searches {
+      if search.is_protected { keeps_answer(published, proposed, search) }
+    }
+  }
+
+  stage = Stage(published, proposed, searches.map(((_, search)) => search.query[..]))
+  var blockers = List<Blocker>()
+  for at, (id, search) in searches {
+    invariant if blockers.is_empty() {
+      every (_, done) in searches[..at] {
+        if done.is_protected { keeps_answer(published, proposed, done) }
+      }
+    }
+
+    if stage.trial(search.query).blocker(id, search) is some(blocker) { blockers.push(blocker) }
+  }
+
+  blockers
 }

@@ -2,7 +2,6 @@
 import json { Json }
 import server/http
 import ./collection { Collection }
-import ./index { Index }
 import ./ranking { page_size }
 import ./words { Query, QueryText }
 
@@ -18,9 +17,7 @@ pub data Result is Json { position: Int, article: Text, title: Text, pinned: Boo
 pub data Results is Json { total: Int, results: List<Result> }
 
 pub fn search(collection: Collection, wanted: Wanted) -> Results {
-  query = Query(wanted.q)
-  indexed = Index(collection, [query])
-  ranked = ranking.rank(indexed, query)
+  ranked = ranking.search(collection, Query(wanted.q))
   var results = List<Result>()
   for at in Int(wanted.offset)..min(Int(wanted.offset) + wanted.limit, ranked.hits.size) {
     hit = ranked.hits[at]

@@ -1,6 +1,5 @@
 // Helpers for the tests that need a collection but no server.
 import ./collection { Article, Collection }
-import ./index { Index }
 import ./ranking { Hit }
 import ./words { Query }
 
@@ -12,9 +11,7 @@ pub fn collection_of(articles: [(Str, Str, Str)]) -> Collection {
 }
 
 pub fn hits_in(collection: Collection, text: Str) -> List<Hit> {
-  query = Query(text)
-  indexed = Index(collection, [query])
-  ranking.rank(indexed, query).hits
+  ranking.search(collection, Query(text)).hits
 }
 
 pub fn order(collection: Collection, text: Str) -> List<Text> {
