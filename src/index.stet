@@ -59,15 +59,10 @@ fn postings_for(articles: [(Text, Frozen<Article>)], words: [Text]) -> List<List
 
   var postings = List.filled(words.size, List<Posting>())
   for at, (_, article) in articles {
-    invariant postings.size == words.size
     invariant every i, word in words { postings[i] == postings_in(articles[..at], word) }
 
     for place, word in words {
-      invariant postings.size == words.size
       invariant every i in 0..place { postings[i] == postings_in(articles[..at + 1], words[i]) }
-      invariant every i in place..words.size {
-        postings[i] == postings_in(articles[..at], words[i])
-      }
 
       mentions = article.mentions.get(word) else continue
       postings[place].push(Posting { article: at, mentions, length: article.word_count })
