@@ -4,7 +4,7 @@ import server/access_test { Customer }
 import server/request_search
 import server/scenarios { anonymous, kill, start, TestClient }
 import server/two_worlds
-import ./model { Edit, Id, Model, Search, spelled, words_of }
+import ./model { Edit, Id, Model, Page, Search, spelled, words_of }
 import ./scenes {
   draft_of, found, hire, hire_ann, logged_in, new_draft, protect, publish, put_article, try_release,
   with_server,
@@ -15,15 +15,20 @@ with scenarios
 data Protection { search: Search, expected: Id, top: Int } where 1 <= top <= 3
 
 type FewEdits = List<Edit> where it.size <= 4
-type Rounds = List<(FewEdits, Protection)> where it.size <= 5
+type Rounds = List<(FewEdits, Protection)> where 3 <= it.size <= 8
 
 // Each round drafts some edits, protects a search, and tries to release.
-test "releases and searches agree with the model" (rounds: Rounds) {
+test "releases and searches agree with the model" (pages: [Page; 4], rounds: Rounds) {
   set_time_limit(5m)
   with_server(() => {
     ann = hire_ann()
+    first = Id.all.map(id => Edit.write(id, pages[Int(id)]))
     var model = Model {}, protections = List<Protection>()
-    for (edits, protection) in rounds {
+    for (edits, wish) in [(FewEdits(first), Protection { search: 7, expected: :a, top: 1 })]
+        + rounds {
+      // If there's an article at the last allowed position, protect that one, as it's most at risk.
+      at_risk = model.order(wish.search).get(wish.top - 1)
+      protection = Protection { ..wish, expected: at_risk else wish.expected }
       draft = new_draft(ann)
       proposed = model.after(edits.filter(change => try_drafting(ann, draft, change, model)))
       _ = protect(
