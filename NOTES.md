@@ -11,3 +11,16 @@
 4. Every rise or fall in a preview comes with the words, or the pin, responsible for it.
 5. Only writers draft, only support leads keep the common searches, and only editors release.
 6. A release goes out whole or not at all, and doesn't silently undo another.
+
+## Other rules
+- There's one help center, and all staff share it. Any writer may edit or discard any draft.
+- No role includes another. The admin has none until they give themselves one. An admin chooses a new member's first password, so could act as them until they change it.
+- A search finds an article that has any of its words. There's no stemming and no spelling correction, so "refunds" needs a synonym to find "refund". Words end at spaces and punctuation other than an apostrophe, which doesn't suit Chinese or Thai.
+- A synonym is one word, and works in one direction and for one step.
+- A pin applies only to a search with exactly its words, and shows its article even if that has none of them.
+- A common search may expect an article that isn't published yet. Common searches are never suggested to customers.
+- Moves are listed for the articles on the first page, before or after, and for the expected article wherever it is. Each has at most 10 reasons, from its highest rivals and their strongest words.
+- A conflict is only noticed if the other release came after the draft's change was saved. Nothing checks which version of an article a writer had read.
+- Suggestions are titles, shortest first. The last word typed may be unfinished, and synonyms and pins play no part.
+- A released draft is removed. The list of releases keeps what each changed, but not the old text, so undoing one takes a new draft.
+- An article's id is 1 to 80 of a-z, 0-9 and -. Only a published article's removal can be drafted.
