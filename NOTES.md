@@ -3,6 +3,7 @@
 ## Open questions
 - **Does a protected search that's already failing block a release?** SPEC.md refuses a release in which a search *loses* its answer, so no. Only an answer that's in its top positions today can be lost. The preview shows the others as `still_missing`. Otherwise one search that awaits its article would stop every release.
 - **May an editor lift a protection?** SPEC.md gives the list to support leads, so no, and a refusal has no override. One person may be given both roles.
+- **Which releases may a draft overwrite without asking?** SPEC.md doesn't say. Only those from before the draft was started, since a save doesn't show what its writer had read. So in a draft that stays open for long, a writer may have to resolve a conflict even though they began from the latest text.
 
 ## Rules that always hold
 1. Nothing in a draft changes what customers see: no result, score, suggestion or article.
@@ -20,7 +21,9 @@
 - A pin applies only to a search with exactly its words, and shows its article even if that has none of them.
 - A common search may expect an article that isn't published yet. Common searches are never suggested to customers.
 - Moves are listed for the articles on the first page, before or after, and for the expected article wherever it is. Each has at most 10 reasons, from its highest rivals and their strongest words.
-- A conflict is only noticed if the other release came after the draft's change was saved. Nothing checks which version of an article a writer had read.
+- A resolved conflict stays resolved through later saves of that change. It comes back if the change is undone and drafted again, or if another release changes the same thing.
+- Nothing checks which version a writer had read. So text that was copied before its draft was started gets no conflict, and nor do two writers in one draft, where the last save wins.
+- A draft that was saved without a record of when it started counts as older than every release, for the changes that are added to it.
 - Suggestions are titles, shortest first. The last word typed may be unfinished, and synonyms and pins play no part.
 - A released draft is removed. The list of releases keeps what each changed, but not the old text, so undoing one takes a new draft.
 - An article's id is 1 to 80 of a-z, 0-9 and -. Only a published article's removal can be drafted.

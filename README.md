@@ -65,6 +65,7 @@ Bodies are JSON, and staff send `Authorization: Bearer TOKEN`. A failure is `{"e
 | | `PUT /drafts/:id/synonyms/:word` `{also}` | Has a search for `word` find these words too. `[]` removes them |
 | | `PUT /drafts/:id/pins/:query` `{articles}` | Puts these first for that search. `[]` removes them |
 | | `DELETE /drafts/:id/changes/:kind/:name` | Undoes a change, named as `GET /drafts/:id` shows it |
+| | `POST /drafts/:id/resolve` `{kind, name, release}` | Lets a change overwrite the release that its `conflict` names |
 | `lead` | `POST /searches`, `PUT /searches/:id` `{query, expected, top, protected}` | Says that `expected` belongs in the first `top` results. `DELETE` removes it |
 | `editor` | `POST /releases` | Releases a draft. The body is its preview's `stamp` |
 | Admin | `GET /staff`, `POST /staff` `{name, password, roles}`, `PUT /staff/:id/roles` `{roles}`, `DELETE /staff/:id` | Manages staff |
@@ -73,7 +74,7 @@ A **preview** has a `stamp`, `can_release`, `blockers`, and a report on each com
 
 A **release** gets 409 `stale_preview` if the draft, the common searches or what's published has changed since the preview. It gets 409 `blocked` if there are `blockers`, whose `problem` is one of these:
 - `buried`: a protected search would lose its answer.
-- `conflict`: another release has changed the same article, synonym or pin. Look at what it published, and save the draft's change again.
+- `conflict`: another release has changed the same article, synonym or pin since the draft was started. The blocker gives its `kind`, its `name` and that `release`'s number. Look at what's published, and then either undo the draft's change, or edit it as needed and resolve it with that number. Saving it again isn't enough. Any other number gets 409 `no_such_conflict`.
 - `broken_pin`: a pinned article wouldn't exist.
 - `too_many_articles`.
 

@@ -19,6 +19,7 @@ pub fn add_routes(edit router: http.Router<Text>) {
   router.write("PUT /drafts/:id/synonyms/:word", set_synonyms)
   router.write("PUT /drafts/:id/pins/:query", set_pins)
   router.write("DELETE /drafts/:id/changes/:kind/:name", undo_change)
+  router.write("POST /drafts/:id/resolve", resolve_conflict)
 
   // A byte of an article can take six in JSON.
   router.with(http.Options { max_body: 131_072 }, group => {
@@ -49,7 +50,7 @@ fn create(caller: SignedIn<Text>, request: Request, new: NewDraft) -> Response {
       fail error.conflict("There are too many drafts.", "too_many_drafts")
     }
 
-    (id, draft) = (tx.new_id(), Draft { name: new.name })
+    (id, draft) = (tx.new_id(), Draft { name: new.name, based_on: state.last_release })
     state.drafts.insert(id, draft)
     Created(summary(id, draft)).respond()
   })
@@ -71,7 +72,7 @@ data ShownDraft is Json { id: Text, name: Text, revision: Int, changes: List<Sho
 fn show(caller: SignedIn<Text>, request: Request, id: Str) -> ShownDraft {
   database.read(request, state => {
     access.permit_reading(state, caller)
-    Draft { name, revision } = error.found(state.drafts.get(id))
+    Draft { name, revision, .. } = error.found(state.drafts.get(id))
     ShownDraft { id, name, revision, changes: state.changes_in(id).map(shown_change) }
   })
 }
@@ -162,8 +163,11 @@ fn save_change(caller: SignedIn<Text>, request: Request, id: Str, change: Change
       fail error.not_found("That article isn't published.")
     }
 
+    // Saving doesn't show that the writer has seen any later release.
+    key = change.target().key_in(id)
+    based_on = state.changes.get(key)?.based_on else draft.based_on
     state.drafts.put(id, draft)
-    state.changes.put(change.target().key_in(id), Drafted { change, based_on: state.last_release })
+    state.changes.put(key, Drafted { change, based_on })
     if state.changes.count_under(id) > max_changes {
       fail error.conflict("The draft has too many changes.", "too_many_changes")
     }
@@ -186,6 +190,31 @@ fn undo_change(
     if not state.changes.has(key) { fail error.not_found() }
     state.drafts.put(id, draft)
     state.changes.remove(key)
+    http.json_of(200, summary(id, draft))
+  })
+}
+
+data Resolution is Json { kind: Kind, name: Text, release: Int }
+
+// Lets a change overwrite the release that its conflict names. The writer has to give that number,
+// so that one which has gone out since they looked isn't overwritten too.
+fn resolve_conflict(
+  caller: SignedIn<Text>,
+  request: Request,
+  id: Str,
+  seen: Resolution,
+) -> Response {
+  database.write(request, caller, (state, tx) => {
+    access.permit(state, tx, :writer)
+    draft = error.found(state.drafts.get(id)).revised()
+    target = Target { kind: seen.kind, name: seen.name }
+    drafted = error.found(state.changes.get(target.key_in(id)))
+    if seen.release != state.last_release_of(target) or seen.release <= drafted.based_on {
+      fail error.conflict("The change has no conflict with that release.", "no_such_conflict")
+    }
+
+    state.drafts.put(id, draft)
+    state.changes.put(target.key_in(id), Drafted { ..drafted, based_on: seen.release })
     http.json_of(200, summary(id, draft))
   })
 }

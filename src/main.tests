@@ -6,8 +6,8 @@ import server/scenarios { anonymous, kill, start, TestClient }
 import server/two_worlds
 import ./model { Edit, Id, Model, Page, Search, spelled, words_of }
 import ./scenes {
-  draft_of, found, hire, hire_ann, logged_in, new_draft, protect, publish, put_article, try_release,
-  with_server,
+  draft_of, found, hire, hire_ann, logged_in, new_draft, protect, publish, put_article, resolve,
+  try_release, with_server,
 }
 
 with scenarios
@@ -116,10 +116,13 @@ test "customers can't tell that there's a draft" {
 fn set_up_team(name: Str) -> Customer {
   (writer, lead) = (hire("{name}-writer", ["writer"]), hire("{name}-lead", ["lead"]))
   (editor, nobody) = (hire("{name}-editor", ["editor"]), hire("{name}-nobody", []))
+  overtaken = draft_of(writer, [("tax", "Old tax", name), ("fees", "Old fees", name)])
   first = draft_of(writer, [("tax", "Tax", name), ("fees", "Fees", name)])
   _ = writer.put("{first}/synonyms/vat", `{"also":["tax"]}`)
   _ = writer.put("{first}/pins/fees", `{"articles":["fees"]}`)
-  expect try_release(editor, first).status() == 201
+  released = try_release(editor, first)
+  expect released.status() == 201
+  expect resolve(writer, overtaken, "articles", "fees", released.int_at("number")).status() == 200
   _ = protect(lead, "tax", "tax", 1)
 
   draft = draft_of(writer, [("forms", "Tax tax", name), ("spare", "Spare", name)])

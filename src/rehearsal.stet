@@ -1,6 +1,6 @@
 // Runs the common searches against a draft, and decides whether it may be released.
 import json { Json }
-import ./changes { Target }
+import ./changes { Kind }
 import ./collection { Collection }
 import ./index { Index }
 import ./ranking { Hit, Ranking }
@@ -63,7 +63,7 @@ fn is_answered(ranked: Ranking, search: CommonSearch) -> Bool {
 // A reason to refuse a release.
 pub type Blocker =
   | buried(Buried)
-  | conflict(Target)       // Another release has changed it since the draft's change was saved.
+  | conflict(Conflict)     // The draft would overwrite a release that came after it was started.
   | broken_pin(BrokenPin)  // The pinned article wouldn't exist.
   | too_many_articles
 
@@ -72,6 +72,7 @@ pub Blocker is Json { tag = :member("problem") }
 pub data Buried { search: Text, query: Text, expected: Text, top: Int, from: Int?, to: Int? }
 Buried is Json { writes_null = true }
 
+pub data Conflict { kind: Kind, name: Text, release: Int }
 pub data BrokenPin { query: Text, article: Text }
 
 pub fn Trial.blocker(self, id: Str, search: CommonSearch) -> Blocker? {
@@ -91,7 +92,10 @@ pub fn draft_blockers(state: State, draft: Str, proposed: Collection) -> List<Bl
   var blockers = List<Blocker>()
   for row in state.changes.all().under(draft) {
     target = row.value().change.target()
-    if state.last_release_of(target) > row.value().based_on { blockers.push(:conflict(target)) }
+    release = state.last_release_of(target)
+    if release > row.value().based_on {
+      blockers.push(:conflict(Conflict { kind: target.kind, name: target.name, release }))
+    }
   }
 
   for (query, articles) in proposed.pins.all().to_list() {

@@ -51,6 +51,11 @@ pub fn draft_of(writer: TestClient, articles: [(Str, Str, Str)]) -> Text {
   draft
 }
 
+pub fn resolve(writer: TestClient, draft: Str, kind: Str, name: Str, release: Int) -> Reply {
+  conflict = json.object().put("kind", kind).put("name", name).put("release", release)
+  writer.post("{draft}/resolve", conflict.finish())
+}
+
 pub fn stamp_of(reader: TestClient, draft: Str) -> Text {
   reader.get("{draft}/preview").json_at("stamp")
 }

@@ -22,12 +22,14 @@ pub const max_changes = 200  // in one draft
 pub const max_searches = 500
 pub const max_search_words = 12  // in a common search, since a preview ranks them all
 
-// `revision` counts the edits to the draft's changes.
-pub data Draft { name: Title, revision: Int = 0 }
+// `revision` counts the edits to the draft's changes, and `based_on` is the number of the last
+// release when the draft was started.
+pub data Draft { name: Title, revision: Int = 0, based_on: Int = 0 }
 
 pub fn Draft.revised(self) -> Draft { Draft { ..self, revision: @revision + 1 } }
 
-// `based_on` is the number of the last release when the change was saved.
+// `based_on` is the last release that the change may overwrite. That's its draft's, until a writer
+// resolves a conflict with a later one.
 pub data Drafted { change: Change, based_on: Int }
 
 pub type Top = Int where 1 <= it <= page_size
