@@ -27,9 +27,69 @@ pub fn Change.target(self) -> Target {
 // The key of a draft's change to this target.
 pub fn Target.key_in(self, draft: Str) -> (Text, Text, Text) { (draft, @kind.name, @name) }
 
+// Whether the collection is as this change asks.
+pub spec fn has_change(collection: Collection, change: Change) -> Bool {
+  match change {
+    :put_article(id, article) => identical(collection.articles.row(id), some(article))
+    :remove_article(id) => collection.articles.row(id) is none
+    :set_synonyms(word, also) => match collection.synonyms.row(word) {
+      some(listed) => listed == also and also.size > 0
+      none => also.size == 0
+    }
+    :set_pins(query, articles) => match collection.pins.row(query) {
+      some(listed) => listed == articles and articles.size > 0
+      none => articles.size == 0
+    }
+  }
+}
+
+pub spec fn agree_on(a: Collection, b: Collection, kind: Kind, name: Str) -> Bool {
+  match kind {
+    :articles => identical(a.articles.row(name), b.articles.row(name))
+    :synonyms => identical(a.synonyms.row(name), b.synonyms.row(name))
+    :pins => identical(a.pins.row(name), b.pins.row(name))
+  }
+}
+
+pub spec fn Change.is_to(self, kind: Kind, name: Str) -> Bool {
+  match self {
+    :put_article(id, _) | :remove_article(id) => kind is :articles and name == id
+    :set_synonyms(word, _) => kind is :synonyms and name == word
+    :set_pins(query, _) => kind is :pins and name == query
+  }
+}
+
+spec fn has_one_per_target(changes: [Change]) -> Bool {
+  every a in changes {
+    every b in changes { a.target() != b.target() or identical(a, b) }
+  }
+}
+
 // A preview does this to a copy of the published collection, and a release to the real one.
 pub fn apply_all(edit collection: Collection, changes: [Change]) {
-  for change in changes {
+  claim every kind: Kind {
+    every name: Text {
+      agree_on(collection, old collection, kind, name)
+        or any change in changes { change.is_to(kind, name) }
+    }
+  }
+
+  claim if has_one_per_target(changes) {
+    every change in changes { has_change(collection, change) }
+  }
+
+  for at, change in changes {
+    invariant every kind: Kind {
+      every name: Text {
+        agree_on(collection, old collection, kind, name)
+          or any done in changes { done.is_to(kind, name) }
+      }
+    }
+
+    invariant if has_one_per_target(changes) {
+      every i in 0..at { has_change(collection, changes[i]) }
+    }
+
     match change {
       :put_article(id, article) => collection.articles.put(id, article)
       :remove_article(id) => collection.articles.remove(id)

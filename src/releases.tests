@@ -28,6 +28,29 @@ test "customers get the previewed results after the release, and the old ones un
   })
 }
 
+test "a release has every change of its draft, and none of another's" {
+  with_server(() => {
+    ann = hire_ann()
+    publish(ann, [("kept", "Kept", "")])
+
+    // Each draft's three changes share a name.
+    names = ["fees", "tax", "vat"]
+    drafts = names.map(name => {
+      draft = draft_of(ann, [(name, name, "")])
+      _ = ann.put("{draft}/synonyms/{name}", `{"also":["levy"]}`)
+      _ = ann.put("{draft}/pins/{name}", `{"articles":["kept"]}`)
+      draft
+    })
+
+    others = [ann.get(drafts[0]).body, ann.get(drafts[2]).body]
+    expect try_release(ann, drafts[1]).int_at("changed.size") == 3
+    expect found("fees kept tax vat") == "kept tax"
+    expect ann.get("/synonyms").json_at("synonyms") == `[{"word":"tax","also":["levy"]}]`
+    expect ann.get("/pins").json_at("pins") == `[{"query":"tax","articles":["kept"]}]`
+    expect others == [ann.get(drafts[0]).body, ann.get(drafts[2]).body]
+  })
+}
+
 test "a stamp is stale once its draft is edited, or another is released" {
   with_server(() => {
     ann = hire_ann()

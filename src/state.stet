@@ -4,7 +4,7 @@ import json { Json }
 import server/http
 import server/saved_state { Tx }
 import server/store
-import ./changes { apply_all, Change, Target }
+import ./changes { agree_on, apply_all, Change, has_change, Kind, Target }
 import ./collection { ArticleId, Collection, Title }
 import ./ranking { page_size }
 import ./rehearsal { Approval }
@@ -61,7 +61,42 @@ pub fn State.roles_of(self, member: Str) -> List<Role> { @roles.get(member) else
 
 pub fn State.has_role(self, member: Str, role: Role) -> Bool { @roles_of(member).has(role) }
 
+// Each change is kept under its own target. `State.rules` proves that every write keeps this true.
+pub spec fn State.is_valid(self) -> Bool {
+  every key: (Text, Text, Text) {
+    if @changes.row(key) is some(drafted) {
+      key.1 == drafted.change.target().kind.name and key.2 == drafted.change.target().name
+    }
+  }
+}
+
+pub proof fn new_state_is_valid() { claim State {}.is_valid() }
+
+// Whether `collection` has every change of this draft, and is otherwise just what's published.
+pub spec fn State.is_result_of(self, draft: Str, collection: Collection) -> Bool {
+  every kind: Kind {
+    every name: Text {
+      match @changes.row((draft, kind.name, name)) {
+        some(drafted) => drafted.change.is_to(kind, name) and has_change(collection, drafted.change)
+        none => agree_on(collection, @published, kind, name)
+      }
+    }
+  }
+}
+
 pub fn State.changes_in(self, draft: Str) -> List<Change> {
+  claim every key: (Text, Text, Text) {
+    if key.0 == draft and @changes.row(key) is some(drafted) {
+      any change in result { identical(change, drafted.change) }
+    }
+  }
+
+  claim every change in result {
+    any key: (Text, Text, Text) {
+      key.0 == draft and @changes.row(key) is some(drafted) and identical(change, drafted.change)
+    }
+  }
+
   @changes.all().under(draft).values().map(drafted => drafted.change)
 }
 
@@ -106,6 +141,8 @@ pub fn State.stamp(self, draft: Str) -> Stamp? {
 // What would be published if the draft were released now. The copy shares the rows that the draft
 // leaves alone, so it's cheap.
 pub fn State.proposed(self, draft: Str) -> Collection {
+  claim if @is_valid() { @is_result_of(draft, result) }
+
   var collection = copy @published
   apply_all(edit collection, @changes_in(draft))
   collection
@@ -120,6 +157,16 @@ pub fn State.publish(edit self, approval: Approval, editor: Str, now: Moment) ->
   // What goes out is the very collection that the previews ranked.
   claim if result is not none {
     identical(@published, (old self).proposed(approval.stamp.draft))
+  }
+
+  // That has every change of this draft, none of another's, and all else as it was.
+  claim if result is not none and (old self).is_valid() {
+    (old self).is_result_of(approval.stamp.draft, @published)
+  }
+
+  // The other drafts keep their changes.
+  claim every key: (Text, Text, Text) {
+    key.0 == approval.stamp.draft or identical(@changes.row(key), (old self).changes.row(key))
   }
 
   draft = approval.stamp.draft
@@ -219,5 +266,9 @@ pub State is saved_state.Stored {
 
     kept_log = tx.keeps_rule("the record of an earlier release never changes", is_logged)
     proved require kept_log
+
+    if not tx.skips_proof {
+      proved require if before.is_valid() { after.is_valid() }
+    }
   }
 }
