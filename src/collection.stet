@@ -1,6 +1,7 @@
 // What a search runs against. The published collection is saved, and a proposed one is a copy of it
 // with a draft applied.
 import server/store
+import ./changes { Kind }
 import ./words { words_in }
 
 // An article's id is chosen by its writer and is part of its address, as in "reset-password".
@@ -53,10 +54,15 @@ pub Collection is store.Tables
 
 pub fn Collection.synonyms_of(self, word: Str) -> Synonyms { @synonyms.get(word) else [] }
 
-pub fn Collection.is_unchanged(self, before: Collection) -> Bool {
+// Whether `rule` is true of each row that's been added, edited or removed since `before`.
+pub inline fn Collection.all_changes(
+  self,
+  before: Collection,
+  rule: fn(Kind, Str) -> Bool,
+) -> Bool {
   // A new table won't compile until it's listed here.
   Collection { articles, synonyms, pins } = self
-  articles.all_changes(before.articles, (_, _, _) => false)
-    and synonyms.all_changes(before.synonyms, (_, _, _) => false)
-    and pins.all_changes(before.pins, (_, _, _) => false)
+  articles.all_changes(before.articles, (id, _, _) => rule(:articles, id))
+    and synonyms.all_changes(before.synonyms, (word, _, _) => rule(:synonyms, word))
+    and pins.all_changes(before.pins, (query, _, _) => rule(:pins, query))
 }

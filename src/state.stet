@@ -169,6 +169,14 @@ pub fn State.publish(edit self, approval: Approval, editor: Str, now: Moment) ->
     key.0 == approval.stamp.draft or identical(@changes.row(key), (old self).changes.row(key))
   }
 
+  // Whatever it changes is recorded, so that those drafts get their conflicts.
+  claim every kind: Kind {
+    every name: Text {
+      agree_on(@published, old @published, kind, name)
+        or @changed_in.row((kind.name, name)) == @last_release
+    }
+  }
+
   draft = approval.stamp.draft
   if @stamp(draft) != some(approval.stamp) { return none }
 
@@ -180,7 +188,11 @@ pub fn State.publish(edit self, approval: Approval, editor: Str, now: Moment) ->
   release = Release { name, editor, at: now, changed: drafted.map(change => change.target()) }
   @last_release += 1
   @releases.put(@last_release, release)
-  for target in release.changed {
+  for at, target in release.changed {
+    invariant every i in 0..at {
+      @changed_in.row((release.changed[i].kind.name, release.changed[i].name)) == @last_release
+    }
+
     @changed_in.put((target.kind.name, target.name), @last_release)
   }
 
@@ -255,7 +267,7 @@ pub State is saved_state.Stored {
     proved require kept_list_revised
 
     only_by_release = is_release
-      or (published.is_unchanged(before.published)
+      or (published.all_changes(before.published, (_, _) => false)
         and changed_in.all_changes(before.changed_in, (_, _, _) => false))
     kept_published = tx.keeps_rule("only a release changes what's published", only_by_release)
     proved require kept_published
@@ -266,6 +278,42 @@ pub State is saved_state.Stored {
 
     kept_log = tx.keeps_rule("the record of an earlier release never changes", is_logged)
     proved require kept_log
+
+    // These four keep a release from silently undoing another.
+    starts_are_fixed = drafts.all_changes(before.drafts, (_, was, new) => {
+      new is none or new?.based_on == (was?.based_on else before.last_release)
+    })
+
+    kept_starts =
+      tx.keeps_rule("a draft stays based on the release it started at", starts_are_fixed)
+    proved require kept_starts
+
+    only_by_resolution = changes.all_changes(before.changes, ((draft, _, _), was, new) => {
+      match (was, new) {
+        (_, none) => true
+        (none, some(added)) => drafts.get(draft)?.based_on == added.based_on
+        (some(earlier), some(later)) =>
+          later.based_on == earlier.based_on or later.change == earlier.change
+      }
+    })
+
+    kept_conflicts = tx.keeps_rule("an edit doesn't resolve a conflict", only_by_resolution)
+    proved require kept_conflicts
+
+    is_recorded = changed_in.all_changes(before.changed_in, (_, _, new) => new == last_release)
+      and published.all_changes(before.published, (kind, name) => {
+        changed_in.get((kind.name, name)) == last_release
+      })
+
+    kept_recorded = tx.keeps_rule("a release records all that it changes", is_recorded)
+    proved require kept_recorded
+
+    // `judge` rules this out, but in an earlier read, which a proof of one change can't see.
+    has_no_conflict = not is_release or changes.all_old_rows(before.changes, drafted => {
+      before.last_release_of(drafted.change.target()) <= drafted.based_on
+    })
+
+    tx.guard_rule("a change that has a conflict isn't released", has_no_conflict)
 
     if not tx.skips_proof {
       proved require if before.is_valid() { after.is_valid() }

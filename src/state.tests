@@ -10,8 +10,7 @@ fn sample_state() -> State {
   state
 }
 
-fn is_allowed(member: Str, make_edit: fn(edit State)) -> Bool {
-  before = sample_state()
+fn is_allowed(before: State, member: Str, make_edit: fn(edit State)) -> Bool {
   var after = copy before
   var tx = saved_state.fake_tx(member, Moment.epoch(), if member == "admin" { 1 } else { 0 })
   make_edit(edit after)
@@ -20,7 +19,9 @@ fn is_allowed(member: Str, make_edit: fn(edit State)) -> Bool {
 }
 
 fn who_may(make_edit: fn(edit State)) -> List<Str> {
-  ["admin", "writer", "lead", "editor", ""].filter(member => is_allowed(member, make_edit))
+  ["admin", "writer", "lead", "editor", ""].filter(
+    member => is_allowed(sample_state(), member, make_edit)
+  )
 }
 
 test "only an admin changes roles" {
@@ -98,4 +99,67 @@ test "only a lead changes the common searches" {
 test "an edit gives the common searches a new revision" {
   expect who_may(state => add_search(edit state, 0)).is_empty()
   expect who_may(state => state.searches_revision -= 1).is_empty()
+}
+
+test "a draft stays based on the release it started at" {
+  expect who_may(state => state.drafts.put("e", Draft { name: "New", based_on: 0 })) == ["writer"]
+  for id in ["d", "e"] {
+    expect who_may(state => state.drafts.put(id, Draft { name: "Ahead", based_on: 1 })).is_empty()
+  }
+}
+
+// Release 1 has changed the article that draft "d" removes.
+fn overtaken_state() -> State {
+  var state = sample_state()
+  draft_removal(edit state, 1)
+  state.last_release = 1
+  state.changed_in.put(("articles", "tax"), 1)
+  state
+}
+
+fn may_save(change: Change, based_on: Int) -> Bool {
+  is_allowed(overtaken_state(), "writer", state => {
+    state.drafts.put("d", Draft { name: "Spring", revision: 2 })
+    state.changes.put(change.target().key_in("d"), Drafted { change, based_on })
+  })
+}
+
+test "an edit doesn't resolve a conflict" {
+  for id in ["tax", "fees"] {
+    edited = Change.put_article(id, Frozen.of(Article("Tax", "")))
+    expect may_save(edited, 0) and not may_save(edited, 1)
+  }
+
+  expect may_save(:remove_article("tax"), 1)
+}
+
+fn may_release(before: State, make_edit: fn(edit State)) -> Bool {
+  is_allowed(before, "editor", state => {
+    state.last_release += 1
+    make_edit(edit state)
+  })
+}
+
+test "a release records all that it changes" {
+  change = match each(Kind.all) {
+    :articles => Change.put_article("tax", Frozen.of(Article("Tax", "")))
+    :synonyms => Change.set_synonyms("tax", ["vat"])
+    :pins => Change.set_pins("tax", ["tax"])
+  }
+
+  (kind, number) = (each(Kind.all), each(0..3))
+  is_saved = may_release(sample_state(), state => {
+    apply_all(edit state.published, [change])
+    state.changed_in.put((kind.name, "tax"), number)
+  })
+
+  expect is_saved == (kind == change.target().kind and number == 1)
+  expect not may_release(overtaken_state(), state => state.changed_in.remove(("articles", "tax")))
+}
+
+test "a change that has a conflict isn't released" {
+  var before = overtaken_state()
+  expect not may_release(before, state => state.remove_draft("d"))
+  expect before.changes.update(("d", "articles", "tax"), drafted => { drafted.based_on = 1 })
+  expect may_release(before, state => state.remove_draft("d"))
 }
