@@ -87,27 +87,64 @@ pub fn Trial.blocker(self, id: Str, search: CommonSearch) -> Blocker? {
   :buried(Buried { search: id, query, expected, top, from, to })
 }
 
+spec fn has_no_conflict(state: State, draft: Str) -> Bool {
+  every key: (Text, Text, Text) {
+    if key.0 == draft and state.changes.row(key) is some(drafted) {
+      state.last_release_of(drafted.change.target()) <= drafted.based_on
+    }
+  }
+}
+
+spec fn has_every_pin(collection: Collection) -> Bool {
+  every (_, articles) in collection.pins.entries() {
+    every article in articles { collection.articles.row(article) is not none }
+  }
+}
+
+spec fn is_sound(state: State, draft: Str, proposed: Collection) -> Bool {
+  has_no_conflict(state, draft) and has_every_pin(proposed) and proposed.articles.size() <= 2_000
+}
+
 // The blockers that don't come from a search.
 pub fn draft_blockers(state: State, draft: Str, proposed: Collection) -> List<Blocker> {
-  var blockers = List<Blocker>()
-  for row in state.changes.all().under(draft) {
-    target = row.value().change.target()
-    release = state.last_release_of(target)
-    if release > row.value().based_on {
-      blockers.push(:conflict(Conflict { kind: target.kind, name: target.name, release }))
-    }
-  }
+  claim result.is_empty() == is_sound(state, draft, proposed)
 
-  for (query, articles) in proposed.pins.all().to_list() {
-    for article in articles {
-      if not proposed.articles.has(article) {
-        blockers.push(:broken_pin(BrokenPin { query, article }))
-      }
-    }
-  }
-
+  var blockers = conflicts_in(state, draft) + broken_pins_in(proposed)
   if proposed.articles.size() > max_articles { blockers.push(:too_many_articles) }
   blockers
+}
+
+fn conflicts_in(state: State, draft: Str) -> List<Blocker> {
+  claim result.is_empty() == has_no_conflict(state, draft)
+
+  rows = state.changes.all().under(draft).values()
+  prove every drafted in rows {
+    any key: (Text, Text, Text) {
+      key.0 == draft and identical(state.changes.row(key), some(drafted))
+    }
+  }
+
+  prove if has_no_conflict(state, draft) {
+    every drafted in rows {
+      state.last_release_of(drafted.change.target()) <= drafted.based_on
+    }
+  }
+
+  rows.filter_map(drafted => {
+    target = drafted.change.target()
+    release = state.last_release_of(target)
+    if release <= drafted.based_on { return none }
+    Blocker.conflict(Conflict { kind: target.kind, name: target.name, release })
+  })
+}
+
+fn broken_pins_in(proposed: Collection) -> List<Blocker> {
+  claim result.is_empty() == has_every_pin(proposed)
+
+  proposed.pins.all().to_list().flat_map(((query, articles)) => {
+    missing = articles.filter(article => not proposed.articles.has(article))
+    missing.map(article => Blocker.broken_pin(BrokenPin { query, article }))
+  })
 }
 
 // Only `judge` makes one of these, and nothing is published without one.
@@ -130,6 +167,14 @@ pub fn judge(state: State, stamp: Stamp) -> Verdict {
     }
   }
 
+  claim if result is :approved(_) { is_sound(state, stamp.draft, state.proposed(stamp.draft)) }
+
+  // Nothing else stops a release: a safe draft with a current stamp is approved.
+  claim if state.stamp(stamp.draft) == some(stamp)
+      and is_safe(state, stamp.draft, state.proposed(stamp.draft)) {
+    result is :approved(_)
+  }
+
   current = state.stamp(stamp.draft) else return :no_such_draft
   if current != stamp { return :stale }
 
@@ -137,6 +182,23 @@ pub fn judge(state: State, stamp: Stamp) -> Verdict {
   blockers = draft_blockers(state, stamp.draft, proposed)
     + buried_searches(state.published, proposed, state.searches.all().to_list())
   if blockers.is_empty() { :approved(Approval { stamp }) } else { :blocked(blockers) }
+}
+
+spec fn is_safe(state: State, draft: Str, proposed: Collection) -> Bool {
+  is_sound(state, draft, proposed) and every (_, search) in state.searches.entries() {
+    if search.is_protected { surely_keeps_answer(state.published, proposed, search) }
+  }
+}
+
+// `keeps_answer` is also true if a search panics, and this isn't.
+spec fn surely_keeps_answer(
+  published: Collection,
+  proposed: Collection,
+  search: CommonSearch,
+) -> Bool {
+  ranking.search(published, Query(search.query)) returns _
+    and ranking.search(proposed, Query(search.query)) returns _
+    and keeps_answer(published, proposed, search)
 }
 
 // If customers find the expected article in its top positions now, they still will.
@@ -159,6 +221,10 @@ fn buried_searches(
     }
   }
 
+  claim result.is_empty() or any (_, search) in searches {
+    search.is_protected and not surely_keeps_answer(published, proposed, search)
+  }
+
   stage = Stage(published, proposed, searches.map(((_, search)) => search.query[..]))
   var blockers = List<Blocker>()
   for at, (id, search) in searches {
@@ -166,6 +232,10 @@ fn buried_searches(
       every (_, done) in searches[..at] {
         if done.is_protected { keeps_answer(published, proposed, done) }
       }
+    }
+
+    invariant blockers.is_empty() or any (_, done) in searches {
+      done.is_protected and not surely_keeps_answer(published, proposed, done)
     }
 
     if stage.trial(search.query).blocker(id, search) is some(blocker) { blockers.push(blocker) }
