@@ -78,12 +78,26 @@ fn preview(caller: SignedIn<Text>, request: Request, id: Str) -> Preview {
 }
 
 fn preview_of(state: State, stamp: Stamp) -> Preview {
+  // The release of this stamp gets the answer that the preview gave, with the very same blockers.
+  claim result.stamp == stamp
+  claim if state.stamp(stamp.draft) == some(stamp)
+      and rehearsal.judge(state, stamp) returns verdict {
+    match verdict {
+      :approved(_) => result.can_release and result.blockers.is_empty()
+      :blocked(blockers) => not result.can_release and result.blockers == blockers
+      :stale | :no_such_draft => false
+    }
+  }
+
   proposed = state.proposed(stamp.draft)
   var blockers = rehearsal.draft_blockers(state, stamp.draft, proposed)
+  spec others = blockers
   var reports = List<SearchReport>()
   listed = state.searches.all().to_list()
-  stage = Stage(state.published, proposed, listed.map(((_, common)) => common.query[..]))
-  for (id, common) in listed {
+  stage = Stage.for_list(state.published, proposed, listed)
+  for at, (id, common) in listed {
+    invariant blockers == others + stage.buried(listed[..at])
+
     trial = stage.trial(common.query)
     if trial.blocker(id, common) is some(blocker) { blockers.push(blocker) }
     reports.push(SearchReport {

@@ -21,6 +21,14 @@ pub fn Stage.new(published: Collection, proposed: Collection, searches: [Str]) -
   Stage { published: Index(published, queries), proposed: Index(proposed, queries) }
 }
 
+pub fn Stage.for_list(
+  published: Collection,
+  proposed: Collection,
+  searches: [(Text, CommonSearch)],
+) -> Stage {
+  Stage(published, proposed, searches.map(((_, search)) => search.query[..]))
+}
+
 pub fn Stage.trial(self, text: Str) -> Trial {
   // Both sides are just what a customer would get, ties included.
   claim if ranking.search(@published.collection, Query(text)) returns found {
@@ -85,6 +93,17 @@ pub fn Trial.blocker(self, id: Str, search: CommonSearch) -> Blocker? {
   if not is_protected or @outcome(search) is not :lost { return none }
   (from, to) = (@before.position(expected), @after.position(expected))
   :buried(Buried { search: id, query, expected, top, from, to })
+}
+
+fn Stage.blocker(self, id: Str, search: CommonSearch) -> Blocker? {
+  @trial(search.query).blocker(id, search)
+}
+
+// The blockers that these searches give, in their order.
+pub spec fn Stage.buried(self, searches: [(Text, CommonSearch)]) -> [Blocker] {
+  (id, search) = searches.last() else return []
+  earlier = @buried(searches[..searches.size - 1])
+  if @blocker(id, search) is some(blocker) { earlier + [blocker] } else { earlier }
 }
 
 spec fn has_no_conflict(state: State, draft: Str) -> Bool {
@@ -175,6 +194,15 @@ pub fn judge(state: State, stamp: Stamp) -> Verdict {
     result is :approved(_)
   }
 
+  // `preview_of` is proved to list the same.
+  claim if state.stamp(stamp.draft) == some(stamp) {
+    spec collection = state.proposed(stamp.draft)
+    spec all = draft_blockers(state, stamp.draft, collection)
+      + Stage.for_list(state.published, collection, state.searches.entries())
+        .buried(state.searches.entries())
+    if all.size == 0 { result is :approved(_) } else { result is :blocked(given) and given == all }
+  }
+
   current = state.stamp(stamp.draft) else return :no_such_draft
   if current != stamp { return :stale }
 
@@ -225,7 +253,9 @@ fn buried_searches(
     search.is_protected and not surely_keeps_answer(published, proposed, search)
   }
 
-  stage = Stage(published, proposed, searches.map(((_, search)) => search.query[..]))
+  claim result == Stage.for_list(published, proposed, searches).buried(searches)
+
+  stage = Stage.for_list(published, proposed, searches)
   var blockers = List<Blocker>()
   for at, (id, search) in searches {
     invariant if blockers.is_empty() {
@@ -238,7 +268,9 @@ fn buried_searches(
       done.is_protected and not surely_keeps_answer(published, proposed, done)
     }
 
-    if stage.trial(search.query).blocker(id, search) is some(blocker) { blockers.push(blocker) }
+    invariant blockers == stage.buried(searches[..at])
+
+    if stage.blocker(id, search) is some(blocker) { blockers.push(blocker) }
   }
 
   blockers
