@@ -17,6 +17,17 @@ pub type Index {
   claim every place, word in @words { @postings[place] == postings_in(@articles, word) }
 
 spec fn postings_in(articles: [(Text, Frozen<Article>)], word: Str) -> [Posting] {
+  require articles.size <= 1 << 48
+  claim every posting in result {
+    posting.article < articles.size
+      and articles[posting.article].1.mentions.get(word) == some(posting.mentions)
+      and articles[posting.article].1.word_count == posting.length
+  }
+
+  claim every at in 0..articles.size {
+    articles[at].1.mentions.get(word) is none or any posting in result { posting.article == at }
+  }
+
   (_, last) = articles.last() else return []
   at = articles.size - 1
   earlier = postings_in(articles[..at], word)

@@ -16,8 +16,49 @@ pub data Term { word: Text, weight: Int }
 // One word of a search. `terms` has the word itself, and then its synonyms.
 pub data Sought { word: Text, terms: List<Term> }
 
-// `hits` has the best first.
-pub data Ranking { collection: Collection, sought: List<Sought>, hits: List<Hit> }
+pub type Ranking {
+  pub readonly collection: Collection,
+  pub readonly sought: List<Sought>,
+  pub readonly pins: Pins,
+  pub readonly hits: List<Hit>,
+}
+  // The hits are just the articles that are pinned or have points, and a score is the sum of the
+  // points that a preview shows for each word.
+  claim every hit in @hits {
+    hit.pin == pin_in(@collection, @pins, hit.article)
+      and hit.score == score_in(@collection, @sought, hit.article)
+      and (hit.score > 0 or hit.pin is not none)
+  }
+  claim every id: Text {
+    if score_in(@collection, @sought, id) > 0 or pin_in(@collection, @pins, id) is not none {
+      any hit in @hits { hit.article == id }
+    }
+  }
+  claim is_in_order(@hits)
+
+// Each article comes once, with the best first.
+pub spec fn is_in_order(hits: [Hit]) -> Bool {
+  every j, b in hits {
+    every i in 0..j {
+      spec a = hits[i]
+      a.article != b.article and is_ahead(a.pin, a.score, a.article, b.pin, b.score, b.article)
+    }
+  }
+}
+
+pub spec fn pin_in(collection: Collection, pins: Pins, id: Str) -> Int? {
+  if collection.articles.row(id) is none { none } else { pins.find_where(pinned => pinned == id) }
+}
+
+pub spec fn points_in(collection: Collection, word: Sought, id: Str) -> Int {
+  article = collection.articles.row(id) else return 0
+  best_points(word.terms, article)
+}
+
+pub spec fn score_in(collection: Collection, sought: [Sought], id: Str) -> Int {
+  opaque
+  sought.sum(word => points_in(collection, word, id))
+}
 
 // Positions count from 1. Returns none if the search didn't find the article.
 pub fn Ranking.position(self, article: Str) -> Int? {
@@ -25,11 +66,10 @@ pub fn Ranking.position(self, article: Str) -> Int? {
 }
 
 pub fn Ranking.pin_of(self, article: Str) -> Int? {
-  for hit in @hits {
-    if hit.pin is none or hit.article == article { return hit.pin }  // The pinned hits come first.
-  }
+  claim result == pin_in(@collection, @pins, article)
 
-  none
+  place = try @pins.find_where(pinned => pinned == article)
+  if @collection.articles.has(article) { place } else { none }
 }
 
 // How many results are on a page, unless the client asks for another number.
@@ -46,39 +86,148 @@ pub fn search(collection: Collection, query: Query) -> Ranking {
 
 // The index has to have been made for this query.
 pub fn rank(index: Index, query: Query) -> Ranking {
-  claim every i in 1..result.hits.size {
-    spec (a, b) = (result.hits[i - 1], result.hits[i])
-    not is_ahead(b.pin, b.score, b.article, a.pin, a.score, a.article)
+  claim identical(result.collection, index.collection)
+  claim result.pins == (index.collection.pins.row(query.key()) else [])
+  claim result.sought.size == query.words.size
+  claim every at, word in query.words {
+    result.sought[at].word == word
+      and result.sought[at].terms.map(term => term.word)
+        == [word] + index.collection.synonyms_of(word)
   }
 
   sought = query.words.map(word => look_up(index, word))
-  scores = scores_for(index, sought)
   pins: Pins = index.collection.pins.get(query.key()) else []
+  hits = in_order(hits_for(index, sought, pins))
+  Ranking { collection: copy index.collection, sought, pins, hits }
+}
+
+fn in_order(take hits: List<Hit>) -> List<Hit> {
+  proved require hits.all_distinct(hit => hit.article)
+  claim is_permutation(result, old hits)
+  claim is_in_order(result)
+
+  hits.sort_with(comes_before)
+  hits
+}
+
+fn hits_for(index: Index, sought: [Sought], pins: Pins) -> List<Hit> {
+  claim every hit in result {
+    hit.pin == pin_in(index.collection, pins, hit.article)
+      and hit.score == score_in(index.collection, sought, hit.article)
+      and (hit.score > 0 or hit.pin is not none)
+  }
+
+  claim every id: Text {
+    if score_in(index.collection, sought, id) > 0
+        or pin_in(index.collection, pins, id) is not none {
+      any hit in result { hit.article == id }
+    }
+  }
+
+  claim result.all_distinct(hit => hit.article)
+
+  scores = scores_for(index, sought)
+  prove every at, score in scores {
+    score == score_in(index.collection, sought, index.articles[at].0)
+  } by {
+    score_is_total(index.collection, sought, index.articles[at].0)
+  }
+
+  prove every id: Text {
+    index.collection.articles.row(id) is not none or score_in(index.collection, sought, id) == 0
+  } by {
+    score_is_total(index.collection, sought, id)
+  }
+
   var hits = List<Hit>()
   for at, (article, _) in index.articles {
+    invariant every hit in hits {
+      hit.pin == pin_in(index.collection, pins, hit.article)
+        and hit.score == score_in(index.collection, sought, hit.article)
+        and (hit.score > 0 or hit.pin is not none)
+    }
+
+    invariant every i in 0..at {
+      spec id = index.articles[i].0
+      if scores[i] > 0 or pin_in(index.collection, pins, id) is not none {
+        any hit in hits { hit.article == id }
+      }
+    }
+
+    invariant every hit in hits {
+      any i in 0..at { hit.article == index.articles[i].0 }
+    }
+
+    invariant hits.all_distinct(hit => hit.article)
+
     pin = pins.find_where(pinned => pinned == article)
     if scores[at] > 0 or pin is not none { hits.push(Hit { article, pin, score: scores[at] }) }
   }
 
-  hits.sort_with(comes_before)
-  Ranking { collection: copy index.collection, sought, hits }
+  hits
 }
 
-// For each article, this is the sum of `Sought.points` over the words.
+proof fn score_is_total(collection: Collection, sought: [Sought], id: Str) {
+  claim score_in(collection, sought, id) == match collection.articles.row(id) {
+    some(article) => total_points(sought, article)
+    none => 0
+  }
+}
+
 fn scores_for(index: Index, sought: [Sought]) -> List<Int> {
+  claim result.size == index.articles.size
+  claim every at, score in result { score == total_points(sought, index.articles[at].1) }
+
   var scores = List.filled(index.articles.size, 0)
-  for word in sought {
-    var best = List.filled(index.articles.size, 0)
-    for term in word.terms {
-      for Posting { article, mentions, length } in index.postings_of(term.word) {
-        best[article] = max(best[article], points_for(term.weight, mentions, length))
-      }
+  for done, word in sought {
+    invariant every i, score in scores {
+      score == total_points(sought[..done], index.articles[i].1)
     }
 
-    for at, points in best { scores[at] += points }
+    best = best_for(index, word.terms)
+    spec earlier = scores
+    for at, points in best {
+      invariant every i, score in scores {
+        score == earlier[i] + if i < at { best[i] } else { 0 }
+      }
+
+      scores[at] += points
+    }
   }
 
   scores
+}
+
+// Each article's points for one word of a search.
+fn best_for(index: Index, terms: [Term]) -> List<Int> {
+  claim result.size == index.articles.size
+  claim every at, points in result { points == best_points(terms, index.articles[at].1) }
+
+  var best = List.filled(index.articles.size, 0)
+  for done, term in terms {
+    invariant every i, points in best { points == best_points(terms[..done], index.articles[i].1) }
+
+    postings = index.postings_of(term.word)
+    spec earlier = best
+    for at, Posting { article, mentions, length } in postings {
+      invariant every i, points in best {
+        points == earlier[i] or points == max(earlier[i], term_points(term, index.articles[i].1))
+      }
+
+      invariant every k in 0..at {
+        spec i = postings[k].article
+        best[i] == max(earlier[i], term_points(term, index.articles[i].1))
+      }
+
+      best[article] = max(best[article], points_for(term.weight, mentions, length))
+    }
+
+    prove every i, points in best {
+      points == max(earlier[i], term_points(term, index.articles[i].1))
+    }
+  }
+
+  best
 }
 
 // The order of results: pins in their order, then higher scores, then ids.
@@ -110,6 +259,9 @@ pub fn is_pinned_above(pin: Int?, other: Int?) -> Bool {
 }
 
 fn look_up(index: Index, word: Str) -> Sought {
+  claim result.word == word
+  claim result.terms.map(term => term.word) == [result.word] + index.collection.synonyms_of(word)
+
   typed = weigh(index, word)
   var terms: List<Term> = [typed]
   for synonym in index.collection.synonyms_of(word) {
@@ -138,10 +290,40 @@ const title_weight = 5
 // edit can't move the scores of searches that have none of its words.
 const usual_length = 200
 
+// README.md's formula, with both sides of the fraction multiplied by 2,000.
+spec fn bm25(weight: Int, mentions: Mentions, length: Size) -> Int {
+  opaque
+  n = 5 * Int(mentions.in_title) + Int(mentions.in_body)
+  (weight * n * 4400).ceil_div(2000 * n + 600 + 9 * length)
+}
+
+spec fn term_points(term: Term, article: Article) -> Int {
+  mentions = article.mentions.get(term.word) else return 0
+  bm25(term.weight, mentions, article.word_count)
+}
+
+pub spec fn best_points(terms: [Term], article: Article) -> Int {
+  claim result >= 0
+
+  last = terms.last() else return 0
+  max(best_points(terms[..terms.size - 1], article), term_points(last, article))
+}
+
+spec fn total_points(sought: [Sought], article: Article) -> Int {
+  sought.sum(word => best_points(word.terms, article))
+}
+
 // Only the best of a word's terms counts, so an article gains nothing by listing synonyms.
 pub fn Sought.points(self, article: Article) -> Int {
+  claim result == best_points(@terms, article)
+
   var best = 0
-  for term in @terms { best = max(best, term.points(article)) }
+  for done, term in @terms {
+    invariant best == best_points(@terms[..done], article)
+
+    best = max(best, term.points(article))
+  }
+
   best
 }
 
@@ -152,7 +334,9 @@ pub fn Term.points(self, article: Article) -> Int {
 
 // This is weight * n * (k + 1) / (n + k * (1 - b + b * length / usual_length)), with k = 1.2 and
 // b = 0.75. It rounds up, so that any mention finds the article.
-fn points_for(weight: Int, mentions: Mentions, length: Int) -> Int {
+fn points_for(weight: Int, mentions: Mentions, length: Size) -> Int {
+  claim result == bm25(weight, mentions, length)
+
   n = title_weight * Int(mentions.in_title) + Int(mentions.in_body)
   (weight * n * 22 * usual_length).ceil_div((10 * n + 3) * usual_length + 9 * length)
 }
