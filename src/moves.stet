@@ -1,6 +1,6 @@
 // Lists the articles that rise or fall in a search, each with its reasons.
 import json { Json }
-import ./ranking { Ranking }
+import ./ranking { Hit, is_in_order, Ranking }
 import ./reasons { own_reasons, Reason, reasons_against }
 import ./shifts { Shift }
 
@@ -23,52 +23,172 @@ const max_reasons = 10
 
 // Covers the articles on either first page, and `watched` wherever it is.
 pub fn moves_between(before: Ranking, after: Ranking, watched: Str?) -> List<Move> {
-  var articles = Set.of(after.first_page() + before.first_page())
-  if watched is some(article) { articles.add(article) }
+  claim every article: Text {
+    if is_covered(before, after, watched, article)
+        and before.position(article) != after.position(article) {
+      any move in result { move.article == article }
+    }
+  }
 
-  (old_positions, new_positions) = (positions_in(before), positions_in(after))
+  claim every move in result { is_explained(move, before, after) }
+
+  articles = covered(before, after, watched)
+  (old_positions, new_positions) = (Positions(before), Positions(after))
   var moves = List<Move>()
-  for article in articles {
-    (from, to) = (old_positions.get(article), new_positions.get(article))
-    if from == to { continue }
-
-    has_risen = is_higher(to, from)
-    own = Shift(before, after, article)
-    why = match (from, to) {
-      (some(was), some(now)) => {
-        // Its rivals are above it on one side and not on the other.
-        rivals = if has_risen {
-          before.hits[..was - 1].filter(hit => is_higher(now, new_positions.get(hit.article)))
-        } else {
-          after.hits[..now - 1].filter(hit => is_higher(was, old_positions.get(hit.article)))
-        }
-
-        rivals.first_items(max_reasons).flat_map(rival => {
-          reasons_against(own, Shift(before, after, rival.article), has_risen)
-        })
-      }
-      else => own_reasons(own)
+  for at, article in articles {
+    invariant every move in moves { is_explained(move, before, after) }
+    invariant every i in 0..at {
+      before.position(articles[i]) == after.position(articles[i])
+        or any move in moves { move.article == articles[i] }
     }
 
-    first = why.first() else panic("nothing moves unless a pin or a word's points change")
-    moves.push(Move {
-      article,
-      direction: if has_risen { :rises } else { :falls },
-      from,
-      to,
-      summary: "{headline(from, to)}. {first.sentence(article)}",
-      reasons: why.first_items(max_reasons),
-    })
+    (from, to) = (old_positions.of(article), new_positions.of(article))
+    prove from == before.position(article) and to == after.position(article)
+    if from == to { continue }
+
+    why = match (from, to) {
+      (some(was), some(now)) => {
+        rivals = if now < was {
+          rivals_of(was, before.hits, now, new_positions)
+        } else {
+          rivals_of(now, after.hits, was, old_positions)
+        }
+
+        reasons_for_passing(before, after, was, now, rivals)
+      }
+      else => reasons_for_entering_or_leaving(before, after, article)
+    }
+
+    moves.push(explained(article, from, to, why))
   }
 
   moves
 }
 
-fn positions_in(ranked: Ranking) -> Map<Text, Int> {
-  var positions = Map<Text, Int>()
-  for at, hit in ranked.hits { positions[hit.article] = at + 1 }
-  positions
+spec fn is_covered(before: Ranking, after: Ranking, watched: Str?, article: Str) -> Bool {
+  is_above(before.hits, article, 11)
+    or is_above(after.hits, article, 11)
+    or watched == some(article)
 }
+
+fn covered(before: Ranking, after: Ranking, watched: Str?) -> List<Text> {
+  claim every article: Text {
+    if is_covered(before, after, watched, article) { result.has(article) }
+  }
+
+  var articles = Set.of(after.first_page() + before.first_page())
+  if watched is some(article) { articles.add(article) }
+  articles.keys()
+}
+
+spec fn is_explained(move: Move, before: Ranking, after: Ranking) -> Bool {
+  move.from == before.position(move.article)
+    and move.to == after.position(move.article)
+    and move.from != move.to
+    and 1 <= move.reasons.size <= 10
+}
+
+fn explained(article: Str, from: Int?, to: Int?, why: [Reason]) -> Move {
+  // A reason is found for every move, so a preview never panics for want of one.
+  proved require not why.is_empty()
+
+  Move {
+    article,
+    direction: if is_higher(to, from) { :rises } else { :falls },
+    from,
+    to,
+    summary: "{headline(from, to)}. {why[0].sentence(article)}",
+    reasons: why.first_items(max_reasons),
+  }
+}
+
+fn reasons_for_entering_or_leaving(before: Ranking, after: Ranking, article: Str) -> List<Reason> {
+  claim if is_among(before.hits, article) != is_among(after.hits, article) { not result.is_empty() }
+
+  own_reasons(Shift(before, after, article))
+}
+
+fn reasons_for_passing(
+  before: Ranking,
+  after: Ranking,
+  was: Int,
+  now: Int,
+  rivals: [Hit],
+) -> List<Reason> {
+  proved require 1 <= was <= before.hits.size and 1 <= now <= after.hits.size
+  proved require before.hits[was - 1].article == after.hits[now - 1].article
+  proved require not rivals.is_empty() and was != now
+  proved require every rival in rivals {
+    is_above(before.hits, rival.article, was) == (now < was)
+      and is_above(after.hits, rival.article, now) == (now > was)
+  }
+
+  claim not result.is_empty()
+
+  own = Shift(before, after, before.hits[was - 1].article)
+  var reasons = List<Reason>()
+  for at, rival in rivals.first_items(max_reasons) {
+    invariant reasons.size >= at
+
+    reasons.append(reasons_against(own, Shift(before, after, rival.article), now < was))
+  }
+
+  reasons
+}
+
+spec fn is_among(hits: [Hit], article: Str) -> Bool {
+  any hit in hits { hit.article == article }
+}
+
+spec fn is_above(hits: [Hit], article: Str, position: Int) -> Bool {
+  any at, hit in hits { at + 1 < position and hit.article == article }
+}
+
+// An article is at position `low` in `hits`, and at `high` on the other side. Its rivals are above
+// it here and not there.
+fn rivals_of(low: Int, hits: [Hit], high: Int, other: Positions) -> List<Hit> {
+  proved require 1 <= high < low <= hits.size and high <= other.hits.size and is_in_order(hits)
+  claim every rival in result {
+    is_above(hits, rival.article, low) and not is_above(other.hits, rival.article, high)
+  }
+
+  // More articles are above it here than there's room for there.
+  claim not result.is_empty()
+
+  rivals = hits[..low - 1].filter(hit => not is_higher(other.of(hit.article), high))
+  prove not rivals.is_empty() by {
+    if rivals.is_empty() {
+      pigeonhole_in_range(hits[..low - 1], hit => other.of(hit.article) else 0, 1, high)
+    }
+  }
+
+  rivals
+}
+
+// Each hit's position, from 1.
+type Positions { by_article: Map<Text, Int>, hits: ProofOnly<List<Hit>> }
+  claim every at, hit in @hits { @by_article.get(hit.article) == at + 1 }
+  claim every article, position in @by_article {
+    1 <= position <= @hits.size and @hits[position - 1].article == article
+  }
+
+fn Positions.new(ranked: Ranking) -> Positions {
+  claim result.hits == ranked.hits
+
+  var by_article = Map<Text, Int>()
+  for at, hit in ranked.hits {
+    invariant every i in 0..at { by_article.get(ranked.hits[i].article) == i + 1 }
+    invariant every article, position in by_article {
+      1 <= position <= at and ranked.hits[position - 1].article == article
+    }
+
+    by_article[hit.article] = at + 1
+  }
+
+  Positions { by_article, hits: proof_only(ranked.hits) }
+}
+
+fn Positions.of(self, article: Str) -> Int? { @by_article.get(article) }
 
 fn is_higher(position: Int?, other: Int?) -> Bool {
   (position else return false) < (other else return true)

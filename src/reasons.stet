@@ -17,6 +17,10 @@ pub data PinReason { article: Text, rival: Text?, from: Int?, to: Int? }
 
 // Why an article entered the results, or left them.
 pub fn own_reasons(shift: Shift) -> List<Reason> {
+  claim if shift.pin_before != shift.pin_after or total_gain(shift.words) != 0 {
+    not result.is_empty()
+  }
+
   var reasons = List<Reason>()
   if shift.pin_before != shift.pin_after { reasons.push(pin_reason(shift, none)) }
   for word in shift.words.filter(it => it.gain() != 0).sorted_by(it => -it.gain().abs()) {
@@ -33,6 +37,17 @@ pub fn own_reasons(shift: Shift) -> List<Reason> {
 
 // Why an article changed places with a rival.
 pub fn reasons_against(own: Shift, rival: Shift, has_risen: Bool) -> List<Reason> {
+  claim if has_risen and passes(own, rival) { not result.is_empty() }
+  claim if not has_risen and passes(rival, own) { not result.is_empty() }
+
+  // A word is only blamed if it worked in the direction of the move.
+  claim every reason in result {
+    if reason is :word(why) {
+      spec lead = (why.change?.points else 0) - (why.rival_change?.points else 0)
+      why.rival == some(rival.article) and if has_risen { lead > 0 } else { lead < 0 }
+    }
+  }
+
   found = if has_risen { factors(own, rival) } else { factors(rival, own) }
   found.map(factor => match factor {
     :winner_pin => pin_reason(if has_risen { own } else { rival }, rival.article)
@@ -54,8 +69,12 @@ fn factors(winner: Shift, loser: Shift) -> List<Factor> {
   require winner.words.size == loser.words.size
 
   // Whenever one article passes another, something is found to be responsible.
-  claim if is_ahead_before(loser, winner) and is_ahead_after(winner, loser) {
-    not result.is_empty()
+  claim if passes(winner, loser) { not result.is_empty() }
+
+  claim every factor in result {
+    if factor is :word(at) {
+      0 <= at < winner.words.size and winner.words[at].gain() > loser.words[at].gain()
+    }
   }
 
   var found = List<Factor>()
@@ -93,6 +112,10 @@ fn words_favoring(words: [WordShift], others: [WordShift]) -> List<Int> {
 
 spec fn total_gain(words: [WordShift]) -> Int {
   words.sum(it => it.after) - words.sum(it => it.before)
+}
+
+spec fn passes(winner: Shift, loser: Shift) -> Bool {
+  is_ahead_before(loser, winner) and is_ahead_after(winner, loser)
 }
 
 spec fn is_ahead_before(a: Shift, b: Shift) -> Bool {

@@ -1,6 +1,6 @@
 // How one article's points for each word of a search would change, and why.
 import ./collection { Collection }
-import ./ranking { Ranking, Sought }
+import ./ranking { pin_in, points_in, Ranking, score_in, Sought }
 
 pub table Cause | text: Str {
   added         | "it's new"
@@ -19,6 +19,16 @@ pub fn WordShift.gain(self) -> Int { @after - @before }
 pub data Shift { article: Text, pin_before: Int?, pin_after: Int?, words: List<WordShift> }
 
 pub fn Shift.new(before: Ranking, after: Ranking, article: Str) -> Shift {
+  require before.sought.size == after.sought.size
+  claim result.article == article and result.words.size == before.sought.size
+
+  // An explanation starts from the very pins and scores that put the results in order.
+  claim result.pin_before == pin_in(before.collection, before.pins, article)
+    and result.pin_after == pin_in(after.collection, after.pins, article)
+
+  claim result.words.sum(it => it.before) == score_in(before.collection, before.sought, article)
+    and result.words.sum(it => it.after) == score_in(after.collection, after.sought, article)
+
   Shift {
     article,
     pin_before: before.pin_of(article),
@@ -28,6 +38,11 @@ pub fn Shift.new(before: Ranking, after: Ranking, article: Str) -> Shift {
 }
 
 fn word_shift(before: Ranking, after: Ranking, article: Str, at: Int) -> WordShift {
+  require 0 <= at < before.sought.size and at < after.sought.size
+  claim result.word == after.sought[at].word
+  claim result.before == points_in(before.collection, before.sought[at], article)
+    and result.after == points_in(after.collection, after.sought[at], article)
+
   (old_sought, new_sought) = (before.sought[at], after.sought[at])
   was = earned(before.collection, article, old_sought)
   now = earned(after.collection, article, new_sought)
@@ -56,6 +71,8 @@ fn word_shift(before: Ranking, after: Ranking, article: Str, at: Int) -> WordShi
 data Earned { points: Int = 0, term: Text? = none }
 
 fn earned(collection: Collection, id: Str, sought: Sought) -> Earned {
+  claim result.points == points_in(collection, sought, id)
+
   found = collection.articles.read(id, article => {
     points = sought.points(article)
     best = sought.terms.first_where(term => points > 0 and term.points(article) == points)
