@@ -4,13 +4,14 @@ import json { Json }
 import server/http { Request, SignedIn }
 import server/verbs { Verbs }
 import ./access
-import ./collection { ArticleId }
+import ./collection { ArticleId, Collection }
 import ./moves { Move, moves_between }
+import ./ranking { Hit }
 import ./rehearsal { Blocker, Outcome, Stage, Trial }
 import ./results { Results, Wanted }
 import ./searches { ShownSearch }
-import ./state { database, Stamp, State }
-import ./words { QueryText }
+import ./state { CommonSearch, database, Stamp, State }
+import ./words { Query, QueryText }
 
 pub fn add_routes(edit router: http.Router<Text>) {
   router.read("GET /drafts/:id/search", search)
@@ -63,6 +64,23 @@ data SearchReport {
 
 SearchReport is Json { writes_null = true }
 
+spec fn SearchReport.is_true_of(
+  self,
+  common: CommonSearch,
+  published: Collection,
+  proposed: Collection,
+) -> Bool {
+  if ranking.search(published, Query(common.query)) returns now {
+    if ranking.search(proposed, Query(common.query)) returns later {
+      is_first_page(@before, now.hits) and is_first_page(@after, later.hits)
+    }
+  }
+}
+
+spec fn is_first_page(page: [Text], hits: [Hit]) -> Bool {
+  page.size == min(hits.size, 10) and every at, article in page { article == hits[at].article }
+}
+
 data Preview is Json {
   stamp: Stamp,
   can_release: Bool,
@@ -89,6 +107,12 @@ fn preview_of(state: State, stamp: Stamp) -> Preview {
     }
   }
 
+  // Every common search is reported, with the first pages that customers get before and after.
+  claim result.searches.size == state.searches.entries().size
+  claim every at, report in result.searches {
+    report.is_true_of(state.searches.entries()[at].1, state.published, state.proposed(stamp.draft))
+  }
+
   proposed = state.proposed(stamp.draft)
   var blockers = rehearsal.draft_blockers(state, stamp.draft, proposed)
   spec others = blockers
@@ -97,6 +121,10 @@ fn preview_of(state: State, stamp: Stamp) -> Preview {
   stage = Stage.for_list(state.published, proposed, listed)
   for at, (id, common) in listed {
     invariant blockers == others + stage.buried(listed[..at])
+    invariant reports.size == at
+    invariant every i, report in reports {
+      report.is_true_of(listed[i].1, state.published, proposed)
+    }
 
     trial = stage.trial(common.query)
     if trial.blocker(id, common) is some(blocker) { blockers.push(blocker) }

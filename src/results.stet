@@ -2,7 +2,7 @@
 import json { Json }
 import server/http
 import ./collection { Collection }
-import ./ranking { page_size }
+import ./ranking { Hit, page_size }
 import ./words { Query, QueryText }
 
 pub type PageSize = Int where 1 <= it <= 100
@@ -17,9 +17,19 @@ pub data Result is Json { position: Int, article: Text, title: Text, pinned: Boo
 pub data Results is Json { total: Int, results: List<Result> }
 
 pub fn search(collection: Collection, wanted: Wanted) -> Results {
+  // A page is the part of the ranking that was asked for, in the same order.
+  claim if ranking.search(collection, Query(wanted.q)) returns found {
+    result.total == found.hits.size
+      and result.results.size == max(0, min(wanted.limit, found.hits.size - wanted.offset))
+      and follows(result.results, found.hits, wanted.offset)
+  }
+
   ranked = ranking.search(collection, Query(wanted.q))
   var results = List<Result>()
   for at in Int(wanted.offset)..min(Int(wanted.offset) + wanted.limit, ranked.hits.size) {
+    invariant results.size == at - wanted.offset
+    invariant follows(results, ranked.hits, wanted.offset)
+
     hit = ranked.hits[at]
     title = collection.articles.read(hit.article, article => Text(article.title))
       else panic("a hit is in the collection that was ranked")
@@ -34,4 +44,13 @@ pub fn search(collection: Collection, wanted: Wanted) -> Results {
   }
 
   Results { total: ranked.hits.size, results }
+}
+
+spec fn follows(results: [Result], hits: [Hit], offset: Int) -> Bool {
+  every at, shown in results {
+    hits.get(offset + at) is some(hit)
+      and shown.position == offset + at + 1
+      and shown.article == hit.article
+      and shown.score == hit.score
+  }
 }
