@@ -2,9 +2,9 @@
 import json
 import server/access_test { Customer }
 import server/request_search
-import server/scenarios { anonymous, kill, start, TestClient }
+import server/scenarios { anonymous, kill, Reply, start, TestClient }
 import server/two_worlds
-import ./model { Edit, Id, Model, Page, Search, spelled, words_of }
+import ./model { Crowd, Edit, FewEdits, Id, Model, Page, position_in, Search, spelled, words_of }
 import ./scenes {
   draft_of, found, hire, hire_ann, logged_in, new_draft, protect, publish, put_article, resolve,
   try_release, with_server,
@@ -12,49 +12,99 @@ import ./scenes {
 
 with scenarios
 
-data Protection { search: Search, expected: Id, top: Int } where 1 <= top <= 3
+data Protection { search: Search, expected: Id, top: Int } where 1 <= top <= 10
 
-type FewEdits = List<Edit> where it.size <= 4
 type Rounds = List<(FewEdits, Protection)> where 3 <= it.size <= 8
 
-// Each round drafts some edits, protects a search, and tries to release.
 test "releases and searches agree with the model" (pages: [Page; 4], rounds: Rounds) {
   set_time_limit(5m)
+  play(
+    List.filled_by(4, i => Edit.write(Id.all[i], pages[i])),
+    rounds.map(
+      ((edits, wish)) => (
+        FewEdits(edits.map(it => it.among(4))),
+        Protection { ..wish, expected: wish.expected.among(4), top: 1 + wish.top % 3 },
+      )
+    ),
+  )
+}
+
+test "they agree with more than a page of results too" (crowd: Crowd, rounds: Rounds) {
+  set_time_limit(5m)
+  play(crowd.edits(), rounds)
+}
+
+// Publishes `first`. Then each round drafts some edits, protects a search, and tries to release.
+fn play(first: [Edit], rounds: Rounds) {
   with_server(() => {
     ann = hire_ann()
-    first = Id.all.map(id => Edit.write(id, pages[Int(id)]))
     var model = Model {}, protections = List<Protection>()
-    for (edits, wish) in [(FewEdits(first), Protection { search: 7, expected: :a, top: 1 })]
-        + rounds {
-      // If there's an article at the last allowed position, protect that one, as it's most at risk.
-      at_risk = model.order(wish.search).get(wish.top - 1)
-      protection = Protection { ..wish, expected: at_risk else wish.expected }
-      draft = new_draft(ann)
-      proposed = model.after(edits.filter(change => try_drafting(ann, draft, change, model)))
-      _ = protect(
-        ann,
-        spelled(words_of(protection.search)),
-        protection.expected.name,
-        protection.top,
-      )
-      protections.push(protection)
-      expect_published(model)
-
-      is_safe = not proposed.has_broken_pin()
-        and protections.all(it => is_met(proposed, it) or not is_met(model, it))
-      expect ann.get("{draft}/preview").json_at("can_release") == "{is_safe}"
-      previewed = ann.get("{draft}/search?q=fee+tax").body
-      expect try_release(ann, draft).status() == if is_safe { 201 } else { 409 }
-      if is_safe {
-        model = proposed
-        expect anonymous().get("/search?q=fee+tax").body == previewed
-      }
-    }
+    play_round(
+      ann,
+      first,
+      Protection { search: 7, expected: :a, top: 1 },
+      edit model,
+      edit protections,
+    )
+    for (edits, wish) in rounds { play_round(ann, edits, wish, edit model, edit protections) }
 
     kill()
     start([])
     expect_published(model)
   })
+}
+
+fn play_round(
+  ann: TestClient,
+  edits: [Edit],
+  wish: Protection,
+  edit model: Model,
+  edit protections: List<Protection>,
+) {
+  // If there's an article at the last allowed position, protect that one, as it's most at risk.
+  at_risk = model.order(wish.search).get(wish.top - 1)
+  protection = Protection { ..wish, expected: at_risk else wish.expected }
+  draft = new_draft(ann)
+  proposed = model.after(edits.filter(change => try_drafting(ann, draft, change, model)))
+  _ = protect(ann, spelled(words_of(protection.search)), protection.expected.name, protection.top)
+  protections.push(protection)
+  expect_published(model)
+
+  is_safe = not proposed.has_broken_pin()
+    and protections.all(it => is_met(proposed, it) or not is_met(model, it))
+  preview = ann.get("{draft}/preview")
+  expect preview.json_at("can_release") == "{is_safe}"
+  for i, it in protections { expect_report(preview, "searches.{i}", it, model, proposed) }
+
+  pages = ["q=fee+tax", "q=fee+tax&offset=10"]
+  previewed = pages.map(page => ann.get("{draft}/search?{page}").body)
+  reply = ann.post("/releases", preview.json_at("stamp"))
+  if is_safe {
+    expect reply.status() == 201
+    expect pages.map(page => anonymous().get("/search?{page}").body) == previewed
+    model = proposed
+  } else {
+    expect reply.status() == 409 and reply.json_at("blockers") == preview.json_at("blockers")
+  }
+}
+
+fn expect_report(preview: Reply, path: Str, protection: Protection, was: Model, now: Model) {
+  for (page, position, order) in [
+    ("before", "from", was.order(protection.search)),
+    ("after", "to", now.order(protection.search)),
+  ] {
+    expect preview.json_at("{path}.{page}") == json.encode(order.first_items(10).map(id => id.name))
+    expect preview.json_at("{path}.{position}")
+      == json.encode(position_in(order, protection.expected))
+  }
+
+  expect preview.text_at("{path}.outcome")
+    == match (is_met(was, protection), is_met(now, protection)) {
+      (true, true) => "kept"
+      (true, false) => "lost"
+      (false, true) => "gained"
+      (false, false) => "still_missing"
+    }
 }
 
 // Returns whether the edit was accepted.
@@ -85,7 +135,12 @@ fn is_met(model: Model, protection: Protection) -> Bool {
 
 fn expect_published(model: Model) {
   for search in 1..=7 {
-    expect found(spelled(words_of(search))) == model.order(search).map(id => id.name).join(" ")
+    var first_page = model.order(search).map(id => id.name)
+    rest = first_page.split_off(min(first_page.size, 10))
+    expect found(spelled(words_of(search))) == first_page.join(" ")
+    if not rest.is_empty() {
+      expect found(spelled(words_of(search)), offset: 10) == rest.join(" ")
+    }
   }
 }
 

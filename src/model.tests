@@ -1,7 +1,9 @@
 // A slow, plain help center, written from README.md. It calls none of the server's code, and its
-// words and ids are few, so that generated articles often compete and tie.
+// words are few, so that generated articles often compete and tie.
 pub type Word = fee | form | tax
-pub type Id = a | b | c | d
+
+// There are enough to run past the first page.
+pub type Id = a | b | c | d | e | f | g | h | i | j | k | l | m | n | o | p
 
 pub type FewWords = List<Word> where it.size <= 4
 pub type FewIds = List<Id> where it.size <= 2
@@ -12,6 +14,26 @@ pub data Page { title: Word, body: FewWords }
 pub type Search = Int where 1 <= it <= 7
 
 pub type Edit = write(Id, Page) | remove(Id) | synonyms(Word, FewWords) | pins(Search, FewIds)
+pub type FewEdits = List<Edit> where it.size <= 4
+
+// Keeps to the first `count` ids, so that edits often meet on one.
+pub fn Id.among(self, count: Int) -> Id { Id.all[Int(self) % count] }
+
+pub fn Edit.among(self, count: Int) -> Edit {
+  match self {
+    :write(id, page) => :write(id.among(count), page)
+    :remove(id) => :remove(id.among(count))
+    :synonyms(_, _) => self
+    :pins(search, ids) => :pins(search, ids.map(id => id.among(count)))
+  }
+}
+
+// An article for every id. They're copies of four pages, so there are long runs of ties.
+pub data Crowd { pages: [Page; 4], picks: [u8; 16] }
+
+pub fn Crowd.edits(self) -> List<Edit> {
+  Id.all.map(id => Edit.write(id, @pages[(Int(id) + @picks[Int(id)]) % 4]))
+}
 
 pub data Model {
   pages: Map<Id, Page> = Map(),
@@ -79,9 +101,7 @@ pub fn Model.order(self, search: Int) -> List<Id> {
   order
 }
 
-pub fn Model.position(self, id: Id, search: Int) -> Int? {
-  @order(search).find(id).map(at => at + 1)
-}
+pub fn position_in(order: [Id], id: Id) -> Int? { order.find(id).map(at => at + 1) }
 
 pub fn Model.has_broken_pin(self) -> Bool {
   @pins.any((_, ids) => ids.any(id => not @pages.has(id)))

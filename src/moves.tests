@@ -1,5 +1,6 @@
 import ./collection { Article, ArticleId, Collection }
-import ./model { Edit, Id, Model, spelled, Word, words_of }
+import ./model { Crowd, Edit, FewEdits, Id, Model, position_in, spelled, Word, words_of }
+import ./reasons { WordReason }
 import ./rehearsal { Stage }
 import ./samples { collection_of }
 
@@ -81,6 +82,35 @@ test "a watched article is explained below the first page too" {
   expect move.from == 21 and move.to == 22 and move.reasons is [:word(why)] and why.rival == "y"
 }
 
+// These tie, so they're in the order a10, a11 and so on.
+fn tied(count: Int) -> Collection {
+  var made = Collection {}
+  for i in 10..10 + count { made.articles.put("a{i}", Frozen.of(Article("Help", "tax"))) }
+  made
+}
+
+test "a tie decides which article leaves the first page, and only that page's moves are listed" {
+  var proposed = tied(12)
+  proposed.articles.put("a18-new", Frozen.of(Article("Help", "tax")))
+  expect moves_for("tax", tied(12), proposed).map(it => "{it.article} {headline(it.from, it.to)}")
+    == ["a18-new Enters at 10", "a19 Falls from 10 to 11"]
+
+  expect moves_for("tax", proposed, tied(12)).map(it => "{it.article} {headline(it.from, it.to)}")
+    == ["a19 Rises from 11 to 10", "a18-new Leaves the results"]
+}
+
+test "a move past many rivals gives the highest 10" {
+  count = each(9, 10, 11, 30)
+  var low = tied(count), high = tied(count)
+  low.articles.put("z", Frozen.of(Article("Help", "tax")))
+  high.articles.put("z", Frozen.of(Article("Tax", "")))
+  own = (moves_for("tax", low, high) + moves_for("tax", high, low)).filter(it => it.article == "z")
+  expect own.size == 2
+  for move in own {
+    expect move.reasons.filter_map(rival_in) == List.filled_by(min(count, 10), i => "a{10 + i}")
+  }
+}
+
 fn collection_for(model: Model) -> Collection {
   var made = Collection {}
   for id, page in model.pages {
@@ -98,36 +128,93 @@ fn collection_for(model: Model) -> Collection {
 fn id_named(name: Str) -> Id { Id.from_name(name) else panic("there's no such article") }
 
 test "every move is listed, and its reasons are true" (earlier: List<Edit>, drafted: List<Edit>) {
-  was = Model {}.after(earlier)
-  now = was.after(drafted)
+  was = Model {}.after(earlier.map(it => it.among(4)))
+  expect_moves(was, was.after(drafted.map(it => it.among(4))), none)
+}
+
+test "that's so with more than a page of results too" (
+  crowd: Crowd,
+  earlier: FewEdits,
+  drafted: FewEdits,
+  watched: Id,
+) {
+  set_time_limit(2m)
+  was = Model {}.after(crowd.edits() + earlier)
+  expect_moves(was, was.after(drafted), watched)
+}
+
+fn expect_moves(was: Model, now: Model, watched: Id?) {
   (published, proposed) = (collection_for(was), collection_for(now))
   queries = List.filled_by(7, i => spelled(words_of(i + 1)))
   stage = Stage(published, proposed, queries.map(query => query[..]))
   for search in 1..=7 {
     trial = stage.trial(queries[search - 1])
+    (old_order, new_order) = (was.order(search), now.order(search))
     expect trial.after.hits.map(hit => (id_named(hit.article), hit.score))
-      == now.order(search).map(id => (id, now.score(id, search)))
+      == new_order.map(id => (id, now.score(id, search)))
 
-    moves = moves_between(trial.before, trial.after, none)
-    expect moves.size == Id.all.count(id => was.position(id, search) != now.position(id, search))
+    covered = Id.all.filter(id => {
+      watched == id or old_order.first_items(10).has(id) or new_order.first_items(10).has(id)
+    })
+
+    moves = moves_between(trial.before, trial.after, watched?.name)
+    expect moves.map(move => id_named(move.article)).sorted_by(id => Int(id))
+      == covered.filter(id => old_order.find(id) != new_order.find(id))
+
     for move in moves {
       id = id_named(move.article)
-      expect move.from == was.position(id, search) and move.to == now.position(id, search)
+      expect move.from == position_in(old_order, id) and move.to == position_in(new_order, id)
       expect (move.direction is :rises) == ((move.to else 99) < (move.from else 99))
-      expect not move.reasons.is_empty()
+      expect 1 <= move.reasons.size <= 10
       for reason in move.reasons { expect_true(reason, move, was, now, search) }
+      expect_highest_rivals(move, old_order, new_order)
     }
   }
 }
 
+fn rival_in(reason: Reason) -> Text? {
+  match reason {
+    :pin(why) => why.rival
+    :word(why) => why.rival
+  }
+}
+
+// A move names the articles that it changed places with, from the top, until it has 10 reasons.
+fn expect_highest_rivals(move: Move, old_order: [Id], new_order: [Id]) {
+  var named = move.reasons.filter_map(rival_in).map(name => id_named(name))
+  (some(from), some(to)) = (move.from, move.to) else {
+    expect named.is_empty()
+    return
+  }
+
+  expect named.size == move.reasons.size
+  named.dedup()
+  (was_above, now_above) = (old_order[..from - 1], new_order[..to - 1])
+  rivals = if to < from {
+    was_above.filter(id => not now_above.has(id))
+  } else {
+    now_above.filter(id => not was_above.has(id))
+  }
+
+  expect named == rivals.first_items(if move.reasons.size == 10 { named.size } else { rivals.size })
+  for i in 1..move.reasons.size {
+    if move.reasons[i - 1] is :word(a) and move.reasons[i] is :word(b) and a.rival == b.rival {
+      expect strength(a) >= strength(b)
+    }
+  }
+}
+
+fn strength(why: WordReason) -> Int {
+  ((why.change?.points else 0) - (why.rival_change?.points else 0)).abs()
+}
+
 fn expect_true(reason: Reason, move: Move, was: Model, now: Model, search: Int) {
   sign = if move.direction is :rises { 1 } else { -1 }
-  rival = match reason {
+  match reason {
     :pin(why) => {
       pinned = id_named(why.article)
       expect why.from != why.to
       expect why.from == pin_in(was, pinned, search) and why.to == pin_in(now, pinned, search)
-      why.rival
     }
     :word(why) => {
       word = Word.from_name(why.word) else panic("there's no such word")
@@ -139,14 +226,7 @@ fn expect_true(reason: Reason, move: Move, was: Model, now: Model, search: Int) 
       }
 
       expect sign * (own - other) > 0
-      why.rival
     }
-  }
-
-  expect (rival is none) == (move.from is none or move.to is none)
-  if rival is some(name) {
-    expect sign * ((move.from else 99) - (was.position(id_named(name), search) else 99)) > 0
-    expect sign * ((move.to else 99) - (now.position(id_named(name), search) else 99)) < 0
   }
 }
 

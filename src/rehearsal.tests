@@ -41,6 +41,18 @@ test "an answer may fall to its last allowed position, even by a tie, and no fur
   })
 }
 
+test "an answer that has to be on the first page may tie its way to 10th, but not to 11th" {
+  with_server(() => {
+    ann = hire_ann()
+    publish(ann, [("m", "Tax", ""), ("z", "Tax", "")])
+    _ = protect(ann, "tax", "m", 10)
+    publish(ann, "a b c d e f g h i".words().map(id => (id, "Tax", "")))
+    expect try_release(ann, draft_of(ann, [("j", "Tax", "")]))
+      .contains(`"top":10,"from":10,"to":11`)
+    expect found("tax") == "a b c d e f g h i m"
+  })
+}
+
 test "a removal, a rewording, a synonym or a pin can bury an answer too" {
   with_server(() => {
     ann = hire_ann()

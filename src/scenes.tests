@@ -69,8 +69,8 @@ pub fn publish(ann: TestClient, articles: [(Str, Str, Str)]) {
 }
 
 // The ids that a customer's search finds, with spaces between them.
-pub fn found(query: Str) -> Text {
-  reply = anonymous().get("/search?q={query.percent_encode()}")
+pub fn found(query: Str, offset: Int = 0) -> Text {
+  reply = anonymous().get("/search?q={query.percent_encode()}&offset={offset}")
   List.filled_by(reply.int_at("results.size"), i => reply.text_at("results.{i}.article")).join(" ")
 }
 
