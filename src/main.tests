@@ -144,6 +144,102 @@ fn expect_published(model: Model) {
   }
 }
 
+type Step = save(Edit) | undo | resolve | release
+type Turns = List<(Bool, Step)> where 20 <= it.size <= 40
+
+// Its maps go by a change's kind and name. `missed` has the last release to change each since the
+// draft was started, and `accepted` has the one that a writer has agreed to overwrite.
+data OpenDraft {
+  path: Text,
+  edits: Map<(Text, Text), Edit> = Map(),
+  missed: Map<(Text, Text), Int> = Map(),
+  accepted: Map<(Text, Text), Int> = Map(),
+}
+
+fn OpenDraft.conflicts(self) -> List<(Text, Text, Int)> {
+  @edits.keys().sorted().filter_map(target => {
+    release = try @missed.get(target)
+    if @accepted.get(target) == release { none } else { (target.0, target.1, release) }
+  })
+}
+
+fn target_of(change: Edit) -> (Text, Text) {
+  match change {
+    :write(id, _) | :remove(id) => ("articles", id.name)
+    :synonyms(word, _) => ("synonyms", word.name)
+    :pins(search, _) => ("pins", spelled(words_of(search)))
+  }
+}
+
+fn conflicts_shown(preview: Reply) -> List<(Text, Text, Int)> {
+  List
+    .filled_by(preview.int_at("blockers.size"), i => "blockers.{i}")
+    .filter(path => preview.text_at("{path}.problem") == "conflict")
+    .map(
+      path => (
+        preview.text_at("{path}.kind"),
+        preview.text_at("{path}.name"),
+        preview.int_at("{path}.release"),
+      )
+    )
+}
+
+// Each draft starts with the `contested` edits, so that the two often change the same things.
+test "two open drafts get just the conflicts that the model does" (
+  contested: FewEdits,
+  turns: Turns,
+) {
+  set_time_limit(5m)
+  with_server(() => {
+    ann = hire_ann()
+    var model = Model {}, releases = 0
+    var drafts = List.filled_by(2, _ => open_draft(ann, contested, model))
+    for (is_first, step) in turns {
+      (own, other) = if is_first { (0, 1) } else { (1, 0) }
+      path = drafts[own].path
+      match step {
+        :save(change) => drafts[own].save(ann, change, model)
+        :undo => if drafts[own].edits.keys().last() is some(target) {
+          expect ann.delete("{path}/changes/{target.0}/{target.1.percent_encode()}").status() == 200
+          _ = drafts[own].edits.swap_remove(target)
+          _ = drafts[own].accepted.swap_remove(target)
+        }
+        :resolve => if drafts[own].conflicts().last() is some((kind, name, release)) {
+          expect resolve(ann, path, kind, name, release).status() == 200
+          drafts[own].accepted[(kind, name)] = release
+        }
+        :release => {
+          proposed = model.after(drafts[own].edits.values())
+          is_safe = drafts[own].conflicts().is_empty() and not proposed.has_broken_pin()
+          expect try_release(ann, path).status() == if is_safe { 201 } else { 409 }
+          if is_safe {
+            (model, releases) = (proposed, releases + 1)
+            for target in drafts[own].edits.keys() { drafts[other].missed[target] = releases }
+            drafts[own] = open_draft(ann, contested, model)
+          }
+
+          expect_published(model)
+        }
+      }
+
+      for draft in drafts {
+        expect conflicts_shown(ann.get("{draft.path}/preview")) == draft.conflicts()
+      }
+    }
+  })
+}
+
+fn open_draft(writer: TestClient, edits: [Edit], published: Model) -> OpenDraft {
+  var draft = OpenDraft { path: new_draft(writer) }
+  for change in edits { draft.save(writer, change, published) }
+  draft
+}
+
+fn OpenDraft.save(edit self, writer: TestClient, drawn: Edit, published: Model) {
+  change = drawn.among(2)
+  if try_drafting(writer, @path, change, published) { @edits[target_of(change)] = change }
+}
+
 // This runs in two worlds, with the draft in only one, and fails if any reply to an outsider
 // differs.
 test "customers can't tell that there's a draft" {
