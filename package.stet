@@ -8,3 +8,5 @@ limits src/main.stet
   may edit ($DATA or data) including $MORE_DATA
   // So that the proofs in `State.rules` cover every write.
   nobody may use saved_state.Tx.skip_proof
+  // A route for customers goes in src/public, whose claim keeps it away from the drafts.
+  only src/public, src/accounts may use http.Anyone.admit
