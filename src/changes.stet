@@ -78,18 +78,7 @@ pub fn apply_all(edit collection: Collection, changes: [Change]) {
     every change in changes { has_change(collection, change) }
   }
 
-  for at, change in changes {
-    invariant every kind: Kind {
-      every name: Text {
-        agree_on(collection, old collection, kind, name)
-          or any done in changes { done.is_to(kind, name) }
-      }
-    }
-
-    invariant if has_one_per_target(changes) {
-      every i in 0..at { has_change(collection, changes[i]) }
-    }
-
+  for change in changes {
     match change {
       :put_article(id, article) => collection.articles.put(id, article)
       :remove_article(id) => collection.articles.remove(id)

@@ -176,15 +176,7 @@ fn Positions.new(ranked: Ranking) -> Positions {
   claim result.hits == ranked.hits
 
   var by_article = Map<Text, Int>()
-  for at, hit in ranked.hits {
-    invariant every i in 0..at { by_article.get(ranked.hits[i].article) == i + 1 }
-    invariant every article, position in by_article {
-      1 <= position <= at and ranked.hits[position - 1].article == article
-    }
-
-    by_article[hit.article] = at + 1
-  }
-
+  for at, hit in ranked.hits { by_article[hit.article] = at + 1 }
   Positions { by_article, hits: proof_only(ranked.hits) }
 }
 

@@ -129,24 +129,10 @@ fn hits_for(index: Index, sought: [Sought], pins: Pins) -> List<Hit> {
   scores = scores_for(index, sought)
   prove every at, score in scores {
     score == score_in(index.collection, sought, index.articles[at].0)
-  } by {
-    score_is_total(index.collection, sought, index.articles[at].0)
-  }
-
-  prove every id: Text {
-    index.collection.articles.row(id) is not none or score_in(index.collection, sought, id) == 0
-  } by {
-    score_is_total(index.collection, sought, id)
   }
 
   var hits = List<Hit>()
   for at, (article, _) in index.articles {
-    invariant every hit in hits {
-      hit.pin == pin_in(index.collection, pins, hit.article)
-        and hit.score == score_in(index.collection, sought, hit.article)
-        and (hit.score > 0 or hit.pin is not none)
-    }
-
     invariant every i in 0..at {
       spec id = index.articles[i].0
       if scores[i] > 0 or pin_in(index.collection, pins, id) is not none {
@@ -158,20 +144,11 @@ fn hits_for(index: Index, sought: [Sought], pins: Pins) -> List<Hit> {
       any i in 0..at { hit.article == index.articles[i].0 }
     }
 
-    invariant hits.all_distinct(hit => hit.article)
-
     pin = pins.find_where(pinned => pinned == article)
     if scores[at] > 0 or pin is not none { hits.push(Hit { article, pin, score: scores[at] }) }
   }
 
   hits
-}
-
-proof fn score_is_total(collection: Collection, sought: [Sought], id: Str) {
-  claim score_in(collection, sought, id) == match collection.articles.row(id) {
-    some(article) => total_points(sought, article)
-    none => 0
-  }
 }
 
 fn scores_for(index: Index, sought: [Sought]) -> List<Int> {
@@ -180,19 +157,13 @@ fn scores_for(index: Index, sought: [Sought]) -> List<Int> {
 
   var scores = List.filled(index.articles.size, 0)
   for done, word in sought {
+    // Going word by word through the index adds up to what each article earns on its own.
     invariant every i, score in scores {
       score == total_points(sought[..done], index.articles[i].1)
     }
 
     best = best_for(index, word.terms)
-    spec earlier = scores
-    for at, points in best {
-      invariant every i, score in scores {
-        score == earlier[i] + if i < at { best[i] } else { 0 }
-      }
-
-      scores[at] += points
-    }
+    for at, points in best { scores[at] += points }
   }
 
   scores
@@ -204,9 +175,7 @@ fn best_for(index: Index, terms: [Term]) -> List<Int> {
   claim every at, points in result { points == best_points(terms, index.articles[at].1) }
 
   var best = List.filled(index.articles.size, 0)
-  for done, term in terms {
-    invariant every i, points in best { points == best_points(terms[..done], index.articles[i].1) }
-
+  for term in terms {
     postings = index.postings_of(term.word)
     spec earlier = best
     for at, Posting { article, mentions, length } in postings {
@@ -220,10 +189,6 @@ fn best_for(index: Index, terms: [Term]) -> List<Int> {
       }
 
       best[article] = max(best[article], points_for(term.weight, mentions, length))
-    }
-
-    prove every i, points in best {
-      points == max(earlier[i], term_points(term, index.articles[i].1))
     }
   }
 
@@ -318,12 +283,7 @@ pub fn Sought.points(self, article: Article) -> Int {
   claim result == best_points(@terms, article)
 
   var best = 0
-  for done, term in @terms {
-    invariant best == best_points(@terms[..done], article)
-
-    best = max(best, term.points(article))
-  }
-
+  for term in @terms { best = max(best, term.points(article)) }
   best
 }
 

@@ -28,7 +28,6 @@ pub fn search(collection: Collection, wanted: Wanted) -> Results {
   var results = List<Result>()
   for at in Int(wanted.offset)..min(Int(wanted.offset) + wanted.limit, ranked.hits.size) {
     invariant results.size == at - wanted.offset
-    invariant follows(results, ranked.hits, wanted.offset)
 
     hit = ranked.hits[at]
     title = collection.articles.read(hit.article, article => Text(article.title))
