@@ -52,7 +52,11 @@ pub data Collection {
 
 pub Collection is store.Tables
 
-pub fn Collection.synonyms_of(self, word: Str) -> Synonyms { @synonyms.get(word) else [] }
+pub fn Collection.synonyms_of(self, word: Str) -> Synonyms {
+  claim result == (@synonyms.row(word) else [])
+
+  @synonyms.get(word) else []
+}
 
 // Whether `rule` is true of each row that's been added, edited or removed since `before`.
 pub inline fn Collection.all_changes(

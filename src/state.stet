@@ -59,7 +59,11 @@ pub const database = saved_state.Database<State>.new()
 
 pub fn State.roles_of(self, member: Str) -> List<Role> { @roles.get(member) else [] }
 
-pub fn State.has_role(self, member: Str, role: Role) -> Bool { @roles_of(member).has(role) }
+pub fn State.has_role(self, member: Str, role: Role) -> Bool {
+  claim result == (@roles.row(member) is some(given) and given.has(role))
+
+  @roles_of(member).has(role)
+}
 
 // Each change is kept under its own target. `State.rules` proves that every write keeps this true.
 pub spec fn State.is_valid(self) -> Bool {
@@ -102,6 +106,8 @@ pub fn State.changes_in(self, draft: Str) -> List<Change> {
 
 // Returns 0 if no release has changed it.
 pub fn State.last_release_of(self, target: Target) -> Int {
+  claim result == (@changed_in.row((target.kind.name, target.name)) else 0)
+
   @changed_in.get((target.kind.name, target.name)) else 0
 }
 
@@ -129,6 +135,13 @@ pub fn read_published<T: Copy + Owned>(
 
 // Returns none if there's no such draft.
 pub fn State.stamp(self, draft: Str) -> Stamp? {
+  claim result?.draft_revision == @drafts.row(draft)?.revision
+  claim if result is some(stamp) {
+    stamp.draft == draft
+      and stamp.last_release == @last_release
+      and stamp.searches_revision == @searches_revision
+  }
+
   draft_revision = (try @drafts.get(draft)).revision
   Stamp {
     draft,
