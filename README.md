@@ -94,12 +94,18 @@ There can be 2,000 published articles of 20,000 bytes, 100 drafts of 200 changes
 
 ## What's proved, and what's tested
 
-Proved, for calls that return, and trusting the library's store:
-- **Drafts stay private.** The search, suggestion and article routes reach the store only through one line, which hands them the published collection. Nothing but a release changes that collection. That no reply gives a draft away is also tested.
-- **No approved draft buries a protected answer.** If a customer's search has the expected article in its top positions now, it has it there in the collection that the draft proposes. That a safe draft is approved is only tested.
-- **The preview is what goes out.** A preview ranks each side exactly as a customer's search would, ties included, and a release publishes exactly the proposed collection. It needs a current stamp, and every change to a draft's contents, the common searches or the published collection advances a number in the stamp. That the routes pass these values along, and send them unchanged, is only tested.
-- **Results are in order** of pin, score and id. Which articles match, and their scores, are only tested.
-- **When one article passes another, a pin or a word is found for it,** given their pins and points, and on each such word it gained more than the other. Finding the moves, the rivals, the points and their causes is only tested.
-- **Roles hold for every write.** Only writers change drafts (though a release removes its own), only leads change the common searches, only editors release, and only an admin changes roles.
+The proofs trust the library's store, and cover calls that return. That no request panics is only tested, and so is that each route passes the right values to the proved functions and sends what they give.
 
-Only tested: splitting text into words, suggestions, who may read what, the other blockers, the limits, and that a release is whole through crashes, disk faults, retries and races. Rankings, reasons and releases are also compared with a plain model, and test/largest.py runs the built server at its limits.
+| Proved | Where the proof stops |
+|-|-|
+| **Drafts stay private.** The search, suggestion and article routes reach the store only through one line, and nothing but a release changes the published collection | That this line hands them just that collection, and that no reply or refusal gives a draft away, is tested by running the server with and without one. Timing isn't covered |
+| **No approved draft buries a protected answer.** If a customer's search has the expected article in its top positions now, it has it there in the collection that the draft proposes. Nor has an approved draft a conflict, a broken pin or too many articles | Splitting a search into words is only tested |
+| **A safe draft is approved,** if its stamp is current. A preview's `can_release` and `blockers` are exactly that decision's | The details inside a blocker, such as its positions, are only tested |
+| **The preview is what goes out.** It reports on every common search, with the first pages that a customer's search gives before and after, ties included, and a release publishes the collection that it ranked. A release needs a current stamp, and every change to a draft's contents, the common searches or the published collection advances a number in the stamp | A report's `outcome`, `from` and `to` are only tested |
+| **A release has every change of its draft, and leaves all else as it was.** It takes nothing from another draft, and those keep their changes | This rests on each change being stored under its own name. Every write is proved to keep that so, but saved data isn't checked for it. Staying whole through crashes, disk faults, retries and races is only tested |
+| **An edit never clears a conflict.** A new change may overwrite only the releases from before its draft was started, and no write both alters a change and lets it overwrite more. A release records everything that it changes | That a change with a conflict isn't released is also checked at run time, on every write. That only `resolve` clears one, for the release that it names, is only tested. NOTES.md says what gets no conflict |
+| **A search finds just the articles that are pinned or have points,** once each, in order of pin, score and id, and a page is the part that was asked for. A score is the sum, over the search's words, of the best points of the word and its synonyms, by the formula above | The weights, the counts of an article's words, and which search a pin is filed under are only tested |
+| **Every move has a reason.** Comparing two rankings lists each article that moves on either first page, and the one that's watched, with its true positions and 1 to 10 reasons. One that moves within the results has a rival. The points that explain a move add up to the scores that order the results, and a word's points against a rival go the way of the move | Which rivals and words come first, the word or pin that a reason names, its `cause`, and a move's `direction` and `summary` are only tested |
+| **Roles hold for every write.** Only writers change drafts (though a release removes its own), only leads change the common searches, only editors release, and only an admin changes roles | Who may read what is only tested |
+
+Suggestions and the other limits are only tested. Rankings, reasons, previews and releases are compared with a plain model, on four articles and on sixteen, whose ties run across the end of the first page. So are the conflicts between two open drafts. test/largest.py runs the built server at its limits.
