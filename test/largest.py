@@ -1,47 +1,15 @@
 #!/usr/bin/env python3
 # Runs the built server at its limits: 2,000 articles of 20,000 bytes, 500 protected searches of 12
 # words that have 5 synonyms each, and a draft of 200 changes. Then it kills the server, and checks
-# that customers get the previewed results. PROGRAM, PORT and URL say what to run, and where.
-import http.client, itertools, json, os, random, signal, subprocess, time
+# that customers get the previewed results.
+import itertools, random, signal, time
 from concurrent.futures import ThreadPoolExecutor
+from harness import call, log_in_with_every_role, new_draft, release, start, timed
 
-PASSWORD = "a long test password"
 rng = random.Random(1)
 vocabulary = [f"w{n}" for n in range(20_000)]
 frequencies = list(itertools.accumulate(1 / (n + 10) for n in range(20_000)))
 common_words = vocabulary[:300]
-token = None
-
-
-def start():
-    env = dict(os.environ, ADMIN_NAME="admin", ADMIN_PASSWORD=PASSWORD)
-    child = subprocess.Popen([os.environ["PROGRAM"]], env=env, stdout=subprocess.PIPE)
-    assert child.stdout.readline(), "the server didn't start"
-    return child
-
-
-def call(method, path, body=None, status=200):
-    connection = http.client.HTTPConnection("127.0.0.1", int(os.environ["PORT"]), timeout=150)
-    headers = {"Content-Type": "application/json"}
-    if token:
-        headers["Authorization"] = f"Bearer {token}"
-    connection.request(method, path, None if body is None else json.dumps(body), headers)
-    response = connection.getresponse()
-    reply = response.read()
-    connection.close()
-    assert response.status == status, (method, path, response.status, reply[:500])
-    return json.loads(reply) if reply else None
-
-
-def timed(name, action):
-    began = time.monotonic()
-    result = action()
-    print(f"{name}: {time.monotonic() - began:.3f} s", flush=True)
-    return result
-
-
-def new_draft():
-    return "/drafts/" + call("POST", "/drafts", {"name": "Large"}, 201)["id"]
 
 
 def draft_articles(numbers):
@@ -56,10 +24,6 @@ def draft_articles(numbers):
     with ThreadPoolExecutor(8) as pool:
         list(pool.map(lambda item: call("PUT", *item), articles.items()))
     return draft
-
-
-def release(draft):
-    call("POST", "/releases", call("GET", f"{draft}/preview")["stamp"], 201)
 
 
 def protect_best_answer(query):
@@ -82,9 +46,7 @@ def fill():
 
 server = start()
 try:
-    admin = call("POST", "/login", {"name": "admin", "password": PASSWORD})
-    token = admin["token"]
-    call("PUT", f"/staff/{admin['id']}/roles", {"roles": ["writer", "lead", "editor"]})
+    log_in_with_every_role()
     timed("fill", fill)
 
     longest = "q=" + "+".join(common_words)[:200] + "&limit=100"
