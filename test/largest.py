@@ -1,7 +1,7 @@
 #!/usr/bin/env python3
 # Runs the built server at its limits: 2,000 articles of 20,000 bytes, 500 protected searches of 12
 # words that have 5 synonyms each, and a draft of 200 changes. Then it kills the server, and checks
-# that customers get the previewed results.
+# that customers get the previewed results. Last, it previews 500 searches that share no words.
 import itertools, random, signal, time
 from concurrent.futures import ThreadPoolExecutor
 from harness import call, log_in_with_every_role, new_draft, release, start, timed
@@ -44,6 +44,18 @@ def fill():
         list(pool.map(protect_best_answer, queries))
 
 
+def vary_searches():
+    for search in call("GET", "/searches")["searches"]:
+        call("DELETE", f"/searches/{search['id']}", status=204)
+    for first in range(0, 6_000, 200):
+        draft = new_draft()
+        for word in vocabulary[first : first + 200]:
+            call("PUT", f"{draft}/synonyms/{word}", {"also": rng.sample(vocabulary, 5)})
+        release(draft)
+    for first in range(500):
+        protect_best_answer("+".join(vocabulary[first:6_000:500]))
+
+
 server = start()
 try:
     log_in_with_every_role()
@@ -81,6 +93,9 @@ try:
     for report in preview["searches"][::5]:
         results = call("GET", f"/search?q={report['search']['query']}")["results"]
         assert [result["article"] for result in results] == report["after"]
+
+    vary_searches()
+    timed("preview and release with varied searches", lambda: release(new_draft()))
 
     server.send_signal(signal.SIGTERM)
     assert server.wait(30) == 0
