@@ -90,7 +90,7 @@ A synonym's weight is half of its own or of the typed word's, whichever is less.
 
 ## Limits
 
-There can be 2,000 published articles of 20,000 bytes, 100 drafts of 200 changes, and 500 common searches of 12 words, with `top` from 1 to 10. A title or a search has up to 200 characters, a word 5 synonyms, and a search 10 pins. With that many articles and searches on four cores, a usual search took under 10 ms, a preview 2 to 4 s, and the server 0.6 to 1.3 GB.
+There can be 2,000 published articles of 20,000 bytes, 100 drafts of 200 changes, and 500 common searches of 12 words, with `top` from 1 to 10. A title or a search has up to 200 characters, a word 5 synonyms, and a search 10 pins. With that many articles and searches on four cores, a usual search took under 10 ms, a preview 1 to 4 s, and the server 0.6 to 1.3 GB. A preview or a release needs up to 1 GB more while it runs, and a draft of 200 of the longest articles 45 to 100 MB.
 
 ## What's proved, and what's tested
 
@@ -108,4 +108,4 @@ The proofs trust the library's store, and cover calls that return. That no reque
 | **Every move has a reason.** Comparing two rankings lists each article that moves on either first page, and the one that's watched, with its true positions and 1 to 10 reasons. One that moves within the results has a rival. The points that explain a move add up to the scores that order the results, and a word's points against a rival go the way of the move | Which rivals and words come first, the word or pin that a reason names, its `cause`, and a move's `direction` and `summary` are only tested |
 | **Roles hold for every write.** Only writers change drafts (though a release removes its own), only leads change the common searches, only editors release, and only an admin changes roles | Who may read what is only tested |
 
-Suggestions and the other limits are only tested. Rankings, reasons, previews and releases are compared with a plain model, on four articles and on sixteen, whose ties run across the end of the first page. So are the conflicts between two open drafts. test/largest.py runs the built server at its limits.
+Suggestions and the other limits are only tested. Rankings, reasons, previews and releases are compared with a plain model, on four articles and on sixteen, whose ties run across the end of the first page. So are the conflicts between two open drafts. test/largest.py runs the built server at its limits, and test/costliest.py with the words that take the most memory.
