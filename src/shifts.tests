@@ -42,3 +42,32 @@ test "a synonym is named as it comes and as it goes" {
   same = shift_of("tax", sample(), proposed)
   expect same.gain() == 0 and same.synonym is none
 }
+
+// Articles that have `text`, to make its words more common.
+fn add_others(edit collection: Collection, count: Int, text: Str) {
+  for i in 0..count {
+    collection.articles.put("{text}-{i}", Frozen.of(Article(text, "")))
+  }
+}
+
+test "points that are lost with a word aren't put down to the synonym that's left" {
+  var published = sample()
+  published.synonyms.put("tax", ["vat"])
+  published.articles.put("both", Frozen.of(Article("Tax", "vat")))
+  var proposed = copy published
+  proposed.articles.put("both", Frozen.of(Article("Help", "vat")))
+  lost = shift_of("both", published, proposed)
+  expect lost.gain() < 0 and lost.cause is :edited and lost.synonym is none
+}
+
+test "a new synonym that softens a loss isn't blamed for it" {
+  var published = collection_of([("a", "VAT", "tax" + " x".repeat(900))])
+  add_others(edit published, 20, "form")
+  var proposed = copy published
+  add_others(edit proposed, 12, "tax")
+  without_synonym = shift_of("a", published, proposed)
+  proposed.synonyms.put("tax", ["vat"])
+  softened = shift_of("a", published, proposed)
+  expect without_synonym.gain() < softened.gain() < 0
+  expect softened.cause is :rarity and softened.synonym is none
+}
