@@ -1,4 +1,6 @@
 import ./collection { Article }
+import ./model { FewWords, spelled, Word }
+import ./ranking { Term }
 import ./rehearsal { Stage }
 import ./samples { collection_of }
 
@@ -70,4 +72,65 @@ test "a new synonym that softens a loss isn't blamed for it" {
   softened = shift_of("a", published, proposed)
   expect without_synonym.gain() < softened.gain() < 0
   expect softened.cause is :rarity and softened.synonym is none
+}
+
+type Few = Int where 0 <= it <= 12
+
+// In a long article, a synonym in the title can earn more than the typed word in the body.
+data Wording { title: Word, body: FewWords, is_long: Bool }
+
+// `others` is how many other articles have each word.
+data Setting { wording: Wording, synonyms: FewWords, others: [Few; 3] }
+
+fn Setting.article(self) -> Article {
+  padding = if @wording.is_long { 900 } else { 0 }
+  Article(@wording.title.name, spelled(@wording.body) + " x".repeat(padding))
+}
+
+fn Setting.collection(self) -> Collection {
+  var made = Collection {}
+  made.articles.put("a", Frozen.of(@article()))
+  made.synonyms.put("tax", @synonyms.map(word => Text(word.name)))
+  for word in Word.all { add_others(edit made, @others[Int(word)], word.name) }
+  made
+}
+
+fn term_for(ranked: Ranking, word: Str) -> Term? {
+  ranked.sought[0].terms.first_where(term => term.word == word)
+}
+
+test "whatever changes at once, the word and the cause that are named worked the way of the shift" (
+  was: Setting,
+  other: Setting,
+) {
+  set_time_limit(2m)
+  now = Setting {
+    wording: if each(false, true) { other.wording } else { was.wording },
+    synonyms: if each(false, true) { other.synonyms } else { was.synonyms },
+    others: if each(false, true) { other.others } else { was.others },
+  }
+
+  trial = Stage(was.collection(), now.collection(), ["tax"]).trial("tax")
+  shift = Shift(trial.before, trial.after, "a").words[0]
+  sign = shift.gain().sign()
+  if sign == 0 { return }
+
+  // The named word alone gained or lost at least that much.
+  (old_text, new_text) = (was.article(), now.article())
+  named = shift.synonym else shift.word
+  earned_before = term_for(trial.before, named).map(term => term.points(old_text)) else 0
+  earned_after = term_for(trial.after, named).map(term => term.points(new_text)) else 0
+  expect sign * (earned_after - earned_before) >= shift.gain().abs()
+
+  expect Word.all.any(word => {
+    is_in_text = new_text.mentions.has(word.name)
+    match (shift.cause, term_for(trial.before, word.name), term_for(trial.after, word.name)) {
+      (:edited, some(term), _) => sign * (term.points(new_text) - term.points(old_text)) > 0
+      (:synonyms, none, some(_)) => is_in_text and sign > 0
+      (:synonyms, some(_), none) => is_in_text and sign < 0
+      (:rarity, some(earlier), some(later)) =>
+        is_in_text and sign * (later.weight - earlier.weight) > 0
+      else => false
+    }
+  })
 }
