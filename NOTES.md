@@ -21,6 +21,7 @@
 - A pin applies only to a search with exactly its words, and shows its article even if that has none of them.
 - A common search may expect an article that isn't published yet. Common searches are never suggested to customers.
 - Moves are listed for the articles on the first page, before or after, and for the expected article wherever it is. Each has at most 10 reasons, from its highest rivals and their strongest words.
+- If several things change an article's points for a word, the `cause` is the one that did the most in that direction. A gain names the synonym that earns the points now, and a loss the one that used to.
 - A resolved conflict stays resolved through later saves of that change. It comes back if the change is undone and drafted again, or if another release changes the same thing.
 - Nothing checks which version a writer had read. So text that was copied before its draft was started gets no conflict, and nor do two writers in one draft, where the last save wins.
 - A draft that was saved without a record of when it started counts as older than every release, for the changes that are added to it.

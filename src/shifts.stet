@@ -10,7 +10,7 @@ pub table Cause | text: Str {
   rarity        | "the share of articles with the word changed"
 }
 
-// `synonym` is the word that earns the points, or used to, if that isn't the one that was typed.
+// `synonym` is the word that earns a gain, or that earned what's lost, if it isn't the typed one.
 pub data WordShift { word: Text, before: Int, after: Int, cause: Cause, synonym: Text? }
 
 pub fn WordShift.gain(self) -> Int { @after - @before }
@@ -47,24 +47,41 @@ fn word_shift(before: Ranking, after: Ranking, article: Str, at: Int) -> WordShi
   was = earned(before.collection, article, old_sought)
   now = earned(after.collection, article, new_sought)
 
-  // The new text under the old weights tells an edit's share of the change from the rest.
-  halfway = earned(after.collection, article, old_sought)
   cause: Cause = if not before.collection.articles.has(article) {
     :added
   } else if not after.collection.articles.has(article) {
     :removed
-  } else if (halfway.points - was.points).abs() > (now.points - halfway.points).abs() {
-    :edited
-  } else if now.needs_term_missing_from(old_sought) or halfway.needs_term_missing_from(new_sought) {
-    :synonyms
   } else {
-    :rarity
+    // The new text under the old weights tells an edit's share of the change from the rest, and
+    // the terms that are on both sides tell rarity's share from that of the synonyms.
+    edited = earned(after.collection, article, old_sought)
+    old_weights = earned(after.collection, article, in_common(old_sought, new_sought))
+    new_weights = earned(after.collection, article, in_common(new_sought, old_sought))
+    main_cause(
+      now.points - was.points,
+      by_edit: edited.points - was.points,
+      by_rarity: new_weights.points - old_weights.points,
+    )
   }
 
   word = new_sought.word
-  term = now.term else was.term
+  term = if now.points > was.points { now.term } else { was.term }
   synonym = if term == some(word) { none } else { term }
   WordShift { word, before: was.points, after: now.points, cause, synonym }
+}
+
+// Whichever did the most in the direction of `gain`. The synonyms did what the others didn't.
+fn main_cause(gain: Int, by_edit: Int, by_rarity: Int) -> Cause {
+  (edited, rarity) = (gain.sign() * by_edit, gain.sign() * by_rarity)
+  synonyms = gain.abs() - edited - rarity
+  if edited > max(rarity, synonyms) { return :edited }
+  if synonyms > rarity { :synonyms } else { :rarity }
+}
+
+// Keeps the terms that `other` has too, with their own weights.
+fn in_common(sought: Sought, other: Sought) -> Sought {
+  terms = sought.terms.filter(term => other.terms.any(it => it.word == term.word))
+  Sought { ..sought, terms }
 }
 
 // An article's points for one word of a search, and the term that they're for.
@@ -80,8 +97,4 @@ fn earned(collection: Collection, id: Str, sought: Sought) -> Earned {
   })
 
   found else Earned {}
-}
-
-fn Earned.needs_term_missing_from(self, sought: Sought) -> Bool {
-  @term is some(word) and not sought.terms.any(term => term.word == word)
 }
