@@ -53,3 +53,19 @@ test "a title is suggested once it's released, and until its removal is" {
     expect anonymous().get("/suggest?q=mer").json_at("suggestions") == "[]"
   })
 }
+
+test "an emoji neither hides the word after it, nor counts as a word" {
+  with_server(() => {
+    ann = hire_ann()
+    draft = new_draft(ann)
+    _ = put_article(ann, draft, "scams", "⚠\u{fe0f}Warning about scams")
+    _ = put_article(ann, draft, "thanks", "We ❤\u{fe0f} you")
+    _ = put_article(ann, draft, "returns", "Returns")
+    _ = ann.put("{draft}/pins/refund", `{"articles":["returns"]}`)
+    expect try_release(ann, draft).status() == 201
+
+    expect found("warning") == "scams"
+    expect anonymous().get("/suggest?q=warn").text_at("suggestions.0.article") == "scams"
+    expect found("refund ☹\u{fe0f}") == "returns"
+  })
+}
