@@ -16,7 +16,7 @@
 ## Other rules
 - There's one help center, and all staff share it. Any writer may edit or discard any draft.
 - No role includes another. The admin has none until they give themselves one. An admin chooses a new member's first password, so could act as them until they change it.
-- A search finds an article that has any of its words. There's no stemming and no spelling correction, so "refunds" needs a synonym to find "refund". Words end at spaces and punctuation other than an apostrophe, which doesn't suit Chinese or Thai.
+- A search finds an article that has any of its words. There's no stemming and no spelling correction, so "refunds" needs a synonym to find "refund". Words end at spaces, emoji and punctuation other than an apostrophe, which doesn't suit Chinese or Thai.
 - A synonym is one word, and works in one direction and for one step.
 - A pin applies only to a search with exactly its words, and shows its article even if that has none of them.
 - A common search may expect an article that isn't published yet. Common searches are never suggested to customers.

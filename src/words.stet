@@ -5,13 +5,20 @@ import unicode
 // Returns the runs of letters and digits in `text`, in lower case and without accents. An
 // apostrophe doesn't end a word, so "can't" and "cant" are the same.
 pub fn words_in(text: Str) -> List<Text> {
-  folded = text_search.fold(unicode.nfc(text)).replace("'", "")
+  visible = unicode.split_where(text, is_hidden_in_word).join("")
+  folded = text_search.fold(unicode.nfc(visible)).replace("'", "")
   unicode.split_where(folded, c => not is_word_char(c)).filter_map(word => {
     if word.is_empty() { none } else { Text(word) }
   })
 }
 
+// These are the invisible marks and letters, such as the mark that ends many emoji. An invisible
+// space isn't one, so it still ends a word.
+fn is_hidden_in_word(c: Char) -> Bool { unicode.is_default_ignorable(c) and is_word_char(c) }
+
 fn is_word_char(c: Char) -> Bool {
+  if c == 'ℹ' { return false }  // It's the one emoji that Unicode counts as a letter.
+
   // Many scripts write their vowels as marks.
   unicode.is_letter(c)
     or unicode.is_digit(c)
