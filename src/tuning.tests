@@ -1,5 +1,5 @@
 import server/scenarios
-import ./scenes { found, hire_ann, new_draft, publish, try_release, with_server }
+import ./scenes { draft_of, found, hire_ann, new_draft, publish, try_release, with_server }
 
 with scenarios
 
@@ -51,5 +51,21 @@ test "pins are drafted, released and removed" {
     expect ann.put("{removal}/pins/form%20tax", `{"articles":[]}`).status() == 200
     expect try_release(ann, removal).status() == 201 and found("tax form") == "form"
     expect ann.get("/pins").json_at("pins") == "[]"
+  })
+}
+
+test "a pin can be removed by the name that its blocker gives, though no search is typed that way" {
+  with_server(() => {
+    ann = hire_ann()
+    draft = draft_of(ann, [("tax", "Tax", "")])
+    typed = "ß".repeat(101)  // Each ß is filed as two letters.
+    _ = ann.put("{draft}/pins/{typed.percent_encode()}", `{"articles":["tax"]}`)
+    expect try_release(ann, draft).status() == 201
+
+    removal = new_draft(ann)
+    _ = ann.delete("{removal}/articles/tax")
+    name = try_release(ann, removal).text_at("blockers.0.query")
+    expect ann.put("{removal}/pins/{name.percent_encode()}", `{"articles":[]}`).status() == 200
+    expect try_release(ann, removal).status() == 201
   })
 }
