@@ -69,3 +69,45 @@ test "a pin can be removed by the name that its blocker gives, though no search 
     expect try_release(ann, removal).status() == 201
   })
 }
+
+// Splitting into words drops, joins or lengthens most of these.
+table Piece  | text: Str {
+  capital    | "A"
+  sharp_s    | "ß"
+  ligature   | "ﬃ"
+  space      | " "
+  apostrophe | "’"
+  kana       | "か"
+  voicing    | "\u{3099}"
+  emoji      | "❤\u{fe0f}"
+}
+
+type Pieces = List<Piece> where 1 <= it.size <= 6
+
+test "whatever synonyms and pins are listed can be removed by those names" (pieces: Pieces) {
+  set_time_limit(2m)
+  part = pieces.map(piece => piece.text).join("")
+  with_server(() => {
+    ann = hire_ann()
+    draft = draft_of(ann, [("tax", "Tax", "")])
+    for typed in [part, part.repeat(200 / part.char_count())] {
+      _ = ann.put("{draft}/synonyms/{typed.percent_encode()}", `{"also":["tax"]}`)
+      _ = ann.put("{draft}/pins/{typed.percent_encode()}", `{"articles":["tax"]}`)
+    }
+
+    expect try_release(ann, draft).status() == 201
+    for (kind, field, empty) in [
+      ("synonyms", "word", `{"also":[]}`),
+      ("pins", "query", `{"articles":[]}`),
+    ] {
+      (listed, removal) = (ann.get("/{kind}"), new_draft(ann))
+      for i in 0..listed.int_at("{kind}.size") {
+        name = listed.text_at("{kind}.{i}.{field}")
+        expect ann.put("{removal}/{kind}/{name.percent_encode()}", empty).status() == 200
+      }
+
+      expect try_release(ann, removal).status() == 201
+      expect ann.get("/{kind}").json_at(kind) == "[]"
+    }
+  })
+}
