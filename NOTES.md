@@ -4,6 +4,7 @@
 - **Does a protected search that's already failing block a release?** SPEC.md refuses a release in which a search *loses* its answer, so no. Only an answer that's in its top positions today can be lost. The preview shows the others as `still_missing`. Otherwise one search that awaits its article would stop every release.
 - **May an editor lift a protection?** SPEC.md gives the list to support leads, so no, and a refusal has no override. One person may be given both roles.
 - **Which releases may a draft overwrite without asking?** SPEC.md doesn't say. Only those from before the draft was started, since a save doesn't show what its writer had read. So in a draft that stays open for long, a writer may have to resolve a conflict even though they began from the latest text.
+- **Should an upgrade split the saved text into words again?** SPEC.md doesn't say. It doesn't, since that could bury a protected answer with no rehearsal. An article, a synonym or a pin keeps the words that it was saved with. So if an earlier build saved one with an emoji, draft and release it again.
 
 ## Rules that always hold
 1. Nothing in a draft changes what customers see: no result, score, suggestion or article.
@@ -19,6 +20,7 @@
 - A search finds an article that has any of its words. There's no stemming and no spelling correction, so "refunds" needs a synonym to find "refund". Words end at spaces, emoji and punctuation other than an apostrophe, which doesn't suit Chinese or Thai.
 - A synonym is one word, and works in one direction and for one step.
 - A pin applies only to a search with exactly its words, and shows its article even if that has none of them.
+- A published pin or synonym can be removed by the name that it's listed under, even if no search gives that name.
 - A common search may expect an article that isn't published yet. Common searches are never suggested to customers.
 - Moves are listed for the articles on the first page, before or after, and for the expected article wherever it is. Each has at most 10 reasons, from its highest rivals and their strongest words.
 - If several things change an article's points for a word, the `cause` is the one that did the most in that direction. A gain names the synonym that earns the points now, and a loss the one that used to.

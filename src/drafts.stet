@@ -123,10 +123,16 @@ fn set_synonyms(
   caller: SignedIn<Text>,
   request: Request,
   id: Str,
-  word: QueryText,
+  word: Str,
   new: NewSynonyms,
 ) -> Response {
-  searched = error.check_field("word", only_word(word), "must be one word")
+  // A removal takes a listed word as it is, for the same reason as in `set_pins`.
+  if new.also.is_empty() and database.state().published.synonyms.has(word) {
+    return save_change(caller, request, id, :set_synonyms(word, []))
+  }
+
+  typed = error.found(QueryText.of(word))
+  searched = error.check_field("word", only_word(typed), "must be one word")
   var others = Set<Text>()
   for text in new.also {
     other = error.check_field("also", only_word(text), "must have one word in each item")
@@ -143,10 +149,16 @@ fn set_pins(
   caller: SignedIn<Text>,
   request: Request,
   id: Str,
-  query: QueryText,
+  query: Str,
   new: NewPins,
 ) -> Response {
-  key = Query(query).key()
+  // A removal takes a listed name as it is, since no search may give it. It can be longer than what
+  // was typed, or come from a build that split words another way.
+  if new.articles.is_empty() and database.state().published.pins.has(query) {
+    return save_change(caller, request, id, :set_pins(query, []))
+  }
+
+  key = Query(error.found(QueryText.of(query))).key()
   error.check(not key.is_empty(), "The search has no words.")
   error.check(Set.of(new.articles).size == new.articles.size, "An article is pinned twice.")
   save_change(caller, request, id, :set_pins(key, new.articles))
