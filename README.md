@@ -105,7 +105,7 @@ The proofs trust the library's store, and cover calls that return. That no reque
 | **A release has every change of its draft, and leaves all else as it was.** It takes nothing from another draft, and those keep their changes | This rests on each change being stored under its own name. Every write is proved to keep that so, but saved data isn't checked for it. Staying whole through crashes, disk faults, retries and races is only tested |
 | **An edit never clears a conflict.** A new change may overwrite only the releases from before its draft was started, and no write both alters a change and lets it overwrite more. A release records everything that it changes | That a change with a conflict isn't released is also checked at run time, on every write. That only `resolve` clears one, for the release that it names, is only tested. NOTES.md says what gets no conflict |
 | **A search finds just the articles that are pinned or have points,** once each, in order of pin, score and id, and a page is the part that was asked for. A score is the sum, over the search's words, of the best points of the word and its synonyms, by the formula above | The weights, the counts of an article's words, and which search a pin is filed under are only tested |
-| **Every move has a reason.** Comparing two rankings lists each article that moves on either first page, and the one that's watched, with its true positions and 1 to 10 reasons. One that moves within the results has a rival. The points that explain a move add up to the scores that order the results, and a word's points against a rival go the way of the move | Which rivals and words come first, the word or pin that a reason names, its `cause`, and a move's `direction` and `summary` are only tested |
+| **Every move has a reason.** Comparing two rankings lists each article that moves on either first page, and the one that's watched, with its true positions and direction, and 1 to 10 reasons. Each names a pin that really changed, or a word of the search and the points that each side really gained or lost on it. For a move within the results, each names a rival that it really changed places with, and a word's points go the way of the move | Which rivals and words come first, whether a pin worked the way of the move, a reason's `cause` and `synonym`, and a move's `summary` are only tested |
 | **Roles hold for every write.** Only writers change drafts (though a release removes its own), only leads change the common searches, only editors release, and only an admin changes roles | Who may read what is only tested |
 
 Suggestions and the other limits are only tested. Rankings, reasons, previews and releases are compared with a plain model, on four articles and on sixteen, whose ties run across the end of the first page. So are the conflicts between two open drafts. test/largest.py runs the built server at its limits, and test/costliest.py with the words that take the most memory.

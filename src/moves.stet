@@ -85,7 +85,32 @@ spec fn is_explained(move: Move, before: Ranking, after: Ranking) -> Bool {
   move.from == before.position(move.article)
     and move.to == after.position(move.article)
     and move.from != move.to
+    and (move.direction is :rises) == match (move.from, move.to) {
+      (some(was), some(now)) => now < was
+      (_, now) => now is not none
+    }
     and 1 <= move.reasons.size <= 10
+    and every reason in move.reasons {
+      reason.is_true_of(move.article, before, after)
+        and if move.from is some(was) and move.to is some(now) {
+          explains_passing(reason, before, after, was, now)
+        }
+    }
+}
+
+// Whether it names an article that really changed places with the one that went from `was` to
+// `now`.
+spec fn explains_passing(
+  reason: Reason,
+  before: Ranking,
+  after: Ranking,
+  was: Int,
+  now: Int,
+) -> Bool {
+  reason.rival() is some(rival)
+    and is_above(before.hits, rival, was) == (now < was)
+    and is_above(after.hits, rival, now) == (now > was)
+    and reason.goes_with(now < was)
 }
 
 fn explained(article: Str, from: Int?, to: Int?, why: [Reason]) -> Move {
@@ -104,6 +129,7 @@ fn explained(article: Str, from: Int?, to: Int?, why: [Reason]) -> Move {
 
 fn reasons_for_entering_or_leaving(before: Ranking, after: Ranking, article: Str) -> List<Reason> {
   claim if is_among(before.hits, article) != is_among(after.hits, article) { not result.is_empty() }
+  claim every reason in result { reason.is_true_of(article, before, after) }
 
   own_reasons(Shift(before, after, article))
 }
@@ -124,6 +150,10 @@ fn reasons_for_passing(
   }
 
   claim not result.is_empty()
+  claim every reason in result {
+    reason.is_true_of(before.hits[was - 1].article, before, after)
+      and explains_passing(reason, before, after, was, now)
+  }
 
   own = Shift(before, after, before.hits[was - 1].article)
   var reasons = List<Reason>()

@@ -1,6 +1,6 @@
 // Finds the words or the pins that are responsible for a change in an article's position.
 import json { Json }
-import ./ranking { comes_before, Hit, is_ahead, is_pinned_above }
+import ./ranking { comes_before, Hit, is_ahead, is_pinned_above, pin_in, points_in, Ranking }
 import ./shifts { Cause, Shift, WordShift }
 
 pub type Reason = word(WordReason) | pin(PinReason)
@@ -14,6 +14,47 @@ pub data Points { points: Int, cause: Cause, synonym: Text? }
 
 // `article` is the one whose pin changed. `from` and `to` are its places among the pins, from 1.
 pub data PinReason { article: Text, rival: Text?, from: Int?, to: Int? }
+
+pub spec fn Reason.rival(self) -> Text? {
+  match self {
+    :pin(why) => why.rival
+    :word(why) => why.rival
+  }
+}
+
+// Whether one of `article`'s reasons gives a pin that really changed, or a word of the search and
+// the points that each side really gained or lost on it.
+pub spec fn Reason.is_true_of(self, article: Str, before: Ranking, after: Ranking) -> Bool {
+  match self {
+    :pin(why) => (why.article == article or why.rival == some(why.article))
+      and why.from != why.to
+      and is_place(why.from, before, why.article)
+      and is_place(why.to, after, why.article)
+    :word(why) => any at, sought in after.sought {
+      sought.word == why.word
+        and (why.change?.points else 0) == gain_on(at, before, after, article)
+        and (why.rival_change?.points else 0)
+          == if why.rival is some(rival) { gain_on(at, before, after, rival) } else { 0 }
+    }
+  }
+}
+
+spec fn is_place(shown: Int?, ranked: Ranking, article: Str) -> Bool {
+  place = pin_in(ranked.collection, ranked.pins, article) else return shown is none
+  shown is some(number) and number == place + 1
+}
+
+spec fn gain_on(at: Int, before: Ranking, after: Ranking, article: Str) -> Int {
+  (some(was), some(now)) = (before.sought.get(at), after.sought.get(at)) else return 0
+  points_in(after.collection, now, article) - points_in(before.collection, was, article)
+}
+
+// A word is only blamed if it worked in the direction of the move.
+pub spec fn Reason.goes_with(self, has_risen: Bool) -> Bool {
+  :word(why) = self else return true
+  lead = (why.change?.points else 0) - (why.rival_change?.points else 0)
+  if has_risen { lead > 0 } else { lead < 0 }
+}
 
 // Why an article entered the results, or left them.
 pub fn own_reasons(shift: Shift) -> List<Reason> {
@@ -40,11 +81,15 @@ pub fn reasons_against(own: Shift, rival: Shift, has_risen: Bool) -> List<Reason
   claim if has_risen and passes(own, rival) { not result.is_empty() }
   claim if not has_risen and passes(rival, own) { not result.is_empty() }
 
-  // A word is only blamed if it worked in the direction of the move.
   claim every reason in result {
-    if reason is :word(why) {
-      spec lead = (why.change?.points else 0) - (why.rival_change?.points else 0)
-      why.rival == some(rival.article) and if has_risen { lead > 0 } else { lead < 0 }
+    reason.rival() == some(rival.article) and reason.goes_with(has_risen)
+  }
+
+  claim every before: Ranking {
+    every after: Ranking {
+      if own.is_true_of(before, after) and rival.is_true_of(before, after) {
+        every reason in result { reason.is_true_of(own.article, before, after) }
+      }
     }
   }
 

@@ -18,14 +18,25 @@ pub fn WordShift.gain(self) -> Int { @after - @before }
 // `words` has one for each word of the search.
 pub data Shift { article: Text, pin_before: Int?, pin_after: Int?, words: List<WordShift> }
 
+// Whether it has the article's real pins, and its real points for each word of the search.
+pub spec fn Shift.is_true_of(self, before: Ranking, after: Ranking) -> Bool {
+  @pin_before == pin_in(before.collection, before.pins, @article)
+    and @pin_after == pin_in(after.collection, after.pins, @article)
+    and @words.size == before.sought.size
+    and @words.size == after.sought.size
+    and every at, it in @words {
+      it.word == after.sought[at].word
+        and it.before == points_in(before.collection, before.sought[at], @article)
+        and it.after == points_in(after.collection, after.sought[at], @article)
+    }
+}
+
 pub fn Shift.new(before: Ranking, after: Ranking, article: Str) -> Shift {
   require before.sought.size == after.sought.size
-  claim result.article == article and result.words.size == before.sought.size
+  claim result.article == article
 
   // An explanation starts from the very pins and scores that put the results in order.
-  claim result.pin_before == pin_in(before.collection, before.pins, article)
-    and result.pin_after == pin_in(after.collection, after.pins, article)
-
+  claim result.is_true_of(before, after)
   claim result.words.sum(it => it.before) == score_in(before.collection, before.sought, article)
     and result.words.sum(it => it.after) == score_in(after.collection, after.sought, article)
 
