@@ -23,14 +23,7 @@ const max_reasons = 10
 
 // Covers the articles on either first page, and `watched` wherever it is.
 pub fn moves_between(before: Ranking, after: Ranking, watched: Str?) -> List<Move> {
-  claim every article: Text {
-    if is_covered(before, after, watched, article)
-        and before.position(article) != after.position(article) {
-      any move in result { move.article == article }
-    }
-  }
-
-  claim every move in result { is_explained(move, before, after) }
+  claim explains_all(result, before, after, watched)
 
   articles = covered(before, after, watched)
   (old_positions, new_positions) = (Positions(before), Positions(after))
@@ -63,6 +56,17 @@ pub fn moves_between(before: Ranking, after: Ranking, watched: Str?) -> List<Mov
   }
 
   moves
+}
+
+// Whether every move is listed, and each is true.
+pub spec fn explains_all(moves: [Move], before: Ranking, after: Ranking, watched: Str?) -> Bool {
+  opaque
+  (every article: Text {
+    if is_covered(before, after, watched, article)
+        and before.position(article) != after.position(article) {
+      any move in moves { move.article == article }
+    }
+  }) and every move in moves { is_explained(move, before, after) }
 }
 
 spec fn is_covered(before: Ranking, after: Ranking, watched: Str?, article: Str) -> Bool {

@@ -5,8 +5,8 @@ import server/http { Request, SignedIn }
 import server/verbs { Verbs }
 import ./access
 import ./collection { ArticleId, Collection }
-import ./moves { Move, moves_between }
-import ./ranking { Hit }
+import ./moves { explains_all, Move, moves_between }
+import ./ranking { Hit, Ranking }
 import ./rehearsal { Blocker, Outcome, Stage, Trial }
 import ./results { Results, Wanted }
 import ./searches { ShownSearch }
@@ -67,14 +67,45 @@ SearchReport is Json { writes_null = true }
 
 spec fn SearchReport.is_true_of(
   self,
-  common: CommonSearch,
+  row: (Text, CommonSearch),
   published: Collection,
   proposed: Collection,
 ) -> Bool {
+  (id, common) = row
   if ranking.search(published, Query(common.query)) returns now {
     if ranking.search(proposed, Query(common.query)) returns later {
-      is_first_page(@before, now.hits) and is_first_page(@after, later.hits)
+      @compares(id, common, now, later)
     }
+  }
+}
+
+spec fn SearchReport.compares(
+  self,
+  id: Str,
+  common: CommonSearch,
+  now: Ranking,
+  later: Ranking,
+) -> Bool {
+  @search == searches.shown(id, common)
+    and @outcome.is_true_of(common, now.hits, later.hits)
+    and @from == now.position(common.expected)
+    and @to == later.position(common.expected)
+    and is_first_page(@before, now.hits)
+    and is_first_page(@after, later.hits)
+    and explains_all(@moves, now, later, common.expected)
+}
+
+fn SearchReport.new(id: Str, common: CommonSearch, trial: Trial) -> SearchReport {
+  claim result.compares(id, common, trial.before, trial.after)
+
+  SearchReport {
+    search: searches.shown(id, common),
+    outcome: trial.outcome(common),
+    from: trial.before.position(common.expected),
+    to: trial.after.position(common.expected),
+    before: trial.before.first_page(),
+    after: trial.after.first_page(),
+    moves: moves_between(trial.before, trial.after, common.expected),
   }
 }
 
@@ -108,10 +139,10 @@ fn preview_of(state: State, stamp: Stamp) -> Preview {
     }
   }
 
-  // Every common search is reported, with the first pages that customers get before and after.
+  // Every common search is reported, from the results that customers get before and after.
   claim result.searches.size == state.searches.entries().size
   claim every at, report in result.searches {
-    report.is_true_of(state.searches.entries()[at].1, state.published, state.proposed(stamp.draft))
+    report.is_true_of(state.searches.entries()[at], state.published, state.proposed(stamp.draft))
   }
 
   proposed = state.proposed(stamp.draft)
@@ -123,21 +154,11 @@ fn preview_of(state: State, stamp: Stamp) -> Preview {
   for at, (id, common) in listed {
     invariant blockers == others + stage.buried(listed[..at])
     invariant reports.size == at
-    invariant every i, report in reports {
-      report.is_true_of(listed[i].1, state.published, proposed)
-    }
+    invariant every i, report in reports { report.is_true_of(listed[i], state.published, proposed) }
 
     trial = stage.trial(common.query)
     if trial.blocker(id, common) is some(blocker) { blockers.push(blocker) }
-    reports.push(SearchReport {
-      search: searches.shown(id, common),
-      outcome: trial.outcome(common),
-      from: trial.before.position(common.expected),
-      to: trial.after.position(common.expected),
-      before: trial.before.first_page(),
-      after: trial.after.first_page(),
-      moves: moves_between(trial.before, trial.after, common.expected),
-    })
+    reports.push(SearchReport(id, common, trial))
   }
 
   Preview { stamp, can_release: blockers.is_empty(), blockers, searches: reports }

@@ -32,11 +32,11 @@ pub fn Stage.for_list(
 pub fn Stage.trial(self, text: Str) -> Trial {
   // Both sides are just what a customer would get, ties included.
   claim if ranking.search(@published.collection, Query(text)) returns found {
-    result.before.hits == found.hits
+    identical(result.before, found)
   }
 
   claim if ranking.search(@proposed.collection, Query(text)) returns found {
-    result.after.hits == found.hits
+    identical(result.after, found)
   }
 
   query = Query(text)
@@ -49,7 +49,14 @@ pub fn Stage.trial(self, text: Str) -> Trial {
 // What becomes of an expected article's place in its top positions.
 pub type Outcome = kept | lost | gained | still_missing
 
+pub spec fn Outcome.is_true_of(self, search: CommonSearch, before: [Hit], after: [Hit]) -> Bool {
+  has_answer(before, search) == (self is :kept | :lost)
+    and has_answer(after, search) == (self is :kept | :gained)
+}
+
 pub fn Trial.outcome(self, search: CommonSearch) -> Outcome {
+  claim result.is_true_of(search, @before.hits, @after.hits)
+
   match (is_answered(@before, search), is_answered(@after, search)) {
     (true, true) => :kept
     (true, false) => :lost
