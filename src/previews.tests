@@ -25,3 +25,20 @@ test "a preview explains a common search, and any other can be asked about" {
     }
   })
 }
+
+test "an explanation has both first pages, and the article that's asked about below them" {
+  with_server(() => {
+    ann = hire_ann()
+    publish(ann, "b c d e f g h i j k l".words().map(id => (id, "Tax", "")))
+    draft = draft_of(ann, [("a", "Tax", "")])
+
+    plain = ann.get("{draft}/explain?q=tax")
+    expect plain.json_at("before") == `["b","c","d","e","f","g","h","i","j","k"]`
+    expect plain.json_at("after") == `["a","b","c","d","e","f","g","h","i","j"]`
+    expect plain.int_at("moves.size") == 11
+
+    asked = ann.get("{draft}/explain?q=tax&article=l")
+    expect asked.int_at("moves.size") == 12 and asked.text_at("moves.11.article") == "l"
+    expect asked.int_at("moves.11.from") == 11 and asked.int_at("moves.11.to") == 12
+  })
+}

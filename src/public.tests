@@ -31,6 +31,7 @@ test "results come in pages, and an article can be read" {
     rest = anonymous().get("/search?q=tax&offset=10")
     expect rest.int_at("total") == 12 and rest.int_at("results.size") == 2
     expect rest.int_at("results.0.position") == 11 and rest.text_at("results.0.article") == "a20"
+    expect rest.text_at("results.0.title") == "Tax" and rest.json_at("results.0.pinned") == "false"
     expect anonymous().get("/search?q=tax&offset=4294967295").json_at("results") == "[]"
     expect anonymous().get("/articles/a21").body
       == `{"article":"a21","title":"Tax","body":"Part 21"}`
