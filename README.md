@@ -102,7 +102,7 @@ The proofs trust the library's store, and cover calls that return. That no reque
 | **No approved draft buries a protected answer.** If a customer's search has the expected article in its top positions now, it has it there in the collection that the draft proposes. Nor has an approved draft a conflict, a broken pin or too many articles | Splitting a search into words is only tested |
 | **A safe draft is approved,** if its stamp is current. A preview's `can_release` and `blockers` are exactly that decision's | The details inside a blocker, such as its positions, are only tested |
 | **The preview is what goes out.** It reports on every common search, with the first pages that a customer's search gives before and after, ties included, and the `outcome`, positions and moves that follow from those results. A release publishes the collection that it ranked. A release needs a current stamp, and every change to a draft's contents, the common searches or the published collection advances a number in the stamp | The copy of the common search that heads a report is only tested, and so is `/explain` |
-| **A release has every change of its draft, and leaves all else as it was.** It takes nothing from another draft, and those keep their changes | This rests on each change being stored under its own name. Every write is proved to keep that so, but saved data isn't checked for it. Staying whole through crashes, disk faults, retries and races is only tested |
+| **A release has every change of its draft, and leaves all else as it was.** It takes nothing from another draft, and those stay and keep their changes | This rests on each change being stored under its own name. Every write is proved to keep that so, but saved data isn't checked for it. Staying whole through crashes, disk faults, retries and races is only tested |
 | **An edit never clears a conflict.** A new change may overwrite only the releases from before its draft was started, and no write both alters a change and lets it overwrite more. A release records everything that it changes | That a change with a conflict isn't released is also checked at run time, on every write. That only `resolve` clears one, for the release that it names, is only tested. NOTES.md says what gets no conflict |
 | **A search finds just the articles that are pinned or have points,** once each, in order of pin, score and id, and a page is the part that was asked for. A score is the sum, over the search's words, of the best points of the word and its synonyms, by the formula above | The weights, the counts of an article's words, and which search a pin is filed under are only tested |
 | **Every move has a reason.** Comparing two rankings lists each article that moves on either first page, and the one that's watched, with its true positions and direction, and 1 to 10 reasons. Each names a pin that really changed, or a word of the search and the points that each side really gained or lost on it. For a move within the results, each names a rival that it really changed places with, and a word's points go the way of the move | Which rivals and words come first, whether a pin worked the way of the move, a reason's `cause` and `synonym`, and a move's `summary` are only tested |

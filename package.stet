@@ -9,4 +9,4 @@ limits src/main.stet
   // So that the proofs in `State.rules` cover every write.
   nobody may use saved_state.Tx.skip_proof
   // A route for customers goes in src/public, whose claim keeps it away from the drafts.
-  only src/public, src/accounts may use http.Anyone.admit
+  only src/public, src/accounts may use http.Anyone.admit, http.IfSignedIn.admit, http.Visitor.admit

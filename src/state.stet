@@ -177,7 +177,11 @@ pub fn State.publish(edit self, approval: Approval, editor: Str, now: Moment) ->
     (old self).is_result_of(approval.stamp.draft, @published)
   }
 
-  // The other drafts keep their changes.
+  // The other drafts stay, and keep their changes.
+  claim every id: Text {
+    id == approval.stamp.draft or identical(@drafts.row(id), (old self).drafts.row(id))
+  }
+
   claim every key: (Text, Text, Text) {
     key.0 == approval.stamp.draft or identical(@changes.row(key), (old self).changes.row(key))
   }
