@@ -90,7 +90,7 @@ A synonym's weight is half of its own or of the typed word's, whichever is less.
 
 ## Limits
 
-There can be 2,000 published articles of 20,000 bytes, 100 drafts of 200 changes, and 500 common searches of 12 words, with `top` from 1 to 10. A title or a search has up to 200 characters, a word 5 synonyms, and a search 10 pins. With that many articles and searches on four cores, a usual search took under 10 ms, a preview 1 to 4 s, and the server 0.6 to 1.3 GB. A preview or a release needs up to 1 GB more while it runs, and a draft of 200 of the longest articles 45 to 100 MB.
+There can be 2,000 published articles of 20,000 bytes, 100 drafts of 200 changes, and 500 common searches of 12 words, with `top` from 1 to 10. A title or a search has up to 200 characters, a word 5 synonyms, and a search 10 pins. With that many articles and searches on four cores, a usual search took under 10 ms, a preview 1 to 4 s, and the server 0.6 to 1.3 GB. A preview or a release needs up to 1 GB more while it runs, and a draft of 200 of the longest articles 45 to 100 MB. If more previews run at once than fit in memory, the rest get 503 or 507. The costliest search takes about 0.1 s, and nothing limits how often a customer searches.
 
 ## What's proved, and what's tested
 
@@ -99,7 +99,7 @@ The proofs trust the library's store, and cover calls that return. That no reque
 | Proved | Where the proof stops |
 |-|-|
 | **Drafts stay private.** The search, suggestion and article routes reach the store only through one line, and nothing but a release changes the published collection | That this line hands them just that collection, and that no reply or refusal gives a draft away, is tested by running the server with and without one. Timing isn't covered |
-| **No approved draft buries a protected answer.** If a customer's search has the expected article in its top positions now, it has it there in the collection that the draft proposes. Nor has an approved draft a conflict, a broken pin or too many articles | Splitting a search into words is only tested |
+| **No approved draft buries a protected answer.** If a customer's search has the expected article in its top positions now, it has it there in the collection that the draft proposes. Nor has an approved draft a conflict, a broken pin or too many articles | Splitting a search into words is only tested. The one function that releases needs an approval, but no proof would stop a second that didn't |
 | **A safe draft is approved,** if its stamp is current. A preview's `can_release` and `blockers` are exactly that decision's | The details inside a blocker, such as its positions, are only tested |
 | **The preview is what goes out.** It reports on every common search, with the first pages that a customer's search gives before and after, ties included, and the `outcome`, positions and moves that follow from those results. A release publishes the collection that it ranked. A release needs a current stamp, and every change to a draft's contents, the common searches or the published collection advances a number in the stamp | The copy of the common search that heads a report is only tested, and so is `/explain` |
 | **A release has every change of its draft, and leaves all else as it was.** It takes nothing from another draft, and those stay and keep their changes | This rests on each change being stored under its own name. Every write is proved to keep that so, but saved data isn't checked for it. Staying whole through crashes, disk faults, retries and races is only tested |
