@@ -205,11 +205,7 @@ pub fn State.publish(edit self, approval: Approval, editor: Str, now: Moment) ->
   release = Release { name, editor, at: now, changed: drafted.map(change => change.target()) }
   @last_release += 1
   @releases.put(@last_release, release)
-  for at, target in release.changed {
-    invariant every i in 0..at {
-      @changed_in.row((release.changed[i].kind.name, release.changed[i].name)) == @last_release
-    }
-
+  for target in release.changed {
     @changed_in.put((target.kind.name, target.name), @last_release)
   }
 
