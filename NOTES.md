@@ -1,13 +1,8 @@
 # Notes
 
 ## Open questions
-- **Does a protected search that's already failing block a release?** SPEC.md refuses a release in which a search *loses* its answer, so no. Only an answer that's in its top positions today can be lost. The preview shows the others as `still_missing`. Otherwise one search that awaits its article would stop every release. So an answer that's already one place too low may fall further, or be removed. The alternative is to refuse any further fall.
-- **May an editor lift a protection?** SPEC.md gives the list to support leads, so no, and a refusal has no override. One person may be given both roles.
-- **Which releases may a draft overwrite without asking?** SPEC.md doesn't say. Only those from before the draft was started, since a save doesn't show what its writer had read. So in a draft that stays open for long, a writer may have to resolve a conflict even though they began from the latest text.
-- **Should a save say which version its writer had read?** SPEC.md doesn't say, and it doesn't. So text that was copied before its draft was started gets no conflict, and nor do two writers in one draft, where the last save silently wins. The alternative is a version that every save has to send.
-- **Which languages do customers search in?** SPEC.md doesn't say, and only whole words match. So "account" doesn't find "account's", "abonnement" doesn't find "l'abonnement", "email" doesn't find "e-mail", and a Chinese or Thai word isn't found inside a sentence. The alternative is rules for each language, which would change today's rankings.
-- **May an admin know a member's password?** SPEC.md has no accounts. An admin chooses the first one, so could release in an editor's name until they change it, which ends their other sessions. The alternative is to require that change before any role counts.
-- **Should an upgrade split the saved text into words again?** SPEC.md doesn't say. It doesn't, since that could bury a protected answer with no rehearsal. An article, a synonym or a pin keeps the words that it was saved with. So if an earlier build saved one with an emoji, draft and release it again.
+- **May a typing mistake be corrected to a `literal` word?** The ticket says that such a word is never corrected, and that a mistake becomes "a word that some article has". So yes, and a mistyped product name finds its article. The alternative is to leave those words out of the candidates.
+- **Does a `literal` word keep its synonyms?** The ticket says that it matches only itself, but also that no search changes until `forms` or `typos` is on. So it keeps them, since a writer listed them on purpose. It loses just its forms and its correction.
 
 ## Rules that always hold
 1. Nothing in a draft changes what customers see: no result, score, suggestion or article.
@@ -16,19 +11,31 @@
 4. Every rise or fall in a preview comes with the words, or the pin, responsible for it.
 5. Only writers draft, only support leads keep the common searches, and only editors release.
 6. A release goes out whole or not at all, and doesn't silently undo another.
+7. A corrected search gives exactly the results of typing the corrected words, and a word that finds an article is never corrected.
+8. Until a release switches `forms` or `typos` on, a search matches only exact words and their synonyms, whatever is in `literal`.
 
 ## Other rules
 - There's one help center, and all staff share it. Any writer may edit or discard any draft.
 - No role includes another. The admin has none until they give themselves one.
-- A search finds an article that has any of its words. There's no stemming and no spelling correction, so "refunds" needs a synonym to find "refund". Words end at spaces, emoji and punctuation other than an apostrophe.
+- An admin chooses a member's first password, and the member doesn't have to change it. Changing it ends their other sessions.
+- Only an answer that's in its top positions today can be lost. A protected search that's already failing is `still_missing`, and blocks nothing, even if its answer falls further or is removed.
+- A refusal has no override, and only a lead can lift a protection.
+- A draft overwrites the releases from before it was started without asking. A save names no version, so of two writers in one draft, the last to save wins.
+- A search finds an article that has any of its words. Words end at spaces, emoji and punctuation other than an apostrophe. Customers search in English, so forms and corrections are only for words of a to z.
+- An upgrade doesn't split saved text into words again. An article, a synonym or a pin keeps the words that it was saved with, until it's drafted and released again.
+- The matching setting is drafted whole, as one change. With `forms` on, a word or a synonym also matches the other forms of its bases. With `typos` on, a word that finds no article becomes the commonest word that's one slip away, unless the search has a pin as typed. A `literal` word has neither. README.md has the exact rules.
+- `literal` words are saved in lower case and without accents, as searches are read, and once each.
 - A synonym is one word, and works in one direction and for one step.
 - A pin applies only to a search with exactly its words, and shows its article even if that has none of them.
 - A published pin or synonym can be removed by the name that it's listed under, even if no search gives that name.
 - A common search may expect an article that isn't published yet. Common searches are never suggested to customers.
 - Moves are listed for the articles on the first page, before or after, and for the expected article wherever it is. Each has at most 10 reasons, from its highest rivals and their strongest words.
 - If several things change an article's points for a word, the `cause` is the one that did the most in that direction. A gain names the synonym that earns the points now, and a loss the one that used to.
+- A reason names the word as it was typed. If that word's correction appears, changes or goes, the cause is `spelling`, unless the article was added or removed. A move's summary says what was searched for on each side, for each such word among its reasons, and for all of them if a pin is a reason.
+- If a change to `forms` or `literal` makes a word more common or rarer, the cause is `forms`, and not `rarity`.
+- If several typed words come to the same word, it counts once. Its points go to the one that was typed correctly, or else to one that's corrected that way on both sides, or else to the first alphabetically.
 - A resolved conflict stays resolved through later saves of that change. It comes back if the change is undone and drafted again, or if another release changes the same thing.
 - A draft that was saved without a record of when it started counts as older than every release, for the changes that are added to it.
-- Suggestions are titles, shortest first. The last word typed may be unfinished, and synonyms and pins play no part.
+- Suggestions are titles, shortest first. The last word typed may be unfinished, and synonyms, pins and the matching setting play no part.
 - A released draft is removed. The list of releases keeps what each changed, but not the old text, so undoing one takes a new draft.
 - An article's id is 1 to 80 of a-z, 0-9 and -. Only a published article's removal can be drafted.
