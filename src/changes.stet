@@ -1,6 +1,7 @@
 // The changes that a draft can hold, and what each does to a collection.
 import json { Json }
 import ./collection { Article, ArticleId, Collection, Pins, Synonyms }
+import ./matching { Matching, matching_name }
 
 // An empty list removes what was there.
 pub type Change =
@@ -8,9 +9,10 @@ pub type Change =
   | remove_article(ArticleId)
   | set_synonyms(Text, Synonyms)
   | set_pins(Text, Pins)
+  | set_matching(Frozen<Matching>)
 
 // These names are in routes and in the store's keys.
-pub type Kind = articles | synonyms | pins
+pub type Kind = articles | synonyms | pins | matching
 pub Kind is Json
 
 // What a change is to. A draft has at most one change for each, so their order doesn't matter.
@@ -21,6 +23,7 @@ pub fn Change.target(self) -> Target {
     :put_article(id, _) | :remove_article(id) => Target { kind: :articles, name: id }
     :set_synonyms(word, _) => Target { kind: :synonyms, name: word }
     :set_pins(query, _) => Target { kind: :pins, name: query }
+    :set_matching(_) => Target { kind: :matching, name: matching_name }
   }
 }
 
@@ -40,6 +43,7 @@ pub spec fn has_change(collection: Collection, change: Change) -> Bool {
       some(listed) => listed == articles and articles.size > 0
       none => articles.size == 0
     }
+    :set_matching(setting) => identical(collection.settings.row(matching_name), some(setting))
   }
 }
 
@@ -48,6 +52,7 @@ pub spec fn agree_on(a: Collection, b: Collection, kind: Kind, name: Str) -> Boo
     :articles => identical(a.articles.row(name), b.articles.row(name))
     :synonyms => identical(a.synonyms.row(name), b.synonyms.row(name))
     :pins => identical(a.pins.row(name), b.pins.row(name))
+    :matching => identical(a.settings.row(name), b.settings.row(name))
   }
 }
 
@@ -56,6 +61,7 @@ pub spec fn Change.is_to(self, kind: Kind, name: Str) -> Bool {
     :put_article(id, _) | :remove_article(id) => kind is :articles and name == id
     :set_synonyms(word, _) => kind is :synonyms and name == word
     :set_pins(query, _) => kind is :pins and name == query
+    :set_matching(_) => kind is :matching and name == matching_name
   }
 }
 
@@ -86,6 +92,7 @@ pub fn apply_all(edit collection: Collection, changes: [Change]) {
       :set_synonyms(word, also) => collection.synonyms.put(word, also)
       :set_pins(query, articles) if articles.is_empty() => collection.pins.remove(query)
       :set_pins(query, articles) => collection.pins.put(query, articles)
+      :set_matching(setting) => collection.settings.put(matching_name, setting)
     }
   }
 }

@@ -2,6 +2,7 @@
 // with a draft applied.
 import server/store
 import ./changes { Kind }
+import ./matching { Matching, matching_name }
 import ./words { words_in }
 
 // An article's id is chosen by its writer and is part of its address, as in "reset-password".
@@ -46,8 +47,9 @@ pub type Pins = List<ArticleId> where it.size <= 10, "must have at most 10 artic
 // Articles are Frozen so that a search, which reads them all, doesn't copy them.
 pub data Collection {
   articles: store.Table<Text, Frozen<Article>> = store.Table(),
-  synonyms: store.Table<Text, Synonyms> = store.Table(),  // by the word that's searched for
-  pins: store.Table<Text, Pins> = store.Table(),          // by `Query.key`
+  synonyms: store.Table<Text, Synonyms> = store.Table(),          // by the word that's searched for
+  pins: store.Table<Text, Pins> = store.Table(),                  // by `Query.key`
+  settings: store.Table<Text, Frozen<Matching>> = store.Table(),  // by `matching_name`
 }
 
 pub Collection is store.Tables
@@ -58,6 +60,10 @@ pub fn Collection.synonyms_of(self, word: Str) -> Synonyms {
   @synonyms.get(word) else []
 }
 
+pub fn Collection.matching(self) -> Frozen<Matching> {
+  @settings.get(matching_name) else Frozen.of(Matching.exact())
+}
+
 // Whether `rule` is true of each row that's been added, edited or removed since `before`.
 pub inline fn Collection.all_changes(
   self,
@@ -65,8 +71,9 @@ pub inline fn Collection.all_changes(
   rule: fn(Kind, Str) -> Bool,
 ) -> Bool {
   // A new table won't compile until it's listed here.
-  Collection { articles, synonyms, pins } = self
+  Collection { articles, synonyms, pins, settings } = self
   articles.all_changes(before.articles, (id, _, _) => rule(:articles, id))
     and synonyms.all_changes(before.synonyms, (word, _, _) => rule(:synonyms, word))
     and pins.all_changes(before.pins, (query, _, _) => rule(:pins, query))
+    and settings.all_changes(before.settings, (name, _, _) => rule(:matching, name))
 }

@@ -7,6 +7,7 @@ import server/verbs { Verbs }
 import ./access
 import ./changes { Change, Kind, Target }
 import ./collection { Article, ArticleId, Body, Pins, Synonyms, Title }
+import ./matching { Matching }
 import ./state { database, Draft, Drafted, max_changes, max_drafts }
 import ./words { only_word, Query, QueryText }
 
@@ -24,6 +25,11 @@ pub fn add_routes(edit router: http.Router<Text>) {
   // A byte of an article can take six in JSON.
   router.with(http.Options { max_body: 131_072 }, group => {
     group.write("PUT /drafts/:id/articles/:article", put_article)
+  })
+
+  // There's room for 200 words as long as a search, whose characters can take 12 bytes in JSON.
+  router.with(http.Options { max_body: 524_288 }, group => {
+    group.write("PUT /drafts/:id/matching", set_matching)
   })
 }
 
@@ -65,6 +71,9 @@ data ShownChange is Json {
   removed: Bool? = none,
   also: List<Text>? = none,
   articles: List<ArticleId>? = none,
+  forms: Bool? = none,
+  typos: Bool? = none,
+  literal: List<Text>? = none,
 }
 
 data ShownDraft is Json { id: Text, name: Text, revision: Int, changes: List<ShownChange> }
@@ -84,6 +93,13 @@ fn shown_change(change: Change) -> ShownChange {
     :remove_article(_) => ShownChange { kind, name, removed: true }
     :set_synonyms(_, also) => ShownChange { kind, name, also }
     :set_pins(_, articles) => ShownChange { kind, name, articles }
+    :set_matching(setting) => ShownChange {
+      kind,
+      name,
+      forms: setting.forms,
+      typos: setting.typos,
+      literal: setting.literal.keys(),
+    }
   }
 }
 
@@ -162,6 +178,20 @@ fn set_pins(
   error.check(not key.is_empty(), "The search has no words.")
   error.check(Set.of(new.articles).size == new.articles.size, "An article is pinned twice.")
   save_change(caller, request, id, :set_pins(key, new.articles))
+}
+
+type TypedWords = List<Text> where it.size <= 200, "must have at most 200 words"
+
+// No field has a default, so a writer can't switch one off by leaving it out.
+data NewMatching is Json { forms: Bool, typos: Bool, literal: TypedWords }
+
+fn set_matching(caller: SignedIn<Text>, request: Request, id: Str, new: NewMatching) -> Response {
+  words = new.literal.map(text => {
+    error.check_field("literal", only_word(text), "must have one word in each item")
+  })
+
+  setting = Matching { forms: new.forms, typos: new.typos, literal: Set.of(words) }
+  save_change(caller, request, id, :set_matching(Frozen.of(setting)))
 }
 
 // This replaces any change that the draft already has to the same target.

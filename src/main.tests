@@ -7,7 +7,7 @@ import server/two_worlds
 import ./model { Crowd, Edit, FewEdits, Id, Model, Page, position_in, Search, spelled, words_of }
 import ./scenes {
   draft_of, found, hire, hire_ann, logged_in, new_draft, protect, publish, put_article, resolve,
-  try_release, with_server,
+  setting, try_release, with_server,
 }
 
 with scenarios
@@ -271,6 +271,7 @@ fn set_up_team(name: Str) -> Customer {
   first = draft_of(writer, [("tax", "Tax", name), ("fees", "Fees", name)])
   _ = writer.put("{first}/synonyms/vat", `{"also":["tax"]}`)
   _ = writer.put("{first}/pins/fees", `{"articles":["fees"]}`)
+  _ = writer.put("{first}/matching", setting(true, true, ["fees"]))
   released = try_release(editor, first)
   expect released.status() == 201
   expect resolve(writer, overtaken, "articles", "fees", released.int_at("number")).status() == 200

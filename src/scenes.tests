@@ -51,6 +51,17 @@ pub fn draft_of(writer: TestClient, articles: [(Str, Str, Str)]) -> Text {
   draft
 }
 
+pub fn setting(forms: Bool, typos: Bool, literal: [Str] = []) -> Text {
+  json.object().put("forms", forms).put("typos", typos).put("literal", literal).finish()
+}
+
+// Returns the draft's path.
+pub fn draft_matching(writer: TestClient, body: Str) -> Text {
+  draft = new_draft(writer)
+  expect writer.put("{draft}/matching", body).status() == 200
+  draft
+}
+
 pub fn resolve(writer: TestClient, draft: Str, kind: Str, name: Str, release: Int) -> Reply {
   conflict = json.object().put("kind", kind).put("name", name).put("release", release)
   writer.post("{draft}/resolve", conflict.finish())
@@ -66,6 +77,10 @@ pub fn try_release(editor: TestClient, draft: Str) -> Reply {
 
 pub fn publish(ann: TestClient, articles: [(Str, Str, Str)]) {
   expect try_release(ann, draft_of(ann, articles)).status() == 201
+}
+
+pub fn publish_matching(ann: TestClient, body: Str) {
+  expect try_release(ann, draft_matching(ann, body)).status() == 201
 }
 
 // The ids that a customer's search finds, with spaces between them.

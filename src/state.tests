@@ -1,6 +1,7 @@
 // These tests break each rule in `State.rules` on purpose. The routes never do, so nothing else
 // would notice if a rule were weakened or removed.
 import ./collection { Article }
+import ./matching { Matching }
 
 // Each role has a member of that name.
 fn sample_state() -> State {
@@ -52,6 +53,8 @@ test "only a release changes what's published" {
     .is_empty()
   expect who_may(state => state.published.synonyms.put("tax", ["vat"])).is_empty()
   expect who_may(state => state.published.pins.put("tax", ["tax"])).is_empty()
+  expect who_may(state => state.published.settings.put("all", Frozen.of(Matching.exact())))
+    .is_empty()
   expect who_may(state => state.changed_in.put(("articles", "tax"), 1)).is_empty()
 }
 
@@ -145,12 +148,13 @@ test "a release records all that it changes" {
     :articles => Change.put_article("tax", Frozen.of(Article("Tax", "")))
     :synonyms => Change.set_synonyms("tax", ["vat"])
     :pins => Change.set_pins("tax", ["tax"])
+    :matching => Change.set_matching(Frozen.of(Matching.exact()))
   }
 
   (kind, number) = (each(Kind.all), each(0..3))
   is_saved = may_release(sample_state(), state => {
     apply_all(edit state.published, [change])
-    state.changed_in.put((kind.name, "tax"), number)
+    state.changed_in.put((kind.name, change.target().name), number)
   })
 
   expect is_saved == (kind == change.target().kind and number == 1)

@@ -1,15 +1,17 @@
-// The routes that show staff the published synonyms and pins.
+// The routes that show staff the published synonyms, pins and matching.
 import json { Json }
 import server/http { Request, SignedIn }
 import server/verbs { Verbs }
 import ./access
 import ./collection { ArticleId }
+import ./matching { Matching }
 import ./results { Paging }
 import ./state { database }
 
 pub fn add_routes(edit router: http.Router<Text>) {
   router.read("GET /synonyms", list_synonyms)
   router.read("GET /pins", list_pins)
+  router.read("GET /matching", show_matching)
 }
 
 data ShownSynonyms is Json { word: Text, also: List<Text> }
@@ -33,5 +35,12 @@ fn list_pins(caller: SignedIn<Text>, request: Request, paging: Paging) -> PinPag
     rows = state.published.pins.all()
     page = rows.page(paging.from, paging.limit, (query, articles) => ShownPins { query, articles })
     PinPage { pins: page.items, next: page.next }
+  })
+}
+
+fn show_matching(caller: SignedIn<Text>, request: Request) -> Matching {
+  database.read(request, state => {
+    access.permit_reading(state, caller)
+    state.published.matching().into_owned()
   })
 }

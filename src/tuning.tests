@@ -1,5 +1,9 @@
-import server/scenarios
-import ./scenes { draft_of, found, hire_ann, new_draft, publish, try_release, with_server }
+import tasks
+import server/scenarios { anonymous, kill, start }
+import ./scenes {
+  draft_matching, draft_of, found, hire, hire_ann, new_draft, publish, publish_matching, resolve,
+  setting, stamp_of, try_release, with_server,
+}
 
 with scenarios
 
@@ -109,5 +113,91 @@ test "whatever synonyms and pins are listed can be removed by those names" (piec
       expect try_release(ann, removal).status() == 201
       expect ann.get("/{kind}").json_at(kind) == "[]"
     }
+  })
+}
+
+test "the matching is drafted, listed, undone and released" {
+  with_server(() => {
+    ann = hire_ann()
+    exact = `{"forms":false,"typos":false,"literal":[]}`
+    draft = draft_matching(ann, setting(false, true))
+    expect ann.delete("{draft}/changes/matching/all").status() == 200
+    expect ann.get(draft).json_at("changes") == "[]"
+
+    _ = ann.put("{draft}/matching", setting(false, true))
+    _ = ann.put("{draft}/matching", setting(true, false, ["News", "Café!", "news"]))
+    expect ann.get(draft).json_at("changes")
+      == `[{"kind":"matching","name":"all","forms":true,"typos":false,"literal":["news","cafe"]}]`
+    expect ann.get("/matching").body == exact
+
+    expect try_release(ann, draft).json_at("changed") == `[{"kind":"matching","name":"all"}]`
+    kill()
+    start([])
+    expect ann.get("/matching").body == `{"forms":true,"typos":false,"literal":["news","cafe"]}`
+    publish_matching(ann, exact)
+    expect ann.get("/matching").body == exact
+  })
+}
+
+test "the matching is two booleans and up to 200 single words, all required" {
+  with_server(() => {
+    ann = hire_ann()
+    words = List.filled_by(201, i => "w{i}")
+    draft = draft_matching(ann, setting(true, true, words[..200].map(word => word[..])))
+    for bad in [
+      `{"forms":true,"literal":[]}`,
+      `{"typos":true,"literal":[]}`,
+      `{"forms":true,"typos":true}`,
+      `{"forms":true,"typos":true,"literal":null}`,
+      `{"forms":null,"typos":true,"literal":[]}`,
+      `{"forms":"true","typos":1,"literal":[]}`,
+      `{"forms":true,"typos":true,"literal":"news"}`,
+      `{"forms":true,"typos":true,"literal":["gift card"]}`,
+      `{"forms":true,"typos":true,"literal":[""]}`,
+      `{"forms":true,"typos":true,"literal":[],"plurals":true}`,
+      setting(true, true, words.map(word => word[..])),
+      setting(true, true, words.map(_ => "same")),
+    ] {
+      expect ann.put("{draft}/matching", bad).status() == 400
+    }
+
+    expect ann.get(draft).int_at("changes.0.literal.size") == 200
+    expect ann.put("/drafts/unknown/matching", setting(true, true)).status() == 404
+  })
+}
+
+test "any role reads the matching, and only a writer drafts it" {
+  with_server(() => {
+    (draft, lee) = (new_draft(hire("wes", ["writer"])), hire("lee", ["lead"]))
+    expect lee.put("{draft}/matching", setting(true, true)).status() == 403
+    expect lee.get("/matching").status() == 200
+    expect hire("nobody", []).get("/matching").status() == 403
+    expect anonymous().get("/matching").status() == 401
+  })
+}
+
+test "of two drafts that set the matching, the later has a conflict until it's undone or resolved" {
+  with_server(() => {
+    ann = hire_ann()
+    bodies = [setting(true, false), setting(false, true)]
+    drafts = bodies.map(body => draft_matching(ann, body))
+    stamps = drafts.map(draft => stamp_of(ann, draft))
+    statuses =
+      simulate(only: [], () => tasks.map_index(2, i => ann.post("/releases", stamps[i]).status()))
+
+    expect statuses.sorted() == [201, 409]
+    (first, later) = if statuses[0] == 201 { (0, 1) } else { (1, 0) }
+    expect try_release(ann, drafts[later]).json_at("blockers")
+      == `[{"problem":"conflict","kind":"matching","name":"all","release":1}]`
+
+    is_resolved = each(false, true)
+    _ = if is_resolved {
+      resolve(ann, drafts[later], "matching", "all", 1)
+    } else {
+      ann.delete("{drafts[later]}/changes/matching/all")
+    }
+
+    expect try_release(ann, drafts[later]).status() == 201
+    expect ann.get("/matching").body == bodies[if is_resolved { later } else { first }]
   })
 }
