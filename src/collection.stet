@@ -38,6 +38,23 @@ pub fn Article.new(take title: Title, take body: Body) -> Article {
   Article { title, body, title_words, word_count, mentions }
 }
 
+// Finds which of `words` it has, and gives each by its position there. It goes through whichever
+// has fewer, since a search looks for a few words and a preview may look for millions.
+pub fn Article.mentions_among(self, words: Set<Text>) -> List<(Int, Mentions)> {
+  var found = List<(Int, Mentions)>()
+  if words.size <= @mentions.size {
+    for place in 0..words.size {
+      if @mentions.get(words.key_at(place)) is some(mentions) { found.push((place, mentions)) }
+    }
+  } else {
+    for word, mentions in @mentions {
+      if words.position(word) is some(place) { found.push((place, mentions)) }
+    }
+  }
+
+  found
+}
+
 // The other words that a search for some word also finds.
 pub type Synonyms = List<Text> where it.size <= 5
 

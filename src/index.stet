@@ -9,12 +9,14 @@ pub data Posting { article: Size, mentions: Mentions, length: Size }
 pub type Index {
   pub readonly collection: Collection,
   pub readonly articles: List<(Text, Frozen<Article>)>,
-  words: List<Text>,              // in order
+  words: Set<Text>,
   postings: List<List<Posting>>,  // for each of `words`
 }
   claim identical(@articles, @collection.articles.entries())
   claim @postings.size == @words.size
-  claim every place, word in @words { @postings[place] == postings_in(@articles, word) }
+  claim every place, postings in @postings {
+    postings == postings_in(@articles, @words.key_at(place))
+  }
 
 spec fn postings_in(articles: [(Text, Frozen<Article>)], word: Str) -> [Posting] {
   require articles.size <= 1 << 48
@@ -56,26 +58,23 @@ pub fn Index.only(self, query: Query) -> Index {
   }
 }
 
-fn words_for(collection: Collection, queries: [Query]) -> List<Text> {
+fn words_for(collection: Collection, queries: [Query]) -> Set<Text> {
   typed = queries.flat_map(query => query.words)
-  var words = (typed + typed.flat_map(word => collection.synonyms_of(word))).sorted()
-  words.dedup()
-  words
+  Set.of(typed + typed.flat_map(word => collection.synonyms_of(word)))
 }
 
 // Going article by article keeps each one's words in the processor's cache.
-fn postings_for(articles: [(Text, Frozen<Article>)], words: [Text]) -> List<List<Posting>> {
+fn postings_for(articles: [(Text, Frozen<Article>)], words: Set<Text>) -> List<List<Posting>> {
   claim result.size == words.size
-  claim every place, word in words { result[place] == postings_in(articles, word) }
+  claim every place, postings in result { postings == postings_in(articles, words.key_at(place)) }
 
   var postings = List.filled(words.size, List<Posting>())
   for at, (_, article) in articles {
-    invariant every i, word in words { postings[i] == postings_in(articles[..at], word) }
+    invariant every i in 0..words.size {
+      postings[i] == postings_in(articles[..at], words.key_at(i))
+    }
 
-    for place, word in words {
-      invariant every i in 0..place { postings[i] == postings_in(articles[..at + 1], words[i]) }
-
-      mentions = article.mentions.get(word) else continue
+    for (place, mentions) in article.mentions_among(words) {
       postings[place].push(Posting { article: at, mentions, length: article.word_count })
     }
   }
@@ -87,7 +86,5 @@ pub fn Index.postings_of(self, word: Str) -> [Posting] {
   from self
   claim result == postings_in(@articles, word)
 
-  place = @words.partition_point(other => other < word)
-  if place == @words.size or @words[place] != word { panic("an index is made for its searches") }
-  @postings[place]
+  @postings[@words.position(word) else panic("an index is made for its searches")]
 }
