@@ -20,6 +20,11 @@ fn is_article_id(text: Str) -> Bool {
 // How often an article uses one word.
 pub data Mentions { in_title: u32 = 0, in_body: u32 = 0 }
 
+pub fn Mentions.add(edit self, more: Mentions) {
+  @in_title += more.in_title
+  @in_body += more.in_body
+}
+
 // An article's words are counted once, as it's drafted, and saved with it.
 pub data Article {
   title: Title,
@@ -36,6 +41,16 @@ pub fn Article.new(take title: Title, take body: Body) -> Article {
   for word in body_words { mentions.get_or_insert(word, Mentions {}).in_body += 1 }
   word_count = title_words.size + body_words.size
   Article { title, body, title_words, word_count, mentions }
+}
+
+// How often it uses any of `forms`.
+pub fn Article.mentions_of(self, forms: [Text]) -> Mentions {
+  var total = Mentions {}
+  for form in forms {
+    if @mentions.get(form) is some(mentions) { total.add(mentions) }
+  }
+
+  total
 }
 
 // Finds which of `words` it has, and gives each by its position there. It goes through whichever
@@ -79,6 +94,12 @@ pub fn Collection.synonyms_of(self, word: Str) -> Synonyms {
 
 pub fn Collection.matching(self) -> Frozen<Matching> {
   @settings.get(matching_name) else Frozen.of(Matching.exact())
+}
+
+// Every word that finds an article in a search for `word`.
+pub fn Collection.words_matching(self, word: Str) -> List<Text> {
+  matching = @matching()
+  matching.forms_of(word) + @synonyms_of(word).flat_map(synonym => matching.forms_of(synonym))
 }
 
 // Whether `rule` is true of each row that's been added, edited or removed since `before`.

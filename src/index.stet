@@ -3,8 +3,8 @@
 import ./collection { Article, Collection, Mentions }
 import ./words { Query }
 
-// `article` is a place in `Index.articles`, and `length` is that article's count of words.
-pub data Posting { article: Size, mentions: Mentions, length: Size }
+// `article` is a place in `Index.articles`.
+data Posting { article: Size, mentions: Mentions }
 
 pub type Index {
   pub readonly collection: Collection,
@@ -23,7 +23,6 @@ spec fn postings_in(articles: [(Text, Frozen<Article>)], word: Str) -> [Posting]
   claim every posting in result {
     posting.article < articles.size
       and articles[posting.article].1.mentions.get(word) == some(posting.mentions)
-      and articles[posting.article].1.word_count == posting.length
   }
 
   claim every at in 0..articles.size {
@@ -34,10 +33,10 @@ spec fn postings_in(articles: [(Text, Frozen<Article>)], word: Str) -> [Posting]
   at = articles.size - 1
   earlier = postings_in(articles[..at], word)
   mentions = last.mentions.get(word) else return earlier
-  earlier + [Posting { article: Size.of(at) else 0, mentions, length: last.word_count }]
+  earlier + [Posting { article: Size.of(at) else 0, mentions }]
 }
 
-// Covers the words of `queries`, and their synonyms.
+// Covers the words of `queries`, their synonyms, and the forms of both.
 pub fn Index.new(collection: Collection, queries: [Query]) -> Index {
   words = words_for(collection, queries)
   articles = collection.articles.all().to_list()
@@ -59,8 +58,12 @@ pub fn Index.only(self, query: Query) -> Index {
 }
 
 fn words_for(collection: Collection, queries: [Query]) -> Set<Text> {
-  typed = queries.flat_map(query => query.words)
-  Set.of(typed + typed.flat_map(word => collection.synonyms_of(word)))
+  var words = Set<Text>()
+  for word in Set.of(queries.flat_map(query => query.words)) {
+    words.extend(collection.words_matching(word))
+  }
+
+  words
 }
 
 // Going article by article keeps each one's words in the processor's cache.
@@ -75,14 +78,24 @@ fn postings_for(articles: [(Text, Frozen<Article>)], words: Set<Text>) -> List<L
     }
 
     for (place, mentions) in article.mentions_among(words) {
-      postings[place].push(Posting { article: at, mentions, length: article.word_count })
+      postings[place].push(Posting { article: at, mentions })
     }
   }
 
   postings
 }
 
-pub fn Index.postings_of(self, word: Str) -> [Posting] {
+// How often each of the articles uses any of `forms`.
+pub fn Index.mentions_of(self, forms: [Text]) -> List<Mentions> {
+  var totals = List.filled(@articles.size, Mentions {})
+  for form in forms {
+    for posting in @postings_of(form) { totals[posting.article].add(posting.mentions) }
+  }
+
+  totals
+}
+
+fn Index.postings_of(self, word: Str) -> [Posting] {
   from self
   claim result == postings_in(@articles, word)
 

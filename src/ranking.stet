@@ -4,14 +4,14 @@
 // The score is BM25, in whole points for each word, so that ties are exact and a score is exactly
 // the sum of the parts that a preview shows.
 import ./collection { Article, Collection, Mentions, Pins }
-import ./index { Index, Posting }
+import ./index { Index }
 import ./words { Query }
 
 // An article that a search found. If it's pinned, `pin` is its place among the pins, from 0.
 pub data Hit { article: Text, pin: Int?, score: Int }
 
-// A word to look for, and how much it counts in this collection.
-pub data Term { word: Text, weight: Int }
+// A word to look for, the words that match it, and how much they count in this collection.
+pub data Term { word: Text, forms: List<Text>, weight: Int }
 
 // One word of a search. `terms` has the word itself, and then its synonyms.
 pub data Sought { word: Text, terms: List<Term> }
@@ -176,19 +176,9 @@ fn best_for(index: Index, terms: [Term]) -> List<Int> {
 
   var best = List.filled(index.articles.size, 0)
   for term in terms {
-    postings = index.postings_of(term.word)
-    spec earlier = best
-    for at, Posting { article, mentions, length } in postings {
-      invariant every i, points in best {
-        points == earlier[i] or points == max(earlier[i], term_points(term, index.articles[i].1))
-      }
-
-      invariant every k in 0..at {
-        spec i = postings[k].article
-        best[i] == max(earlier[i], term_points(term, index.articles[i].1))
-      }
-
-      best[article] = max(best[article], points_for(term.weight, mentions, length))
+    for at, mentions in index.mentions_of(term.forms) {
+      if mentions == Mentions {} { continue }
+      best[at] = max(best[at], points_for(term.weight, mentions, index.articles[at].1.word_count))
     }
   }
 
@@ -239,7 +229,9 @@ fn look_up(index: Index, word: Str) -> Sought {
 }
 
 fn weigh(index: Index, word: Str) -> Term {
-  Term { word, weight: rarity(index.postings_of(word).size, index.articles.size) }
+  forms = index.collection.matching().forms_of(word)
+  articles_with_word = index.mentions_of(forms).count(mentions => mentions != Mentions {})
+  Term { word, forms, weight: rarity(articles_with_word, index.articles.size) }
 }
 
 // This is at least 1, even for a word that's in every article.
@@ -263,8 +255,7 @@ spec fn bm25(weight: Int, mentions: Mentions, length: Size) -> Int {
 }
 
 spec fn term_points(term: Term, article: Article) -> Int {
-  mentions = article.mentions.get(term.word) else return 0
-  bm25(term.weight, mentions, article.word_count)
+  bm25(term.weight, article.mentions_of(term.forms), article.word_count)
 }
 
 pub spec fn best_points(terms: [Term], article: Article) -> Int {
@@ -288,8 +279,7 @@ pub fn Sought.points(self, article: Article) -> Int {
 }
 
 pub fn Term.points(self, article: Article) -> Int {
-  mentions = article.mentions.get(@word) else return 0
-  points_for(@weight, mentions, article.word_count)
+  points_for(@weight, article.mentions_of(@forms), article.word_count)
 }
 
 // This is weight * n * (k + 1) / (n + k * (1 - b + b * length / usual_length)), with k = 1.2 and

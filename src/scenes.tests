@@ -89,6 +89,17 @@ pub fn found(query: Str, offset: Int = 0) -> Text {
   List.filled_by(reply.int_at("results.size"), i => reply.text_at("results.{i}.article")).join(" ")
 }
 
+// A page of results as each article's id and its score, or "pinned".
+pub fn scores_in(reply: Reply) -> Text {
+  List
+    .filled_by(reply.int_at("results.size"), i => {
+      is_pinned = reply.json_at("results.{i}.pinned") == "true"
+      score = if is_pinned { "pinned" } else { reply.json_at("results.{i}.score") }
+      "{reply.text_at("results.{i}.article")} {score}"
+    })
+    .join(", ")
+}
+
 pub fn common_search(query: Str, expected: Str, top: Int, is_protected: Bool = true) -> Text {
   json.object()
     .put("query", query)
