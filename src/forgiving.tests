@@ -1,8 +1,8 @@
 // Word forms and typing mistakes, as customers and staff meet them in a small shop's help center.
 import server/scenarios { anonymous, kill, Reply, start, TestClient }
 import ./scenes {
-  draft_matching, hire_ann, new_draft, publish, publish_matching, scores_in, setting, try_release,
-  with_server,
+  draft_matching, hire_ann, new_draft, protect, publish, publish_matching, scores_in, setting,
+  try_release, with_server,
 }
 
 with scenarios
@@ -44,6 +44,13 @@ test "forms match once they're released, and not before" {
     expect ["refund", "refunded", "pasword"].map(query => scores(query)) == exact
     draft = draft_matching(ann, setting(true, true))
     expect ["refund", "refunded", "pasword"].map(query => scores(query)) == exact
+
+    _ = protect(ann, "refund", "refunds", 2)
+    preview = ann.get("{draft}/preview")
+    expect preview.text_at("searches.0.moves.0.summary")
+      == "Rises from 2 to 1. On 'refund', refunds gains 371 points (the forms that match the word changed)."
+    expect preview.json_at("searches.0.moves.0.reasons")
+      == `[{"by":"word","word":"refund","rival":"gifts","change":{"points":371,"cause":"forms"}}]`
 
     expect try_release(ann, draft).status() == 201
     if each(false, true) {

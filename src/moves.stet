@@ -1,5 +1,6 @@
 // Lists the articles that rise or fall in a search, each with its reasons.
 import json { Json }
+import ./comparison { Comparison }
 import ./ranking { Hit, is_in_order, Ranking }
 import ./reasons { own_reasons, Reason, reasons_against }
 import ./shifts { Shift }
@@ -27,6 +28,7 @@ pub fn moves_between(before: Ranking, after: Ranking, watched: Str?) -> List<Mov
 
   articles = covered(before, after, watched)
   (old_positions, new_positions) = (Positions(before), Positions(after))
+  compared = Comparison(before, after)
   var moves = List<Move>()
   for at, article in articles {
     invariant every move in moves { is_explained(move, before, after) }
@@ -47,9 +49,9 @@ pub fn moves_between(before: Ranking, after: Ranking, watched: Str?) -> List<Mov
           rivals_of(now, after.hits, was, old_positions)
         }
 
-        reasons_for_passing(before, after, was, now, rivals)
+        reasons_for_passing(compared, was, now, rivals)
       }
-      else => reasons_for_entering_or_leaving(before, after, article)
+      else => reasons_for_entering_or_leaving(compared, article)
     }
 
     moves.push(explained(article, from, to, why))
@@ -131,20 +133,18 @@ fn explained(article: Str, from: Int?, to: Int?, why: [Reason]) -> Move {
   }
 }
 
-fn reasons_for_entering_or_leaving(before: Ranking, after: Ranking, article: Str) -> List<Reason> {
+fn reasons_for_entering_or_leaving(compared: Comparison, article: Str) -> List<Reason> {
+  spec before = compared.before
+  spec after = compared.after
   claim if is_among(before.hits, article) != is_among(after.hits, article) { not result.is_empty() }
   claim every reason in result { reason.is_true_of(article, before, after) }
 
-  own_reasons(Shift(before, after, article))
+  own_reasons(Shift(compared, article))
 }
 
-fn reasons_for_passing(
-  before: Ranking,
-  after: Ranking,
-  was: Int,
-  now: Int,
-  rivals: [Hit],
-) -> List<Reason> {
+fn reasons_for_passing(compared: Comparison, was: Int, now: Int, rivals: [Hit]) -> List<Reason> {
+  spec before = compared.before
+  spec after = compared.after
   proved require 1 <= was <= before.hits.size and 1 <= now <= after.hits.size
   proved require before.hits[was - 1].article == after.hits[now - 1].article
   proved require not rivals.is_empty() and was != now
@@ -159,12 +159,12 @@ fn reasons_for_passing(
       and explains_passing(reason, before, after, was, now)
   }
 
-  own = Shift(before, after, before.hits[was - 1].article)
+  own = Shift(compared, compared.before.hits[was - 1].article)
   var reasons = List<Reason>()
   for at, rival in rivals.first_items(max_reasons) {
     invariant reasons.size >= at
 
-    reasons.append(reasons_against(own, Shift(before, after, rival.article), now < was))
+    reasons.append(reasons_against(own, Shift(compared, rival.article), now < was))
   }
 
   reasons

@@ -5,6 +5,7 @@
 // the sum of the parts that a preview shows.
 import ./collection { Article, Collection, Mentions, Pins }
 import ./index { Index }
+import ./matching { Matching }
 import ./words { Query }
 
 // An article that a search found. If it's pinned, `pin` is its place among the pins, from 0.
@@ -21,6 +22,7 @@ pub type Ranking {
   pub readonly sought: List<Sought>,
   pub readonly pins: Pins,
   pub readonly hits: List<Hit>,
+  index: Index,
 }
   // The hits are just the articles that are pinned or have points, and a score is the sum of the
   // points that a preview shows for each word.
@@ -85,7 +87,7 @@ pub fn search(collection: Collection, query: Query) -> Ranking {
 }
 
 // The index has to have been made for this query.
-pub fn rank(index: Index, query: Query) -> Ranking {
+pub fn rank(take index: Index, query: Query) -> Ranking {
   claim identical(result.collection, index.collection)
   claim result.pins == (index.collection.pins.row(query.key()) else [])
   claim result.sought.size == query.words.size
@@ -95,10 +97,11 @@ pub fn rank(index: Index, query: Query) -> Ranking {
         == [word] + index.collection.synonyms_of(word)
   }
 
-  sought = query.words.map(word => look_up(index, word))
+  matching = index.collection.matching()
+  sought = query.words.map(word => look_up(index, word, term => matching.forms_of(term)))
   pins: Pins = index.collection.pins.get(query.key()) else []
   hits = in_order(hits_for(index, sought, pins))
-  Ranking { collection: copy index.collection, sought, pins, hits }
+  Ranking { collection: copy index.collection, sought, pins, hits, index }
 }
 
 fn in_order(take hits: List<Hit>) -> List<Hit> {
@@ -213,23 +216,31 @@ pub fn is_pinned_above(pin: Int?, other: Int?) -> Bool {
   place < (other else return true)
 }
 
-fn look_up(index: Index, word: Str) -> Sought {
+// How one of its words would be sought if it matched only the forms that `other` allows too.
+pub fn Ranking.narrowed(self, word: Str, other: Matching) -> Sought {
+  own = @collection.matching()
+  look_up(@index, word, term => {
+    allowed = other.forms_of(term)
+    own.forms_of(term).filter(form => allowed.has(form))
+  })
+}
+
+fn look_up(index: Index, word: Str, forms_of: fn(Str) -> List<Text>) -> Sought {
   claim result.word == word
   claim result.terms.map(term => term.word) == [result.word] + index.collection.synonyms_of(word)
 
-  typed = weigh(index, word)
+  typed = weigh(index, word, forms_of(word))
   var terms: List<Term> = [typed]
   for synonym in index.collection.synonyms_of(word) {
     // However rare a synonym is, it counts for at most half of the word that was typed.
-    term = weigh(index, synonym)
+    term = weigh(index, synonym, forms_of(synonym))
     terms.push(Term { ..term, weight: min(term.weight, typed.weight).ceil_div(2) })
   }
 
   Sought { word, terms }
 }
 
-fn weigh(index: Index, word: Str) -> Term {
-  forms = index.collection.matching().forms_of(word)
+fn weigh(index: Index, word: Str, take forms: List<Text>) -> Term {
   articles_with_word = index.mentions_of(forms).count(mentions => mentions != Mentions {})
   Term { word, forms, weight: rarity(articles_with_word, index.articles.size) }
 }

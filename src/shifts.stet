@@ -1,5 +1,6 @@
 // How one article's points for each word of a search would change, and why.
 import ./collection { Collection }
+import ./comparison { Comparison, WordPair }
 import ./ranking { pin_in, points_in, Ranking, score_in, Sought }
 
 pub table Cause | text: Str {
@@ -7,6 +8,7 @@ pub table Cause | text: Str {
   removed       | "it was removed"
   edited        | "its text was edited"
   synonyms      | "the word's synonyms changed"
+  forms         | "the forms that match the word changed"
   rarity        | "the share of articles with the word changed"
 }
 
@@ -31,68 +33,62 @@ pub spec fn Shift.is_true_of(self, before: Ranking, after: Ranking) -> Bool {
     }
 }
 
-pub fn Shift.new(before: Ranking, after: Ranking, article: Str) -> Shift {
-  require before.sought.size == after.sought.size
+pub fn Shift.new(compared: Comparison, article: Str) -> Shift {
   claim result.article == article
 
   // An explanation starts from the very pins and scores that put the results in order.
-  claim result.is_true_of(before, after)
-  claim result.words.sum(it => it.before) == score_in(before.collection, before.sought, article)
-    and result.words.sum(it => it.after) == score_in(after.collection, after.sought, article)
+  claim result.is_true_of(compared.before, compared.after)
+  claim result.words.sum(it => it.before)
+      == score_in(compared.before.collection, compared.before.sought, article)
+    and result.words.sum(it => it.after)
+      == score_in(compared.after.collection, compared.after.sought, article)
 
+  Comparison { before, after, words } = compared
   Shift {
     article,
     pin_before: before.pin_of(article),
     pin_after: after.pin_of(article),
-    words: List.filled_by(before.sought.size, at => word_shift(before, after, article, at)),
+    words: words.map(pair => word_shift(before.collection, after.collection, article, pair)),
   }
 }
 
-fn word_shift(before: Ranking, after: Ranking, article: Str, at: Int) -> WordShift {
-  require 0 <= at < before.sought.size and at < after.sought.size
-  claim result.word == after.sought[at].word
-  claim result.before == points_in(before.collection, before.sought[at], article)
-    and result.after == points_in(after.collection, after.sought[at], article)
+fn word_shift(before: Collection, after: Collection, article: Str, pair: WordPair) -> WordShift {
+  claim result.word == pair.after.sought.word
+  claim result.before == points_in(before, pair.before.sought, article)
+    and result.after == points_in(after, pair.after.sought, article)
 
-  (old_sought, new_sought) = (before.sought[at], after.sought[at])
-  was = earned(before.collection, article, old_sought)
-  now = earned(after.collection, article, new_sought)
+  was = earned(before, article, pair.before.sought)
+  now = earned(after, article, pair.after.sought)
 
-  cause: Cause = if not before.collection.articles.has(article) {
+  cause: Cause = if not before.articles.has(article) {
     :added
-  } else if not after.collection.articles.has(article) {
+  } else if not after.articles.has(article) {
     :removed
   } else {
-    // The new text under the old weights tells an edit's share of the change from the rest, and
-    // the terms that are on both sides tell rarity's share from that of the synonyms.
-    edited = earned(after.collection, article, old_sought)
-    old_weights = earned(after.collection, article, in_common(old_sought, new_sought))
-    new_weights = earned(after.collection, article, in_common(new_sought, old_sought))
-    main_cause(
-      now.points - was.points,
-      by_edit: edited.points - was.points,
-      by_rarity: new_weights.points - old_weights.points,
-    )
+    main_cause(pair, was.points, now.points, sought => earned(after, article, sought).points)
   }
 
-  word = new_sought.word
+  word = pair.after.sought.word
   term = if now.points > was.points { now.term } else { was.term }
   synonym = if term == some(word) { none } else { term }
   WordShift { word, before: was.points, after: now.points, cause, synonym }
 }
 
-// Whichever did the most in the direction of `gain`. The synonyms did what the others didn't.
-fn main_cause(gain: Int, by_edit: Int, by_rarity: Int) -> Cause {
-  (edited, rarity) = (gain.sign() * by_edit, gain.sign() * by_rarity)
-  synonyms = gain.abs() - edited - rarity
+// Whichever did the most in the direction of the shift. `points` scores the article's new text.
+fn main_cause(pair: WordPair, was: Int, now: Int, points: fn(Sought) -> Int) -> Cause {
+  WordPair { before, after } = pair
+  sign = (now - was).sign()
+
+  // The new text under the old weights tells an edit's share from the rest. What's on both sides
+  // tells rarity's share, and then that of the forms. The synonyms did what the others didn't.
+  edited = sign * (points(before.sought) - was)
+  rarity = sign * (points(after.shared_forms) - points(before.shared_forms))
+  forms = sign * (points(after.shared_terms) - points(before.shared_terms)) - rarity
+  synonyms = (now - was).abs() - edited - rarity - forms
+
+  if forms > max(edited, max(rarity, synonyms)) { return :forms }
   if edited > max(rarity, synonyms) { return :edited }
   if synonyms > rarity { :synonyms } else { :rarity }
-}
-
-// Keeps the terms that `other` has too, with their own weights.
-fn in_common(sought: Sought, other: Sought) -> Sought {
-  terms = sought.terms.filter(term => other.terms.any(it => it.word == term.word))
-  Sought { ..sought, terms }
 }
 
 // An article's points for one word of a search, and the term that they're for.

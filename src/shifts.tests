@@ -2,12 +2,12 @@ import ./collection { Article }
 import ./model { FewWords, spelled, Word }
 import ./ranking { Term }
 import ./rehearsal { Stage }
-import ./samples { collection_of }
+import ./samples { collection_of, with_matching }
 
 fn shift_of(article: Str, published: Collection, proposed: Collection) -> WordShift {
   stage = Stage(published, proposed, ["tax"])
   trial = stage.trial("tax")
-  Shift(trial.before, trial.after, article).words[0]
+  Shift(Comparison(trial.before, trial.after), article).words[0]
 }
 
 fn sample() -> Collection {
@@ -74,6 +74,51 @@ test "a new synonym that softens a loss isn't blamed for it" {
   expect softened.cause is :rarity and softened.synonym is none
 }
 
+test "forms are the cause if they find more mentions, or make the word more common" {
+  published = collection_of([("tax", "Tax", ""), ("taxes", "Taxes", ""), ("x", "X", "")])
+  forgiving = with_matching(published, forms: true)
+  strict = match each(0..3) {
+    0 => published
+    1 => with_matching(published, forms: true, literal: ["tax"])
+    else => with_matching(published, forms: true, literal: ["taxes"])
+  }
+
+  for (article, sign) in [("taxes", 1), ("tax", -1)] {
+    (on, off) = (shift_of(article, strict, forgiving), shift_of(article, forgiving, strict))
+    expect on.cause is :forms and on.gain().sign() == sign and on.synonym is none
+    expect off.cause is :forms and off.gain() == -on.gain()
+  }
+}
+
+test "a change to the forms isn't blamed for what something else did more of" {
+  var published = sample()
+  add_others(edit published, 20, "form")
+  add_others(edit published, 1, "taxes")
+  var proposed = with_matching(published, forms: true)
+  add_others(edit proposed, 15, "tax")
+  expect shift_of("tax", published, proposed).cause is :rarity
+
+  proposed.articles.put("x", Frozen.of(Article("Tax", "taxed")))
+  proposed.synonyms.put("tax", ["vat"])
+  expect shift_of("x", published, proposed).cause is :edited
+  expect shift_of("vat", published, proposed).cause is :synonyms
+}
+
+test "while the forms stay the same, a new mention of one is an edit, and changes the rarity" {
+  published = with_matching(sample(), forms: true)
+  var proposed = with_matching(sample(), forms: true, literal: ["taxing"])
+  proposed.articles.put("x", Frozen.of(Article("Taxes", "")))
+  expect shift_of("x", published, proposed).cause is :edited
+  expect shift_of("tax", published, proposed).cause is :rarity
+}
+
+test "a synonym that's found by one of its forms is named as it's listed" {
+  var published = collection_of([("vats", "Vats", ""), ("x", "X", "")])
+  published.synonyms.put("tax", ["vat"])
+  gained = shift_of("vats", published, with_matching(published, forms: true))
+  expect gained.cause is :forms and gained.synonym == "vat" and gained.gain() > 0
+}
+
 type Few = Int where 0 <= it <= 12
 
 // In a long article, a synonym in the title can earn more than the typed word in the body.
@@ -111,7 +156,7 @@ test "whatever changes at once, the word and the cause that are named worked the
   }
 
   trial = Stage(was.collection(), now.collection(), ["tax"]).trial("tax")
-  shift = Shift(trial.before, trial.after, "a").words[0]
+  shift = Shift(Comparison(trial.before, trial.after), "a").words[0]
   sign = shift.gain().sign()
   if sign == 0 { return }
 
