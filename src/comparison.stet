@@ -1,5 +1,6 @@
 // Lines up one search's two rankings word by word, once for all the articles that are explained.
 import ./ranking { Ranking, Sought }
+import ./spelling { Spelling }
 
 // How one side seeks a word. The last two leave out what the other side lacks, so that a change in
 // an article's points can be traced through them, one cause at a time.
@@ -9,7 +10,10 @@ pub data Side {
   shared_forms: Sought,  // without such forms either, and weighed that way
 }
 
-pub data WordPair { before: Side, after: Side }
+pub data WordPair { typed: Text, before: Side, after: Side }
+
+// Whether its correction appears, changes or goes.
+pub fn WordPair.is_respelled(self) -> Bool { @before.sought.word != @after.sought.word }
 
 pub type Comparison {
   pub readonly before: read Ranking,
@@ -18,14 +22,36 @@ pub type Comparison {
 }
 
 pub fn Comparison.new(before: Ranking, after: Ranking) -> Comparison {
-  require before.sought.size == after.sought.size
+  require before.spellings.size == after.spellings.size
 
-  words = List.filled_by(before.sought.size, at => WordPair {
-    before: side(before, before.sought[at], after, after.sought[at]),
-    after: side(after, after.sought[at], before, before.sought[at]),
+  (was, now) = (by_typed_word(before, after), by_typed_word(after, before))
+  words = List.filled_by(after.spellings.size, at => WordPair {
+    typed: after.spellings[at].typed,
+    before: side(before, was[at], after, now[at]),
+    after: side(after, now[at], before, was[at]),
   })
 
   Comparison { before, after, words }
+}
+
+// What's sought for each typed word. If several come to the same word, it counts just once, so all
+// but one of them have no terms.
+fn by_typed_word(ranked: Ranking, other: Ranking) -> List<Sought> {
+  var lined_up = ranked.spellings.map(it => Sought { word: it.used, terms: [] })
+  for sought in ranked.sought {
+    lined_up[credited(sought.word, ranked.spellings, other.spellings)] = sought
+  }
+
+  lined_up
+}
+
+// Which of the typed words that come to `word` gets its points. The order of choice keeps them from
+// passing to or from a word whose correction is the same on both sides.
+fn credited(word: Str, spellings: [Spelling], others: [Spelling]) -> Int {
+  spellings.find_where(it => it.used == word and it.typed == word)
+    else spellings.find_where(it => it.used == word and others.has(it))
+    else spellings.find_where(it => it.used == word)
+    else panic("a word that's sought comes from one that was typed")
 }
 
 fn side(ranked: Ranking, sought: Sought, other: Ranking, other_sought: Sought) -> Side {

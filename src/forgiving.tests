@@ -1,8 +1,8 @@
 // Word forms and typing mistakes, as customers and staff meet them in a small shop's help center.
 import server/scenarios { anonymous, kill, Reply, start, TestClient }
 import ./scenes {
-  draft_matching, hire_ann, new_draft, protect, publish, publish_matching, scores_in, setting,
-  try_release, with_server,
+  draft_matching, draft_of, hire_ann, new_draft, protect, publish, publish_matching, scores_in,
+  setting, try_release, with_server,
 }
 
 with scenarios
@@ -79,6 +79,90 @@ test "a synonym matches its forms, but is looked up by its exact word" {
     ann = open_forgiving_shop()
     publish_change(ann, "synonyms/voucher", `{"also":["gifts"]}`)
     expect scores("voucher") == "gifts 1436" and scores("vouchers") == ""
+  })
+}
+
+fn corrections(query: Str) -> Text? {
+  reply = search(query)
+  if reply.contains("corrections") { reply.json_at("corrections") } else { none }
+}
+
+const to_password = `[{"typed":"pasword","used":"password"}]`
+
+test "a word that's one slip away is corrected" {
+  with_server(() => {
+    _ = open_forgiving_shop()
+    for query in ["pasword", "passwrod", "pasword password", "pasword passwrod"] {
+      expect scores(query) == "reset 2862"
+    }
+
+    expect corrections("pasword") == to_password and corrections("pasword password") == to_password
+    for query in ["bassword", "paswrd", "crad"] {
+      expect search(query).body == `{"total":0,"results":[]}`
+    }
+  })
+}
+
+test "corrections are in order of the typed word, on every page" {
+  with_server(() => {
+    ann = open_forgiving_shop()
+    (route, offset) = (each("", new_draft(ann)), each(0, 1, 99))
+    expect ann.get("{route}/search?q=Rezet+refnud+your&limit=1&offset={offset}")
+        .json_at("corrections")
+      == `[{"typed":"refnud","used":"refund"},{"typed":"rezet","used":"reset"}]`
+  })
+}
+
+test "a correction goes to the word in more articles, and then alphabetically" {
+  with_server(() => {
+    ann = open_forgiving_shop()
+    expect corrections("cardt") == `[{"typed":"cardt","used":"card"}]`
+    expect scores("cardt") == "gifts 1812, refunds 1458"
+    publish(ann, [("checkout", "Checkout", "Open your cart.")])
+    expect corrections("cardt") == `[{"typed":"cardt","used":"cart"}]`
+  })
+}
+
+test "a corrected search has its own pins, unless it has a pin as typed" {
+  with_server(() => {
+    ann = open_forgiving_shop()
+    publish_change(ann, "pins/password", `{"articles":["cart"]}`)
+    expect scores("pasword") == "cart pinned, reset 2862" and scores("passwords") == "reset 2862"
+    publish_change(ann, "pins/pasword", `{"articles":["news"]}`)
+    expect scores("pasword") == "news pinned" and corrections("pasword") is none
+  })
+}
+
+test "a corrected search has its own synonyms, unless the typed word's find an article" {
+  with_server(() => {
+    ann = open_forgiving_shop()
+    publish_change(ann, "synonyms/password", `{"also":["cart"]}`)
+    expect scores("pasword") == "reset 2862, cart 1434"
+    publish_change(ann, "synonyms/pasword", `{"also":["cart"]}`)
+    expect scores("pasword") == "cart 1434" and corrections("pasword") is none
+  })
+}
+
+test "an article that repeats a customers' mistake can't bury their answer" {
+  with_server(() => {
+    ann = open_forgiving_shop()
+    _ = protect(ann, "pasword", "reset", 1)
+    draft = draft_of(ann, [("tips", "Tips", "Keep your pasword safe.")])
+    expect scores("pasword") == "reset 2862" and corrections("pasword") == to_password
+    drafted = ann.get("{draft}/search?q=pasword")
+    expect scores_in(drafted) == "tips 2564" and not drafted.contains("corrections")
+
+    preview = ann.get("{draft}/preview")
+    expect preview.text_at("searches.0.moves.0.reasons.0.change.cause") == "added"
+    expect preview.json_at("searches.0.moves.1.reasons")
+      == `[{"by":"word","word":"pasword","change":{"points":-2862,"cause":"spelling"}}]`
+    expect preview.text_at("searches.0.moves.1.summary")
+      == "Leaves the results. On 'pasword', reset loses 2,862 points (the word's correction changed)."
+        + " 'pasword' was searched for as 'password', and now as 'pasword'."
+
+    refusal = try_release(ann, draft)
+    expect refusal.status() == 409 and refusal.text_at("error") == "blocked"
+    expect refusal.text_at("blockers.0.problem") == "buried"
   })
 }
 

@@ -1,6 +1,6 @@
 // Lists the articles that rise or fall in a search, each with its reasons.
 import json { Json }
-import ./comparison { Comparison }
+import ./comparison { Comparison, WordPair }
 import ./ranking { Hit, is_in_order, Ranking }
 import ./reasons { own_reasons, Reason, reasons_against }
 import ./shifts { Shift }
@@ -54,7 +54,7 @@ pub fn moves_between(before: Ranking, after: Ranking, watched: Str?) -> List<Mov
       else => reasons_for_entering_or_leaving(compared, article)
     }
 
-    moves.push(explained(article, from, to, why))
+    moves.push(explained(article, from, to, why, compared.words))
   }
 
   moves
@@ -119,18 +119,38 @@ spec fn explains_passing(
     and reason.goes_with(now < was)
 }
 
-fn explained(article: Str, from: Int?, to: Int?, why: [Reason]) -> Move {
+fn explained(article: Str, from: Int?, to: Int?, why: [Reason], words: [WordPair]) -> Move {
   // A reason is found for every move, so a preview never panics for want of one.
   proved require not why.is_empty()
 
+  reasons = why.first_items(max_reasons)
   Move {
     article,
     direction: if is_higher(to, from) { :rises } else { :falls },
     from,
     to,
-    summary: "{headline(from, to)}. {why[0].sentence(article)}",
-    reasons: why.first_items(max_reasons),
+    summary: "{headline(from, to)}. {why[0].sentence(article)}{respellings(reasons, words)}",
+    reasons,
   }
+}
+
+// Says what was searched for on each side, where that differs for a word that the reasons name. A
+// pin is for the whole corrected search, so it counts as naming them all.
+fn respellings(reasons: [Reason], words: [WordPair]) -> Text {
+  var text = ""
+  for pair in words {
+    is_named = reasons.any(reason => match reason {
+      :word(why) => why.word == pair.typed
+      :pin(_) => true
+    })
+
+    if is_named and pair.is_respelled() {
+      (was, now) = (pair.before.sought.word, pair.after.sought.word)
+      text.add(" '{pair.typed}' was searched for as '{was}', and now as '{now}'.")
+    }
+  }
+
+  text
 }
 
 fn reasons_for_entering_or_leaving(compared: Comparison, article: Str) -> List<Reason> {

@@ -2,7 +2,7 @@ import ./collection { Article, ArticleId, Collection }
 import ./model { Crowd, Edit, FewEdits, Id, Model, position_in, spelled, Word, words_of }
 import ./reasons { WordReason }
 import ./rehearsal { Stage }
-import ./samples { collection_of }
+import ./samples { collection_of, with_matching }
 
 fn moves_for(
   query: Str,
@@ -80,6 +80,13 @@ test "a watched article is explained below the first page too" {
   expect moves_for("tax", published, proposed).is_empty()
   [move] = moves_for("tax", published, proposed, "z") else panic("there isn't one move")
   expect move.from == 21 and move.to == 22 and move.reasons is [:word(why)] and why.rival == "y"
+}
+
+test "a pin that a correction brings says what was searched for" {
+  var published = collection_of([("a", "Password", ""), ("b", "B", "")])
+  published.pins.put("password", ["b"])
+  expect summaries("pasword", published, with_matching(published, typos: true))[0]
+    == "Enters at 1. b is now pinned. 'pasword' was searched for as 'pasword', and now as 'password'."
 }
 
 // These tie, so they're in the order a10, a11 and so on.

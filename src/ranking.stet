@@ -6,6 +6,7 @@
 import ./collection { Article, Collection, Mentions, Pins }
 import ./index { Index }
 import ./matching { Matching }
+import ./spelling { corrected, Speller, Spelling }
 import ./words { Query }
 
 // An article that a search found. If it's pinned, `pin` is its place among the pins, from 0.
@@ -14,12 +15,13 @@ pub data Hit { article: Text, pin: Int?, score: Int }
 // A word to look for, the words that match it, and how much they count in this collection.
 pub data Term { word: Text, forms: List<Text>, weight: Int }
 
-// One word of a search. `terms` has the word itself, and then its synonyms.
+// One word of a corrected search. `terms` has the word itself, and then its synonyms.
 pub data Sought { word: Text, terms: List<Term> }
 
 pub type Ranking {
   pub readonly collection: Collection,
-  pub readonly sought: List<Sought>,
+  pub readonly spellings: List<Spelling>,  // for each typed word
+  pub readonly sought: List<Sought>,       // for each different word that those come to
   pub readonly pins: Pins,
   pub readonly hits: List<Hit>,
   index: Index,
@@ -83,25 +85,48 @@ pub fn Ranking.first_page(self) -> List<Text> {
 
 // A customer's search.
 pub fn search(collection: Collection, query: Query) -> Ranking {
-  rank(Index(collection, [query]), query)
+  spellings = Speller(collection, [query]).spell(query)
+  rank(Index(collection, [corrected(spellings)]), spellings)
 }
 
-// The index has to have been made for this query.
-pub fn rank(take index: Index, query: Query) -> Ranking {
-  claim identical(result.collection, index.collection)
-  claim result.pins == (index.collection.pins.row(query.key()) else [])
-  claim result.sought.size == query.words.size
-  claim every at, word in query.words {
+// One collection, read once for many searches.
+pub type Searcher { speller: Speller, pub readonly index: Index }
+  claim identical(@speller.collection, @index.collection)
+
+pub fn Searcher.new(collection: Collection, queries: [Query]) -> Searcher {
+  claim identical(result.index.collection, collection)
+
+  speller = Speller(collection, queries)
+  index = Index(collection, queries.map(query => corrected(speller.spell(query))))
+  Searcher { speller, index }
+}
+
+// The searcher has to have been made for this query.
+pub fn Searcher.search(self, query: Query) -> Ranking {
+  claim if search(@index.collection, query) returns found { identical(result, found) }
+
+  spellings = @speller.spell(query)
+  rank(@index.only(corrected(spellings)), spellings)
+}
+
+// The index has to have been made for the corrected search.
+fn rank(take index: Index, spellings: [Spelling]) -> Ranking {
+  spec collection = (old index).collection
+  spec searched = corrected(spellings)
+  claim identical(result.collection, collection)
+  claim result.pins == (collection.pins.row(searched.key()) else [])
+  claim result.sought.size == searched.words.size
+  claim every at, word in searched.words {
     result.sought[at].word == word
-      and result.sought[at].terms.map(term => term.word)
-        == [word] + index.collection.synonyms_of(word)
+      and result.sought[at].terms.map(term => term.word) == [word] + collection.synonyms_of(word)
   }
 
+  query = corrected(spellings)
   matching = index.collection.matching()
   sought = query.words.map(word => look_up(index, word, term => matching.forms_of(term)))
   pins: Pins = index.collection.pins.get(query.key()) else []
   hits = in_order(hits_for(index, sought, pins))
-  Ranking { collection: copy index.collection, sought, pins, hits, index }
+  Ranking { collection: copy index.collection, spellings, sought, pins, hits, index }
 }
 
 fn in_order(take hits: List<Hit>) -> List<Hit> {

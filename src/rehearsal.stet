@@ -2,8 +2,7 @@
 import json { Json }
 import ./changes { Kind }
 import ./collection { Collection }
-import ./index { Index }
-import ./ranking { Hit, Ranking }
+import ./ranking { Hit, Ranking, Searcher }
 import ./state { CommonSearch, max_articles, Stamp, State }
 import ./words { Query }
 
@@ -11,14 +10,14 @@ import ./words { Query }
 pub data Trial { before: Ranking, after: Ranking }
 
 // Both collections, indexed once for all the searches that will be tried.
-pub data Stage { published: Index, proposed: Index }
+pub data Stage { published: Searcher, proposed: Searcher }
 
 pub fn Stage.new(published: Collection, proposed: Collection, searches: [Str]) -> Stage {
-  claim identical(result.published.collection, published)
-    and identical(result.proposed.collection, proposed)
+  claim identical(result.published.index.collection, published)
+    and identical(result.proposed.index.collection, proposed)
 
   queries = searches.map(text => Query(text))
-  Stage { published: Index(published, queries), proposed: Index(proposed, queries) }
+  Stage { published: Searcher(published, queries), proposed: Searcher(proposed, queries) }
 }
 
 pub fn Stage.for_list(
@@ -31,19 +30,16 @@ pub fn Stage.for_list(
 
 pub fn Stage.trial(self, text: Str) -> Trial {
   // Both sides are just what a customer would get, ties included.
-  claim if ranking.search(@published.collection, Query(text)) returns found {
+  claim if ranking.search(@published.index.collection, Query(text)) returns found {
     identical(result.before, found)
   }
 
-  claim if ranking.search(@proposed.collection, Query(text)) returns found {
+  claim if ranking.search(@proposed.index.collection, Query(text)) returns found {
     identical(result.after, found)
   }
 
   query = Query(text)
-  Trial {
-    before: ranking.rank(@published.only(query), query),
-    after: ranking.rank(@proposed.only(query), query),
-  }
+  Trial { before: @published.search(query), after: @proposed.search(query) }
 }
 
 // What becomes of an expected article's place in its top positions.

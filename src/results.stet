@@ -3,6 +3,7 @@ import json { Json }
 import server/http
 import ./collection { Collection }
 import ./ranking { Hit, page_size }
+import ./spelling { Spelling }
 import ./words { Query, QueryText }
 
 pub type PageSize = Int where 1 <= it <= 100
@@ -14,7 +15,9 @@ pub data Paging is http.Query { from: Text = "", limit: PageSize = 50 }
 
 // `position` counts from 1.
 pub data Result is Json { position: Int, article: Text, title: Text, pinned: Bool, score: Int }
-pub data Results is Json { total: Int, results: List<Result> }
+
+// `corrections` is left out if there are none.
+pub data Results is Json { total: Int, results: List<Result>, corrections: List<Spelling>? }
 
 pub fn search(collection: Collection, wanted: Wanted) -> Results {
   // A page is the part of the ranking that was asked for, in the same order.
@@ -42,7 +45,12 @@ pub fn search(collection: Collection, wanted: Wanted) -> Results {
     })
   }
 
-  Results { total: ranked.hits.size, results }
+  corrections = ranked.spellings.filter(it => it.used != it.typed)
+  Results {
+    total: ranked.hits.size,
+    results,
+    corrections: if corrections.is_empty() { none } else { corrections },
+  }
 }
 
 spec fn follows(results: [Result], hits: [Hit], offset: Int) -> Bool {

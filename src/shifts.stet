@@ -6,13 +6,14 @@ import ./ranking { pin_in, points_in, Ranking, score_in, Sought }
 pub table Cause | text: Str {
   added         | "it's new"
   removed       | "it was removed"
+  spelling      | "the word's correction changed"
   edited        | "its text was edited"
   synonyms      | "the word's synonyms changed"
   forms         | "the forms that match the word changed"
   rarity        | "the share of articles with the word changed"
 }
 
-// `synonym` is the word that earns a gain, or that earned what's lost, if it isn't the typed one.
+// `word` is as typed. `synonym` is the one that earns a gain, or that earned what's lost, if any.
 pub data WordShift { word: Text, before: Int, after: Int, cause: Cause, synonym: Text? }
 
 pub fn WordShift.gain(self) -> Int { @after - @before }
@@ -53,7 +54,7 @@ pub fn Shift.new(compared: Comparison, article: Str) -> Shift {
 }
 
 fn word_shift(before: Collection, after: Collection, article: Str, pair: WordPair) -> WordShift {
-  claim result.word == pair.after.sought.word
+  claim result.word == pair.typed
   claim result.before == points_in(before, pair.before.sought, article)
     and result.after == points_in(after, pair.after.sought, article)
 
@@ -64,19 +65,19 @@ fn word_shift(before: Collection, after: Collection, article: Str, pair: WordPai
     :added
   } else if not after.articles.has(article) {
     :removed
+  } else if pair.is_respelled() {
+    :spelling
   } else {
     main_cause(pair, was.points, now.points, sought => earned(after, article, sought).points)
   }
 
-  word = pair.after.sought.word
-  term = if now.points > was.points { now.term } else { was.term }
-  synonym = if term == some(word) { none } else { term }
-  WordShift { word, before: was.points, after: now.points, cause, synonym }
+  synonym = if now.points > was.points { now.synonym } else { was.synonym }
+  WordShift { word: pair.typed, before: was.points, after: now.points, cause, synonym }
 }
 
 // Whichever did the most in the direction of the shift. `points` scores the article's new text.
 fn main_cause(pair: WordPair, was: Int, now: Int, points: fn(Sought) -> Int) -> Cause {
-  WordPair { before, after } = pair
+  WordPair { typed: _, before, after } = pair
   sign = (now - was).sign()
 
   // The new text under the old weights tells an edit's share from the rest. What's on both sides
@@ -91,8 +92,8 @@ fn main_cause(pair: WordPair, was: Int, now: Int, points: fn(Sought) -> Int) -> 
   if synonyms > rarity { :synonyms } else { :rarity }
 }
 
-// An article's points for one word of a search, and the term that they're for.
-data Earned { points: Int = 0, term: Text? = none }
+// An article's points for one word of a search, and the synonym that they're for, if any.
+data Earned { points: Int = 0, synonym: Text? = none }
 
 fn earned(collection: Collection, id: Str, sought: Sought) -> Earned {
   claim result.points == points_in(collection, sought, id)
@@ -100,7 +101,7 @@ fn earned(collection: Collection, id: Str, sought: Sought) -> Earned {
   found = collection.articles.read(id, article => {
     points = sought.points(article)
     best = sought.terms.first_where(term => points > 0 and term.points(article) == points)
-    Earned { points, term: best?.word }
+    Earned { points, synonym: if best?.word == some(sought.word) { none } else { best?.word } }
   })
 
   found else Earned {}

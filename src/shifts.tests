@@ -119,6 +119,18 @@ test "a synonym that's found by one of its forms is named as it's listed" {
   expect gained.cause is :forms and gained.synonym == "vat" and gained.gain() > 0
 }
 
+test "a word that's newly corrected to another of the search takes none of its points" {
+  published =
+    with_matching(collection_of([("a", "Password", ""), ("b", "Pasaword", "")]), typos: true)
+  proposed = with_matching(collection_of([("a", "Password", ""), ("b", "B", "")]), typos: true)
+
+  // "pasaword" comes first, and is corrected once b doesn't have it.
+  query = "pasaword {each("password", "passwrod")}"
+  trial = Stage(published, proposed, [query]).trial(query)
+  [first, second] = Shift(Comparison(trial.before, trial.after), "a").words else panic("not two")
+  expect first.before == 0 and first.after == 0 and second.gain() == 0 and second.after > 0
+}
+
 type Few = Int where 0 <= it <= 12
 
 // In a long article, a synonym in the title can earn more than the typed word in the body.

@@ -7,6 +7,9 @@ import ./words { Query }
 // One word of a search, and the word that's searched for. They're the same unless it's corrected.
 pub data Spelling is Json { typed: Text, used: Text }
 
+// The search that's run in place of the one that was typed.
+pub fn corrected(spellings: [Spelling]) -> Query { Query.of(spellings.map(it => it.used)) }
+
 // Like an index, it lasts for one request, and reads the articles once for all of its searches.
 pub type Speller {
   pub readonly collection: Collection,

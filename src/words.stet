@@ -37,8 +37,10 @@ pub fn only_word(text: Str) -> Text? {
 // search, so a pin or a protection can't be missed by typing them another way.
 pub data Query { words: List<Text> }
 
-pub fn Query.new(text: Str) -> Query {
-  var words = words_in(text).sorted()
+pub fn Query.new(text: Str) -> Query { Query.of(words_in(text)) }
+
+pub fn Query.of(take words: List<Text>) -> Query {
+  words.sort()
   words.dedup()
   Query { words }
 }
