@@ -1,4 +1,5 @@
 import ./collection { Article }
+import ./forgiving_model { is_one_slip }
 import ./samples { collection_of, with_matching }
 
 // Each body is an article's.
@@ -63,4 +64,21 @@ test "nothing is corrected with typos off, or in a search that has a pin as type
   help.pins.put("pasword resett", ["a0"])
   expect used(help, "resett pasword") == "pasword resett"
   expect used(help, "pasword reset") == "password reset"
+}
+
+// Every word of this length that has only a, b and z.
+fn all_words(size: Int) -> List<Text> {
+  if size == 0 { return [""] }
+  all_words(size - 1).flat_map(start => ["a", "b", "z"].map(letter => start + letter))
+}
+
+test "the slips of a word are just the words that are one slip away, with its first letter" {
+  others = [3, 4, 5, 6, 7].flat_map(size => all_words(size))
+  for word in all_words(5) {
+    slips = Set.of(slips_of(word))
+    for other in others {
+      expect slips.has(other)
+        == (other == word or (other[0] == word[0] and is_one_slip(word, other)))
+    }
+  }
 }

@@ -1,0 +1,124 @@
+// Compares forgiving searches, and what a rehearsal says of each word, with a plain model.
+import ./collection { Article, ArticleId, Collection }
+import ./forgiving_model {
+  distinct, Edit, FewEdits, Id, Model, names, Page, Search, Setting, spelled, Word,
+}
+import ./moves { moves_between }
+import ./rehearsal { Stage }
+import ./results { Results, Wanted }
+import ./samples { with_matching }
+import ./shifts { Shift, WordShift }
+
+fn collection_for(model: Model) -> Collection {
+  var made = Collection {}
+  for id, page in model.pages {
+    made.articles.put(id.name, Frozen.of(Article(page.title.name, names(page.body).join(" "))))
+  }
+
+  for word, also in model.synonyms { made.synonyms.put(word.name, names(also)) }
+  for search, id in model.pins { made.pins.put(search, [ArticleId(id.name)]) }
+  with_matching(made, model.setting.forms, model.setting.typos, names(model.setting.literal))
+}
+
+fn model_of(pages: [Page], edits: [Edit], setting: Setting) -> Model {
+  Model {}.after(
+    List.filled_by(pages.size, i => Edit.write(Id.all[i], pages[i])) + edits + [:set(setting)]
+  )
+}
+
+fn reply_to(collection: Collection, text: Str) -> Results {
+  results.search(collection, Wanted { q: text })
+}
+
+test "results and corrections are the model's, and those of typing the corrected words" (
+  pages: [Page; 3],
+  edits: FewEdits,
+  literal: forgiving_model.FewWords,
+  drawn: Search,
+) {
+  set_time_limit(2m)
+  model =
+    model_of(pages, edits, Setting { forms: each(false, true), typos: each(false, true), literal })
+  help = collection_for(model)
+  for search in Word.all.map(word => Search([word])) + [drawn] {
+    reply = reply_to(help, names(search).join(" "))
+    expect reply.results.map(it => (it.article, it.score))
+      == model.results(search).map(((id, score)) => (Text(id.name), score))
+    expect (reply.corrections else []).map(it => (it.typed, it.used)) == model.corrections(search)
+    expect reply_to(help, spelled(search.map(word => model.used(word, search))))
+      == Results { ..reply, corrections: none }
+  }
+}
+
+test "each typed word's points and cause are true, however the two sides correct it" (
+  pages: [Page; 3],
+  earlier: FewEdits,
+  setting: Setting,
+  drafted: FewEdits,
+  drawn: Search,
+) {
+  set_time_limit(2m)
+  was = model_of(pages, earlier, setting)
+  now = was.after(drafted)
+
+  // The last three are often corrected to the same word.
+  searches: List<Search> = Word.all.map(word => Search([word])) + [drawn, [:cardt, :carst, :carts]]
+  texts = searches.map(search => spelled(search))
+  stage = Stage(collection_for(was), collection_for(now), texts.map(text => text[..]))
+  for at, search in searches {
+    trial = stage.trial(texts[at])
+    compared = Comparison(trial.before, trial.after)
+    for id in Id.all {
+      words = Shift(compared, id.name).words
+      expect words.map(it => it.word) == names(distinct(search))
+      expect words.sum(it => it.before) == score_of(was, id, search)
+      expect words.sum(it => it.after) == score_of(now, id, search)
+      for i, word in distinct(search) { expect_true(words[i], id, word, search, was, now) }
+    }
+
+    for move in moves_between(trial.before, trial.after, none) {
+      for reason in move.reasons {
+        :word(why) = reason else continue
+        word = Word.from_name(why.word) else panic("there's no such word")
+        (old_word, new_word) = (was.used(word, search), now.used(word, search))
+        expect move.summary.contains("as '{old_word.name}', and now as '{new_word.name}'")
+          or old_word == new_word
+      }
+    }
+  }
+}
+
+fn score_of(model: Model, id: Id, search: [Word]) -> Int {
+  model.results(search).first_where(result => result.0 == id)?.1 else 0
+}
+
+fn expect_true(shift: WordShift, id: Id, word: Word, search: [Word], was: Model, now: Model) {
+  (old_word, new_word) = (was.used(word, search), now.used(word, search))
+  (before, after) = (was.points(id, old_word), now.points(id, new_word))
+
+  // A mistake may leave its points to another typed word that comes to the same.
+  is_repeat_before =
+    old_word != word and search.any(it => it != word and was.used(it, search) == old_word)
+  is_repeat_after =
+    new_word != word and search.any(it => it != word and now.used(it, search) == new_word)
+  expect shift.before == before or (is_repeat_before and shift.before == 0)
+  expect shift.after == after or (is_repeat_after and shift.after == 0)
+  if shift.gain() == 0 { return }
+
+  if not was.pages.has(id) or not now.pages.has(id) {
+    expect shift.cause == if now.pages.has(id) { :added } else { :removed }
+  } else if old_word != new_word {
+    expect shift.cause is :spelling
+  } else {
+    // The thing that's blamed has changed.
+    expect shift.gain() == after - before
+    expect match shift.cause {
+      :edited => was.pages.get(id) != now.pages.get(id)
+      :synonyms => was.synonyms.get(new_word) != now.synonyms.get(new_word)
+      :rarity => was.pages != now.pages
+      :forms => was.setting.forms != now.setting.forms
+        or (now.setting.forms and was.setting.literal != now.setting.literal)
+      :added | :removed | :spelling => false
+    }
+  }
+}
