@@ -1,8 +1,10 @@
 // Word forms and typing mistakes, as customers and staff meet them in a small shop's help center.
+import json
 import server/scenarios { anonymous, kill, Reply, start, TestClient }
+import ./forgiving_model { Edit, FewEdits, Id, Model, names, Page, Search, Setting, spelled }
 import ./scenes {
-  draft_matching, draft_of, hire_ann, new_draft, protect, publish, publish_matching, scores_in,
-  setting, try_release, with_server,
+  draft_matching, draft_of, found, hire_ann, new_draft, protect, publish, put_article,
+  publish_matching, scores_in, setting, try_release, with_server,
 }
 
 with scenarios
@@ -171,6 +173,82 @@ test "suggestions aren't forgiving" {
     _ = open_forgiving_shop()
     for typed in ["refunded", "pasword", "gifts+ca"] {
       expect anonymous().get("/suggest?q={typed}").json_at("suggestions") == "[]"
+    }
+  })
+}
+
+// Returns whether the edit was accepted.
+fn try_drafting(ann: TestClient, draft: Str, change: Edit, published: Model) -> Bool {
+  (reply, expected) = match change {
+    :write(id, page) =>
+      (put_article(ann, draft, id.name, page.title.name, names(page.body).join(" ")), 200)
+    :remove(id) =>
+      (ann.delete("{draft}/articles/{id.name}"), if published.pages.has(id) { 200 } else { 404 })
+    :synonyms(word, also) => (
+      ann.put("{draft}/synonyms/{word.name}", json.object().put("also", names(also)).finish()),
+      200,
+    )
+    :pin(words, id) => {
+      body = json.object().put("articles", [id.name]).finish()
+      (
+        ann.put("{draft}/pins/{spelled(words).percent_encode()}%3F", body),
+        if words.is_empty() { 400 } else { 200 },
+      )
+    }
+    :set(it) => (
+      ann.put("{draft}/matching", setting(it.forms, it.typos, it.literal.map(word => word.name))),
+      200,
+    )
+  }
+
+  expect reply.status() == expected
+  expected == 200
+}
+
+fn order_in(model: Model, words: Search) -> List<Text> {
+  model.results(words).map(result => Text(result.0.name))
+}
+
+type Rounds = List<(FewEdits, Setting, Search)> where 2 <= it.size <= 5
+
+// Each round drafts some edits and a setting, protects a search's first answer, and tries to
+// release.
+test "previews, refusals and releases agree with the model" (pages: [Page; 3], rounds: Rounds) {
+  set_time_limit(5m)
+  first = List.filled_by(3, i => Edit.write(Id.all[i], pages[i]))
+    + [:set(Setting { forms: false, typos: true, literal: [] })]
+
+  with_server(() => {
+    (ann, opening) = (hire_ann(), Model {})
+    launch = new_draft(ann)
+    var model = opening.after(first.filter(change => try_drafting(ann, launch, change, opening)))
+    expect try_release(ann, launch).status() == 201
+
+    var protected = List<(Search, Text)>()
+    for (edits, matching, words) in rounds {
+      draft = new_draft(ann)
+      proposed =
+        model.after((edits + [:set(matching)]).filter(it => try_drafting(ann, draft, it, model)))
+      answer = order_in(model, words).first() else "a"
+      _ = protect(ann, spelled(words), answer, 1)
+      protected.push((words, answer))
+
+      preview = ann.get("{draft}/preview")
+      var is_safe = proposed.pins.all((_, id) => proposed.pages.has(id))
+      for i, (asked, expected) in protected {
+        (before, after) = (order_in(model, asked), order_in(proposed, asked))
+        expect preview.json_at("searches.{i}.before") == json.encode(before)
+        expect preview.json_at("searches.{i}.after") == json.encode(after)
+        if before.first() == expected and after.first() != expected { is_safe = false }
+      }
+
+      (live, drafted) =
+        (search(spelled(words)), ann.get("{draft}/search?q={spelled(words).percent_encode()}"))
+      expect found(spelled(words)) == order_in(model, words).join(" ")
+      expect ann.post("/releases", preview.json_at("stamp")).status()
+        == if is_safe { 201 } else { 409 }
+      expect search(spelled(words)).body == if is_safe { drafted.body } else { live.body }
+      if is_safe { model = proposed }
     }
   })
 }

@@ -6,8 +6,8 @@ import server/scenarios { anonymous, kill, Reply, start, TestClient }
 import server/two_worlds
 import ./model { Crowd, Edit, FewEdits, Id, Model, Page, position_in, Search, spelled, words_of }
 import ./scenes {
-  draft_of, found, hire, hire_ann, logged_in, new_draft, protect, publish, put_article, resolve,
-  setting, try_release, with_server,
+  draft_of, found, hire, hire_ann, logged_in, new_draft, protect, publish, publish_matching,
+  put_article, resolve, setting, try_release, with_server,
 }
 
 with scenarios
@@ -123,6 +123,8 @@ fn try_drafting(writer: TestClient, draft: Str, change: Edit, published: Model) 
       path = "{draft}/pins/{spelled(words_of(search)).percent_encode()}"
       (writer.put(path, body), if Set.of(ids).size == ids.size { 200 } else { 400 })
     }
+    :matching(forms, typos, literal) =>
+      (writer.put("{draft}/matching", setting(forms, typos, literal.map(it => it.name))), 200)
   }
 
   expect reply.status() == expected
@@ -168,6 +170,7 @@ fn target_of(change: Edit) -> (Text, Text) {
     :write(id, _) | :remove(id) => ("articles", id.name)
     :synonyms(word, _) => ("synonyms", word.name)
     :pins(search, _) => ("pins", spelled(words_of(search)))
+    :matching(_, _, _) => ("matching", "all")
   }
 }
 
@@ -260,6 +263,23 @@ test "customers can't tell that there's a draft" {
         ["tax", "fees+form", "merger", "mer", "levy"].map(query => "/{route}?q={query}")
       )
     }
+  })
+}
+
+// The draft's setting would change the first two searches, and its words the others' corrections.
+test "nor that there's a draft that would change their corrections" {
+  set_time_limit(5m)
+  two_worlds.run(with_server, worlds => {
+    ann = hire_ann()
+    publish(ann, [("cart", "Cart", "card")])
+    publish_matching(ann, setting(false, true))
+    _ = worlds.secretly(owner: ann, outsiders: [anonymous()], () => {
+      draft = draft_of(ann, [("merger", "Merger", "cart")])
+      _ = ann.put("{draft}/matching", setting(true, true, ["carrt"]))
+      ann.get("{draft}/search?q=mergr+cardt")
+    })
+
+    worlds.also_get(["carted", "carrt", "mergr", "cardt"].map(query => "/search?q={query}"))
   })
 }
 

@@ -13,7 +13,13 @@ pub data Page { title: Word, body: FewWords }
 // A search is a set of words, so its number has a bit for each.
 pub type Search = Int where 1 <= it <= 7
 
-pub type Edit = write(Id, Page) | remove(Id) | synonyms(Word, FewWords) | pins(Search, FewIds)
+pub type Edit =
+  | write(Id, Page)
+  | remove(Id)
+  | synonyms(Word, FewWords)
+  | pins(Search, FewIds)
+  | matching(Bool, Bool, FewWords)
+
 pub type FewEdits = List<Edit> where it.size <= 4
 
 // Keeps to the first `count` ids, so that edits often meet on one.
@@ -23,7 +29,7 @@ pub fn Edit.among(self, count: Int) -> Edit {
   match self {
     :write(id, page) => :write(id.among(count), page)
     :remove(id) => :remove(id.among(count))
-    :synonyms(_, _) => self
+    :synonyms(_, _) | :matching(_, _, _) => self
     :pins(search, ids) => :pins(search, ids.map(id => id.among(count)))
   }
 }
@@ -55,6 +61,8 @@ pub fn Model.after(self, edits: [Edit]) -> Model {
       :remove(id) => _ = model.pages.swap_remove(id)
       :synonyms(word, also) => model.synonyms[word] = also
       :pins(search, ids) => model.pins[search] = ids
+      // None of these words is a form of another, or long enough to be corrected.
+      :matching(_, _, _) => {}
     }
   }
 
