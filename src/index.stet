@@ -95,6 +95,12 @@ pub fn Index.mentions_of(self, forms: [Text]) -> List<Mentions> {
   totals
 }
 
+// How many of the articles have any of `forms`.
+pub fn Index.articles_with(self, forms: [Text]) -> Int {
+  if forms is [word] { return @postings_of(word).size }
+  @mentions_of(forms).count(mentions => mentions != Mentions {})
+}
+
 fn Index.postings_of(self, word: Str) -> [Posting] {
   from self
   claim result == postings_in(@articles, word)

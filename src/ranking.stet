@@ -266,8 +266,8 @@ fn look_up(index: Index, word: Str, forms_of: fn(Str) -> List<Text>) -> Sought {
 }
 
 fn weigh(index: Index, word: Str, take forms: List<Text>) -> Term {
-  articles_with_word = index.mentions_of(forms).count(mentions => mentions != Mentions {})
-  Term { word, forms, weight: rarity(articles_with_word, index.articles.size) }
+  weight = rarity(index.articles_with(forms), index.articles.size)
+  Term { word, forms, weight }
 }
 
 // This is at least 1, even for a word that's in every article.

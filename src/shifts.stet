@@ -1,5 +1,5 @@
 // How one article's points for each word of a search would change, and why.
-import ./collection { Collection }
+import ./collection { Article, Collection }
 import ./comparison { Comparison, WordPair }
 import ./ranking { pin_in, points_in, Ranking, score_in, Sought }
 
@@ -61,30 +61,27 @@ fn word_shift(before: Collection, after: Collection, article: Str, pair: WordPai
   was = earned(before, article, pair.before.sought)
   now = earned(after, article, pair.after.sought)
 
-  cause: Cause = if not before.articles.has(article) {
-    :added
-  } else if not after.articles.has(article) {
-    :removed
-  } else if pair.is_respelled() {
-    :spelling
-  } else {
-    main_cause(pair, was.points, now.points, sought => earned(after, article, sought).points)
+  cause: Cause = match after.articles.get(article) {
+    _ if not before.articles.has(article) => :added
+    none => :removed
+    some(_) if pair.is_respelled() => :spelling
+    some(text) => main_cause(pair, was.points, now.points, text)
   }
 
   synonym = if now.points > was.points { now.synonym } else { was.synonym }
   WordShift { word: pair.typed, before: was.points, after: now.points, cause, synonym }
 }
 
-// Whichever did the most in the direction of the shift. `points` scores the article's new text.
-fn main_cause(pair: WordPair, was: Int, now: Int, points: fn(Sought) -> Int) -> Cause {
+// Whichever did the most in the direction of the shift. `text` is the article as it's drafted.
+fn main_cause(pair: WordPair, was: Int, now: Int, text: Article) -> Cause {
   WordPair { typed: _, before, after } = pair
   sign = (now - was).sign()
 
   // The new text under the old weights tells an edit's share from the rest. What's on both sides
   // tells rarity's share, and then that of the forms. The synonyms did what the others didn't.
-  edited = sign * (points(before.sought) - was)
-  rarity = sign * (points(after.shared_forms) - points(before.shared_forms))
-  forms = sign * (points(after.shared_terms) - points(before.shared_terms)) - rarity
+  edited = sign * (before.sought.points(text) - was)
+  rarity = sign * (after.shared_forms.points(text) - before.shared_forms.points(text))
+  forms = sign * (after.shared_terms.points(text) - before.shared_terms.points(text)) - rarity
   synonyms = (now - was).abs() - edited - rarity - forms
 
   if forms > max(edited, max(rarity, synonyms)) { return :forms }
