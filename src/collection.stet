@@ -43,10 +43,26 @@ pub fn Article.new(take title: Title, take body: Body) -> Article {
   Article { title, body, title_words, word_count, mentions }
 }
 
+pub spec fn Article.in_title(self, forms: [Text]) -> Int {
+  forms.sum(form => @mentions.get(form)?.in_title else 0)
+}
+
+pub spec fn Article.in_body(self, forms: [Text]) -> Int {
+  forms.sum(form => @mentions.get(form)?.in_body else 0)
+}
+
+pub spec fn Mentions.are_of(self, article: Article, forms: [Text]) -> Bool {
+  @in_title == article.in_title(forms) and @in_body == article.in_body(forms)
+}
+
 // How often it uses any of `forms`.
 pub fn Article.mentions_of(self, forms: [Text]) -> Mentions {
+  claim result.are_of(self, forms)
+
   var total = Mentions {}
-  for form in forms {
+  for at, form in forms {
+    invariant total.are_of(self, forms[..at])
+
     if @mentions.get(form) is some(mentions) { total.add(mentions) }
   }
 
@@ -56,13 +72,32 @@ pub fn Article.mentions_of(self, forms: [Text]) -> Mentions {
 // Finds which of `words` it has, and gives each by its position there. It goes through whichever
 // has fewer, since a search looks for a few words and a preview may look for millions.
 pub fn Article.mentions_among(self, words: Set<Text>) -> List<(Int, Mentions)> {
+  claim every (place, mentions) in result {
+    0 <= place < words.size and @mentions.get(words.key_at(place)) == some(mentions)
+  }
+
+  claim every place in 0..words.size {
+    not @mentions.has(words.key_at(place)) or any it in result { it.0 == place }
+  }
+
+  claim result.all_distinct(it => it.0)
+
   var found = List<(Int, Mentions)>()
   if words.size <= @mentions.size {
     for place in 0..words.size {
+      invariant every it in found { it.0 < place }
+
       if @mentions.get(words.key_at(place)) is some(mentions) { found.push((place, mentions)) }
     }
   } else {
     for word, mentions in @mentions {
+      invariant every it in found { 0 <= it.0 < words.size and not _rest.has(words.key_at(it.0)) }
+      invariant every i in 0..words.size {
+        if @mentions.has(words.key_at(i)) and not _rest.has(words.key_at(i)) {
+          any it in found { it.0 == i }
+        }
+      }
+
       if words.position(word) is some(place) { found.push((place, mentions)) }
     }
   }

@@ -29,6 +29,10 @@ spec fn postings_in(articles: [(Text, Frozen<Article>)], word: Str) -> [Posting]
     articles[at].1.mentions.get(word) is none or any posting in result { posting.article == at }
   }
 
+  claim every j, later in result {
+    every i in 0..j { result[i].article < later.article }
+  }
+
   (_, last) = articles.last() else return []
   at = articles.size - 1
   earlier = postings_in(articles[..at], word)
@@ -46,13 +50,13 @@ pub fn Index.new(collection: Collection, queries: [Query]) -> Index {
 // Cuts out the part for one of its queries, which is much quicker than reading the articles again.
 pub fn Index.only(self, query: Query) -> Index {
   // So a preview ranks from the very index that a customer's search makes.
-  claim identical(result, Index(@collection, [query]))
+  claim if Index(@collection, [query]) returns alone { identical(result, alone) }
 
   words = words_for(@collection, [query])
   Index {
     collection: copy @collection,
     articles: @articles,
-    postings: words.map(word => copy @postings_of(word)),
+    postings: List.filled_by(words.size, place => copy @postings_of(words.key_at(place))),
     words,
   }
 }
@@ -77,7 +81,13 @@ fn postings_for(articles: [(Text, Frozen<Article>)], words: Set<Text>) -> List<L
       postings[i] == postings_in(articles[..at], words.key_at(i))
     }
 
-    for (place, mentions) in article.mentions_among(words) {
+    found = article.mentions_among(words)
+    for done, (place, mentions) in found {
+      invariant every i in 0..words.size {
+        spec is_done = any k in 0..done { found[k].0 == i }
+        postings[i] == postings_in(articles[..if is_done { at + 1 } else { at }], words.key_at(i))
+      }
+
       postings[place].push(Posting { article: at, mentions })
     }
   }
@@ -87,9 +97,27 @@ fn postings_for(articles: [(Text, Frozen<Article>)], words: Set<Text>) -> List<L
 
 // How often each of the articles uses any of `forms`.
 pub fn Index.mentions_of(self, forms: [Text]) -> List<Mentions> {
+  claim result.size == @articles.size
+  claim every at, total in result { total.are_of(@articles[at].1, forms) }
+
   var totals = List.filled(@articles.size, Mentions {})
-  for form in forms {
-    for posting in @postings_of(form) { totals[posting.article].add(posting.mentions) }
+  for done, form in forms {
+    invariant every i, total in totals { total.are_of(@articles[i].1, forms[..done]) }
+
+    postings = @postings_of(form)
+    spec earlier = totals
+    for at, posting in postings {
+      invariant every i, total in totals {
+        total == earlier[i] or any k in 0..at { postings[k].article == i }
+      }
+
+      invariant every k in 0..at {
+        spec i = postings[k].article
+        totals[i].are_of(@articles[i].1, forms[..done + 1])
+      }
+
+      totals[posting.article].add(posting.mentions)
+    }
   }
 
   totals

@@ -6,7 +6,7 @@
 import ./collection { Article, Collection, Mentions, Pins }
 import ./index { Index }
 import ./matching { Matching }
-import ./spelling { corrected, Speller, Spelling }
+import ./spelling { corrected, spell, Speller, Spelling }
 import ./words { Query }
 
 // An article that a search found. If it's pinned, `pin` is its place among the pins, from 0.
@@ -39,6 +39,7 @@ pub type Ranking {
     }
   }
   claim is_in_order(@hits)
+  claim @sought.all_distinct(it => it.word)
 
 // Each article comes once, with the best first.
 pub spec fn is_in_order(hits: [Hit]) -> Bool {
@@ -85,7 +86,7 @@ pub fn Ranking.first_page(self) -> List<Text> {
 
 // A customer's search.
 pub fn search(collection: Collection, query: Query) -> Ranking {
-  spellings = Speller(collection, [query]).spell(query)
+  spellings = spell(collection, query)
   rank(Index(collection, [corrected(spellings)]), spellings)
 }
 
@@ -114,6 +115,7 @@ fn rank(take index: Index, spellings: [Spelling]) -> Ranking {
   spec collection = (old index).collection
   spec searched = corrected(spellings)
   claim identical(result.collection, collection)
+  claim result.spellings == spellings
   claim result.pins == (collection.pins.row(searched.key()) else [])
   claim result.sought.size == searched.words.size
   claim every at, word in searched.words {
@@ -204,7 +206,17 @@ fn best_for(index: Index, terms: [Term]) -> List<Int> {
 
   var best = List.filled(index.articles.size, 0)
   for term in terms {
+    spec earlier = best
     for at, mentions in index.mentions_of(term.forms) {
+      invariant every i, points in best {
+        points
+          == if i < at {
+            max(earlier[i], term_points(term, index.articles[i].1))
+          } else {
+            earlier[i]
+          }
+      }
+
       if mentions == Mentions {} { continue }
       best[at] = max(best[at], points_for(term.weight, mentions, index.articles[at].1.word_count))
     }
@@ -284,14 +296,14 @@ const title_weight = 5
 const usual_length = 200
 
 // README.md's formula, with both sides of the fraction multiplied by 2,000.
-spec fn bm25(weight: Int, mentions: Mentions, length: Size) -> Int {
+spec fn bm25(weight: Int, in_title: Int, in_body: Int, length: Size) -> Int {
   opaque
-  n = 5 * Int(mentions.in_title) + Int(mentions.in_body)
+  n = 5 * in_title + in_body
   (weight * n * 4400).ceil_div(2000 * n + 600 + 9 * length)
 }
 
 spec fn term_points(term: Term, article: Article) -> Int {
-  bm25(term.weight, article.mentions_of(term.forms), article.word_count)
+  bm25(term.weight, article.in_title(term.forms), article.in_body(term.forms), article.word_count)
 }
 
 pub spec fn best_points(terms: [Term], article: Article) -> Int {
@@ -321,7 +333,7 @@ pub fn Term.points(self, article: Article) -> Int {
 // This is weight * n * (k + 1) / (n + k * (1 - b + b * length / usual_length)), with k = 1.2 and
 // b = 0.75. It rounds up, so that any mention finds the article.
 fn points_for(weight: Int, mentions: Mentions, length: Size) -> Int {
-  claim result == bm25(weight, mentions, length)
+  claim result == bm25(weight, mentions.in_title, mentions.in_body, length)
 
   n = title_weight * Int(mentions.in_title) + Int(mentions.in_body)
   (weight * n * 22 * usual_length).ceil_div((10 * n + 3) * usual_length + 9 * length)

@@ -1,6 +1,7 @@
 // Finds the words or the pins that are responsible for a change in an article's position.
 import json { Json }
-import ./ranking { comes_before, Hit, is_ahead, is_pinned_above, pin_in, points_in, Ranking }
+import ./comparison { points_on }
+import ./ranking { comes_before, Hit, is_ahead, is_pinned_above, pin_in, Ranking }
 import ./shifts { Cause, Shift, WordShift }
 
 pub type Reason = word(WordReason) | pin(PinReason)
@@ -22,7 +23,7 @@ pub spec fn Reason.rival(self) -> Text? {
   }
 }
 
-// Whether one of `article`'s reasons gives a pin that really changed, or a word of the search and
+// Whether one of `article`'s reasons gives a pin that really changed, or a word as typed and
 // the points that each side really gained or lost on it.
 pub spec fn Reason.is_true_of(self, article: Str, before: Ranking, after: Ranking) -> Bool {
   match self {
@@ -30,8 +31,8 @@ pub spec fn Reason.is_true_of(self, article: Str, before: Ranking, after: Rankin
       and why.from != why.to
       and is_place(why.from, before, why.article)
       and is_place(why.to, after, why.article)
-    :word(why) => any at, sought in after.sought {
-      sought.word == why.word
+    :word(why) => any at, spelling in after.spellings {
+      spelling.typed == why.word
         and (why.change?.points else 0) == gain_on(at, before, after, article)
         and (why.rival_change?.points else 0)
           == if why.rival is some(rival) { gain_on(at, before, after, rival) } else { 0 }
@@ -45,8 +46,7 @@ spec fn is_place(shown: Int?, ranked: Ranking, article: Str) -> Bool {
 }
 
 spec fn gain_on(at: Int, before: Ranking, after: Ranking, article: Str) -> Int {
-  (some(was), some(now)) = (before.sought.get(at), after.sought.get(at)) else return 0
-  points_in(after.collection, now, article) - points_in(before.collection, was, article)
+  points_on(at, after, before, article) - points_on(at, before, after, article)
 }
 
 // A word is only blamed if it worked in the direction of the move.

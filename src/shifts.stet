@@ -1,6 +1,6 @@
 // How one article's points for each word of a search would change, and why.
 import ./collection { Article, Collection }
-import ./comparison { Comparison, WordPair }
+import ./comparison { Comparison, points_on, WordPair }
 import ./ranking { pin_in, points_in, Ranking, score_in, Sought }
 
 pub table Cause | text: Str {
@@ -21,16 +21,16 @@ pub fn WordShift.gain(self) -> Int { @after - @before }
 // `words` has one for each word of the search.
 pub data Shift { article: Text, pin_before: Int?, pin_after: Int?, words: List<WordShift> }
 
-// Whether it has the article's real pins, and its real points for each word of the search.
+// Whether it has the article's real pins, and its real points for each typed word.
 pub spec fn Shift.is_true_of(self, before: Ranking, after: Ranking) -> Bool {
   @pin_before == pin_in(before.collection, before.pins, @article)
     and @pin_after == pin_in(after.collection, after.pins, @article)
-    and @words.size == before.sought.size
-    and @words.size == after.sought.size
+    and @words.size == before.spellings.size
+    and @words.size == after.spellings.size
     and every at, it in @words {
-      it.word == after.sought[at].word
-        and it.before == points_in(before.collection, before.sought[at], @article)
-        and it.after == points_in(after.collection, after.sought[at], @article)
+      it.word == after.spellings[at].typed
+        and it.before == points_on(at, before, after, @article)
+        and it.after == points_on(at, after, before, @article)
     }
 }
 
@@ -45,6 +45,11 @@ pub fn Shift.new(compared: Comparison, article: Str) -> Shift {
       == score_in(compared.after.collection, compared.after.sought, article)
 
   Comparison { before, after, words } = compared
+  prove words.sum(pair => points_in(before.collection, pair.before.sought, article))
+    == score_in(before.collection, words.map(pair => pair.before.sought), article)
+  prove words.sum(pair => points_in(after.collection, pair.after.sought, article))
+    == score_in(after.collection, words.map(pair => pair.after.sought), article)
+
   Shift {
     article,
     pin_before: before.pin_of(article),

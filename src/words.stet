@@ -40,6 +40,8 @@ pub data Query { words: List<Text> }
 pub fn Query.new(text: Str) -> Query { Query.of(words_in(text)) }
 
 pub fn Query.of(take words: List<Text>) -> Query {
+  claim result.words.all_distinct(word => word)
+
   words.sort()
   words.dedup()
   Query { words }
