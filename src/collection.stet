@@ -133,6 +133,9 @@ pub fn Collection.matching(self) -> Frozen<Matching> {
 
 // Every word that finds an article in a search for `word`.
 pub fn Collection.words_matching(self, word: Str) -> List<Text> {
+  claim result.has(word)
+  claim every synonym in @synonyms_of(word) { result.has(synonym) }
+
   matching = @matching()
   matching.forms_of(word) + @synonyms_of(word).flat_map(synonym => matching.forms_of(synonym))
 }

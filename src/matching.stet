@@ -12,8 +12,17 @@ pub const matching_name = "all"
 // What a help center has until a release sets it.
 pub fn Matching.exact() -> Matching { Matching { forms: false, typos: false, literal: Set() } }
 
+// Whether `forms` keeps to the setting. It doesn't say which words are forms of one another.
+pub spec fn Matching.allows(self, word: Str, forms: [Text]) -> Bool {
+  forms.size >= 1
+    and forms[0] == word
+    and (forms.size == 1 or (@forms and every form in forms { not @literal.has(form) }))
+}
+
 // The words that `word` matches, once each, starting with itself.
 pub fn Matching.forms_of(self, word: Str) -> List<Text> {
+  claim @allows(word, result)
+
   var matched: List<Text> = [word]
   if not @forms or @literal.has(word) { return matched }
 

@@ -6,7 +6,7 @@
 import ./collection { Article, Collection, Mentions, Pins }
 import ./index { Index }
 import ./matching { Matching }
-import ./spelling { corrected, spell, Speller, Spelling }
+import ./spelling { corrected, corrections_are_final, is_spelling_of, spell, Speller, Spelling }
 import ./words { Query }
 
 // An article that a search found. If it's pinned, `pin` is its place among the pins, from 0.
@@ -14,6 +14,12 @@ pub data Hit { article: Text, pin: Int?, score: Int }
 
 // A word to look for, the words that match it, and how much they count in this collection.
 pub data Term { word: Text, forms: List<Text>, weight: Int }
+
+// A term matches only itself until forms are switched on, and a literal word never matches another.
+spec fn Term.keeps_to(self, collection: Collection) -> Bool {
+  setting = collection.settings.row("all") else return @forms == [@word]
+  setting.allows(@word, @forms)
+}
 
 // One word of a corrected search. `terms` has the word itself, and then its synonyms.
 pub data Sought { word: Text, terms: List<Term> }
@@ -86,8 +92,23 @@ pub fn Ranking.first_page(self) -> List<Text> {
 
 // A customer's search.
 pub fn search(collection: Collection, query: Query) -> Ranking {
+  claim is_spelling_of(result.spellings, collection, query)
+
+  claim every it in result.sought {
+    every term in it.terms { term.keeps_to(collection) }
+  }
+
   spellings = spell(collection, query)
   rank(Index(collection, [corrected(spellings)]), spellings)
+}
+
+// A corrected search gives exactly the results of typing the corrected words.
+pub proof fn is_as_though_typed(collection: Collection, text: Str) {
+  claim if search(collection, Query(text)) returns found {
+    if search(collection, corrected(found.spellings)) returns retyped { retyped.hits == found.hits }
+  }
+
+  if Query(text) returns query { corrections_are_final(collection, query) }
 }
 
 // One collection, read once for many searches.
@@ -123,9 +144,12 @@ fn rank(take index: Index, spellings: [Spelling]) -> Ranking {
       and result.sought[at].terms.map(term => term.word) == [word] + collection.synonyms_of(word)
   }
 
+  claim every it in result.sought {
+    every term in it.terms { term.keeps_to(collection) }
+  }
+
   query = corrected(spellings)
-  matching = index.collection.matching()
-  sought = query.words.map(word => look_up(index, word, term => matching.forms_of(term)))
+  sought = query.words.map(word => look_up(index, word))
   pins: Pins = index.collection.pins.get(query.key()) else []
   hits = in_order(hits_for(index, sought, pins))
   Ranking { collection: copy index.collection, spellings, sought, pins, hits, index }
@@ -254,30 +278,36 @@ pub fn is_pinned_above(pin: Int?, other: Int?) -> Bool {
 }
 
 // How one of its words would be sought if it matched only the forms that `other` allows too.
-pub fn Ranking.narrowed(self, word: Str, other: Matching) -> Sought {
-  own = @collection.matching()
-  look_up(@index, word, term => {
-    allowed = other.forms_of(term)
-    own.forms_of(term).filter(form => allowed.has(form))
-  })
-}
+pub fn Ranking.narrowed(self, word: Str, other: Matching) -> Sought { look_up(@index, word, other) }
 
-fn look_up(index: Index, word: Str, forms_of: fn(Str) -> List<Text>) -> Sought {
+fn look_up(index: Index, word: Str, narrower: read Matching? = none) -> Sought {
   claim result.word == word
   claim result.terms.map(term => term.word) == [result.word] + index.collection.synonyms_of(word)
+  claim if narrower is none {
+    every term in result.terms { term.keeps_to(index.collection) }
+  }
 
-  typed = weigh(index, word, forms_of(word))
+  typed = weigh(index, word, narrower)
   var terms: List<Term> = [typed]
   for synonym in index.collection.synonyms_of(word) {
     // However rare a synonym is, it counts for at most half of the word that was typed.
-    term = weigh(index, synonym, forms_of(synonym))
+    term = weigh(index, synonym, narrower)
     terms.push(Term { ..term, weight: min(term.weight, typed.weight).ceil_div(2) })
   }
 
   Sought { word, terms }
 }
 
-fn weigh(index: Index, word: Str, take forms: List<Text>) -> Term {
+fn weigh(index: Index, word: Str, narrower: read Matching?) -> Term {
+  claim result.word == word
+  claim if narrower is none { result.keeps_to(index.collection) }
+
+  var forms = index.collection.matching().forms_of(word)
+  if narrower is some(other) {
+    allowed = other.forms_of(word)
+    forms.retain(form => allowed.has(form))
+  }
+
   weight = rarity(index.articles_with(forms), index.articles.size)
   Term { word, forms, weight }
 }

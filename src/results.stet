@@ -27,6 +27,16 @@ pub fn search(collection: Collection, wanted: Wanted) -> Results {
       and follows(result.results, found.hits, wanted.offset)
   }
 
+  // Every page lists just the words that were corrected.
+  claim if ranking.search(collection, Query(wanted.q)) returns found {
+    spec made = found.spellings.filter(it => it.used != it.typed)
+    if made.size == 0 {
+      result.corrections is none
+    } else {
+      result.corrections is some(shown) and shown == made
+    }
+  }
+
   ranked = ranking.search(collection, Query(wanted.q))
   var results = List<Result>()
   for at in Int(wanted.offset)..min(Int(wanted.offset) + wanted.limit, ranked.hits.size) {

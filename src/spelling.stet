@@ -16,6 +16,7 @@ pub type Speller {
   used: Map<Text, Text>,  // for each word of its searches that may be corrected
 }
   claim every typed, used in @used { is_best_spelling(@collection, typed, used) }
+  claim every typed, used in @used { is_harmless(@collection, typed, used) }
 
 spec fn articles_with(collection: Collection, word: Str) -> Int {
   count_with(collection.articles.entries(), word)
@@ -48,6 +49,17 @@ spec fn is_best_spelling(collection: Collection, typed: Str, used: Str) -> Bool 
   }
 }
 
+// A customer is never steered away from an article that has their word or a synonym of it, or to a
+// word that no article has.
+spec fn is_harmless(collection: Collection, typed: Str, used: Str) -> Bool {
+  used == typed
+    or (articles_with(collection, used) > 0
+      and articles_with(collection, typed) == 0
+      and every synonym in collection.synonyms.row(typed) else [] {
+        articles_with(collection, synonym) == 0
+      })
+}
+
 // The whole rule for one word of a search.
 pub spec fn Spelling.is_right(self, collection: Collection, query: Query) -> Bool {
   opaque
@@ -77,8 +89,43 @@ proof fn one_spelling_is_right(a: [Spelling], b: [Spelling], collection: Collect
 // Spells a customer's search.
 pub fn spell(collection: Collection, query: Query) -> List<Spelling> {
   claim is_spelling_of(result, collection, query)
+  claim every it in result { is_harmless(collection, it.typed, it.used) }
 
   Speller(collection, [query]).spellings(query)
+}
+
+// Typing the corrected words leaves nothing to correct.
+pub proof fn corrections_are_final(collection: Collection, query: Query) {
+  require query.words.strictly_sorted((a, b) => a < b)
+  claim if spell(collection, query) returns first {
+    if corrected(first) returns retyped {
+      if spell(collection, retyped) returns second {
+        if corrected(second) returns again { again == retyped }
+      }
+    }
+  }
+
+  if spell(collection, query) returns first {
+    if corrected(first) returns retyped {
+      if spell(collection, retyped) returns second {
+        if collection.pins.row(query.key()) is not none {
+          prove every it in first { it.used == it.typed }
+          prove first.map(it => it.used) == query.words
+          same_members_sorted(retyped.words, query.words, (a, b) => a < b)
+        }
+
+        prove every it in second {
+          any earlier in first { earlier.used == it.typed }
+        }
+
+        prove every it in second { it.used == it.typed }
+        prove second.map(it => it.used) == retyped.words
+        if corrected(second) returns again {
+          same_members_sorted(again.words, retyped.words, (a, b) => a < b)
+        }
+      }
+    }
+  }
 }
 
 pub fn Speller.new(collection: Collection, queries: [Query]) -> Speller {
@@ -93,6 +140,12 @@ pub fn Speller.new(collection: Collection, queries: [Query]) -> Speller {
   for word in words {
     invariant every typed, kept in used { kept == typed and finds_article(collection, typed) }
     invariant every typed in unknown { not finds_article(collection, typed) }
+    invariant every typed in unknown {
+      articles_with(collection, typed) == 0
+        and every synonym in collection.synonyms.row(typed) else [] {
+          articles_with(collection, synonym) == 0
+        }
+    }
 
     if collection.words_matching(word).any(it => matches.count(it) > 0) {
       used[word] = word
@@ -104,6 +157,7 @@ pub fn Speller.new(collection: Collection, queries: [Query]) -> Speller {
   slips = Tally(collection, unknown, word => slips_of(word))
   for word in unknown {
     invariant every typed, best in used { is_best_spelling(collection, typed, best) }
+    invariant every typed, best in used { is_harmless(collection, typed, best) }
 
     used[word] = slips.commonest(slips_of(word)) else word
   }
@@ -125,6 +179,7 @@ pub fn Speller.spell(self, query: Query) -> List<Spelling> {
 
 fn Speller.spellings(self, query: Query) -> List<Spelling> {
   claim is_spelling_of(result, @collection, query)
+  claim every it in result { is_harmless(@collection, it.typed, it.used) }
 
   matching = @collection.matching()
   has_pin = @collection.pins.has(query.key())

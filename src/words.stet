@@ -40,7 +40,9 @@ pub data Query { words: List<Text> }
 pub fn Query.new(text: Str) -> Query { Query.of(words_in(text)) }
 
 pub fn Query.of(take words: List<Text>) -> Query {
-  claim result.words.all_distinct(word => word)
+  claim result.words.strictly_sorted((a, b) => a < b)
+  claim every word in result.words { (old words).has(word) }
+  claim every word in old words { result.words.has(word) }
 
   words.sort()
   words.dedup()
