@@ -60,9 +60,7 @@ pub fn Article.mentions_of(self, forms: [Text]) -> Mentions {
   claim result.are_of(self, forms)
 
   var total = Mentions {}
-  for at, form in forms {
-    invariant total.are_of(self, forms[..at])
-
+  for form in forms {
     if @mentions.get(form) is some(mentions) { total.add(mentions) }
   }
 

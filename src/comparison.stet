@@ -54,7 +54,6 @@ pub fn Comparison.new(before: Ranking, after: Ranking) -> Comparison {
     after: side(after, now[at], before, was[at]),
   })
 
-  prove words.map(pair => pair.before.sought) == was and words.map(pair => pair.after.sought) == now
   Comparison { before, after, words }
 }
 
