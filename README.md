@@ -1,6 +1,6 @@
 # Help Search Dress Rehearsal
 
-An HTTP service that previews how drafted help articles, synonyms and pins would change search results, and refuses a release that buries an important answer. Writers draft, support leads list the common searches, an editor releases, and customers search what's published.
+An HTTP service that previews how drafted help articles, synonyms, pins and forgiving matching would change search results, and refuses a release that buries an important answer. Writers draft, support leads list the common searches, an editor releases, and customers search what's published.
 
 ## Running it
 
@@ -50,13 +50,14 @@ Bodies are JSON, and staff send `Authorization: Bearer TOKEN`. A failure is `{"e
 
 | Who | Route | What it does |
 |-|-|-|
-| Anyone | `GET /search?q=&offset=&limit=` | Ranks the published articles, 10 to a page unless you ask for up to 100 |
+| Anyone | `GET /search?q=&offset=&limit=` | Ranks the published articles, 10 to a page unless you ask for up to 100. Any `corrections` are listed on every page |
 | | `GET /suggest?q=` | Gives up to 10 titles that have the words typed so far |
 | | `GET /articles/:article`, `GET /healthz` | |
 | | `POST /login` `{name, password}` | Gives a `token` |
 | Signed in | `POST /logout`, `PUT /password` `{old_password, new_password}` | |
 | Any role | `GET /drafts`, `/drafts/:id`, `/searches` | |
 | | `GET /synonyms`, `/pins`, `/releases` | Lists what's been released. Pass a page's `next` as `?from=` |
+| | `GET /matching` | Shows the published `{forms, typos, literal}` |
 | | `GET /drafts/:id/preview` | Rehearses every common search |
 | | `GET /drafts/:id/search?q=&offset=&limit=` | Replies as `/search` would after the release |
 | | `GET /drafts/:id/explain?q=&article=` | Explains the moves in any search. `article` adds one from below the first page |
@@ -64,17 +65,18 @@ Bodies are JSON, and staff send `Authorization: Bearer TOKEN`. A failure is `{"e
 | | `PUT /drafts/:id/articles/:article` `{title, body}` | Drafts an article. `DELETE` drafts its removal |
 | | `PUT /drafts/:id/synonyms/:word` `{also}` | Has a search for `word` find these words too. `[]` removes them |
 | | `PUT /drafts/:id/pins/:query` `{articles}` | Puts these first for that search. `[]` removes them |
+| | `PUT /drafts/:id/matching` `{forms, typos, literal}` | Sets how forgiving searches are. It's one change, of kind `matching` and name `all` |
 | | `DELETE /drafts/:id/changes/:kind/:name` | Undoes a change, named as `GET /drafts/:id` shows it |
 | | `POST /drafts/:id/resolve` `{kind, name, release}` | Lets a change overwrite the release that its `conflict` names |
 | `lead` | `POST /searches`, `PUT /searches/:id` `{query, expected, top, protected}` | Says that `expected` belongs in the first `top` results. `DELETE` removes it |
 | `editor` | `POST /releases` | Releases a draft. The body is its preview's `stamp` |
 | Admin | `GET /staff`, `POST /staff` `{name, password, roles}`, `PUT /staff/:id/roles` `{roles}`, `DELETE /staff/:id` | Manages staff |
 
-A **preview** has a `stamp`, `can_release`, `blockers`, and a report on each common search: its `outcome` (`kept`, `lost`, `gained` or `still_missing`), the first page `before` and `after`, and its `moves`. A move's `reasons` name each word or pin responsible, the `rival` that it changed places with, and the points that each gained or lost, with the cause: `added`, `removed`, `edited`, `synonyms` or `rarity`.
+A **preview** has a `stamp`, `can_release`, `blockers`, and a report on each common search: its `outcome` (`kept`, `lost`, `gained` or `still_missing`), the first page `before` and `after`, and its `moves`. A move's `reasons` name each word or pin responsible, the `rival` that it changed places with, and the points that each gained or lost, with the cause: `added`, `removed`, `spelling`, `edited`, `synonyms`, `forms` or `rarity`. Each side uses its own setting and articles, so a search may be corrected differently before and after. A reason names the word as typed, and the move's `summary` says what was searched for on each side.
 
 A **release** gets 409 `stale_preview` if the draft, the common searches or what's published has changed since the preview. It gets 409 `blocked` if there are `blockers`, whose `problem` is one of these:
 - `buried`: a protected search would lose its answer.
-- `conflict`: another release has changed the same article, synonym or pin since the draft was started. The blocker gives its `kind`, its `name` and that `release`'s number. Look at what's published, and then either undo the draft's change, or edit it as needed and resolve it with that number. Saving it again isn't enough. Any other number gets 409 `no_such_conflict`.
+- `conflict`: another release has changed the same article, synonym or pin, or the matching, since the draft was started. The blocker gives its `kind`, its `name` and that `release`'s number. Look at what's published, and then either undo the draft's change, or edit it as needed and resolve it with that number. Saving it again isn't enough. Any other number gets 409 `no_such_conflict`.
 - `broken_pin`: a pinned article wouldn't exist.
 - `too_many_articles`.
 
@@ -88,9 +90,26 @@ Pins come first, then higher scores, and ties go by article id. A search is a se
 
 A synonym's weight is half of its own or of the typed word's, whichever is less. Only the best of a word and its synonyms counts. Weights and points are rounded up.
 
+## Forgiving search
+
+A help center starts with `forms` and `typos` off, and no `literal` words.
+
+**With `forms` on,** a word matches itself, and every word that shares a base with it. A base is any three or more letters a to z, and its forms are:
+- itself, alone or with "s", "ed" or "ing" added;
+- itself with its last letter doubled and "ed" or "ing" added;
+- if it ends in s, x, z, ch or sh, itself with "es" added;
+- if it ends in e, itself with "d" added, or with "ing" in place of the e;
+- if it ends in y, itself with "ies" or "ied" in place of the y.
+
+In the formula, mentions of all those words count as its own, and so do the articles that have any of them. A synonym matches its forms too. Synonyms and pins are still looked up by exact words.
+
+**With `typos` on,** a word of 5 to 30 letters a to z is corrected if it finds no article, even through its forms or synonyms. It becomes a word that some article has, with the same first letter and one slip away: a letter a to z added, dropped or changed, or two neighbors swapped. Of several, it takes the one that's in the most articles as spelled, and then the first alphabetically. The corrected search runs as though it had been typed, but a search that has a pin as typed isn't corrected. The reply has `corrections`, a list of `{typed, used}` in order of `typed`, unless there are none.
+
+**A `literal` word** matches only itself, in a search or in an article, and is never corrected. It's for pairs like "new" and "news", and for product names.
+
 ## Limits
 
-There can be 2,000 published articles of 20,000 bytes, 100 drafts of 200 changes, and 500 common searches of 12 words, with `top` from 1 to 10. A title or a search has up to 200 characters, a word 5 synonyms, and a search 10 pins. With that many articles and searches on four cores, a usual search took under 10 ms, a preview 1 to 4 s, and the server 0.6 to 1.3 GB. A preview or a release needs up to 1 GB more while it runs, and a draft of 200 of the longest articles 45 to 100 MB. If more previews run at once than fit in memory, the rest get 503 or 507. The costliest search takes about 0.1 s, and nothing limits how often a customer searches.
+There can be 2,000 published articles of 20,000 bytes, 100 drafts of 200 changes, and 500 common searches of 12 words, with `top` from 1 to 10. A title or a search has up to 200 characters, a word 5 synonyms, and a search 10 pins. There can be 200 literal words. With that many articles and searches on four cores, a usual search took under 10 ms, a preview 1 to 4 s, and the server 0.6 to 1.3 GB. A preview or a release needs up to 1 GB more while it runs, and a draft of 200 of the longest articles 45 to 100 MB. If more previews run at once than fit in memory, the rest get 503 or 507. With `forms` and `typos` on, a search with a mistake took 0.07 s, and the costliest preview 10 s. The costliest search takes about 0.1 s, or 0.15 s with both on, and nothing limits how often a customer searches.
 
 ## What's proved, and what's tested
 
@@ -104,8 +123,10 @@ The proofs trust the library's store, and cover calls that return. That no reque
 | **The preview is what goes out.** It reports on every common search, with the first pages that a customer's search gives before and after, ties included, and the `outcome`, positions and moves that follow from those results. A release publishes the collection that it ranked. A release needs a current stamp, and every change to a draft's contents, the common searches or the published collection advances a number in the stamp | The copy of the common search that heads a report is only tested, and so is `/explain` |
 | **A release has every change of its draft, and leaves all else as it was.** It takes nothing from another draft, and those stay and keep their changes | This rests on each change being stored under its own name. Every write is proved to keep that so, but saved data isn't checked for it. Staying whole through crashes, disk faults, retries and races is only tested |
 | **An edit never clears a conflict.** A new change may overwrite only the releases from before its draft was started, and no write both alters a change and lets it overwrite more. A release records everything that it changes | That a change with a conflict isn't released is also checked at run time, on every write. That only `resolve` clears one, for the release that it names, is only tested. NOTES.md says what gets no conflict |
-| **A search finds just the articles that are pinned or have points,** once each, in order of pin, score and id, and a page is the part that was asked for. A score is the sum, over the search's words, of the best points of the word and its synonyms, by the formula above | The weights, the counts of an article's words, and which search a pin is filed under are only tested |
-| **Every move has a reason.** Comparing two rankings lists each article that moves on either first page, and the one that's watched, with its true positions and direction, and 1 to 10 reasons. Each names a pin that really changed, or a word of the search and the points that each side really gained or lost on it. For a move within the results, each names a rival that it really changed places with, and a word's points go the way of the move | Which rivals and words come first, whether a pin worked the way of the move, a reason's `cause` and `synonym`, and a move's `summary` are only tested |
+| **A search finds just the articles that are pinned or have points,** once each, in order of pin, score and id, and a page is the part that was asked for. A score is the sum, over the corrected search's words, of the best points of the word and its synonyms, each with its forms, by the formula above | The weights, the counts of an article's words, which words are forms of one another, and which search a pin is filed under are only tested |
+| **A corrected search gives exactly the results of typing the corrected words.** A word is never corrected if an article has it or a synonym of it, or any of the forms that were found for those. Otherwise it becomes the commonest of the slips that were found, just when the rules above say so, and every page lists the corrections | Finding a word's forms and its slips is only tested |
+| **Nothing is forgiven until the setting says so.** With `typos` off no word is corrected, and with `forms` off a word or a synonym matches only itself. A literal word is never corrected, and is never matched with a form | That a new help center starts with both off is only tested |
+| **Every move has a reason.** Comparing two rankings lists each article that moves on either first page, and the one that's watched, with its true positions and direction, and 1 to 10 reasons. Each names a pin that really changed, or a typed word and the points that each side really gained or lost on it. Words that are corrected to the same one count once. For a move within the results, each names a rival that it really changed places with, and a word's points go the way of the move | Which of such words gets the points, which rivals and words come first, whether a pin worked the way of the move, a reason's `cause` and `synonym`, and a move's `summary` are only tested |
 | **Roles hold for every write.** Only writers change drafts (though a release removes its own), only leads change the common searches, only editors release, and only an admin changes roles | Who may read what is only tested |
 
-Suggestions and the other limits are only tested. Rankings, reasons, previews and releases are compared with a plain model, on four articles and on sixteen, whose ties run across the end of the first page. So are the conflicts between two open drafts. test/largest.py runs the built server at its limits, and test/costliest.py with the words that take the most memory.
+Suggestions and the other limits are only tested. Rankings, reasons, previews and releases are compared with a plain model, on four articles and on sixteen, whose ties run across the end of the first page. So are the conflicts between two open drafts. Forms, corrections and their previews are compared with a second model, whose words are forms and slips of one another. test/largest.py runs the built server at its limits, test/costliest.py with the words that take the most memory, and test/forgiving.py with the most forms and mistakes.
