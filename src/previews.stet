@@ -15,8 +15,12 @@ import ./words { Query, QueryText }
 
 pub fn add_routes(edit router: http.Router<Text>) {
   router.read("GET /drafts/:id/search", search)
-  router.read("GET /drafts/:id/explain", explain)
   router.with(long_rehearsal, group => group.read("GET /drafts/:id/preview", preview))
+
+  // With forms on, one search's index can take 180 MB, and this route holds two for each side.
+  router.with(http.Options { memory: 1 << 30 }, group => {
+    group.read("GET /drafts/:id/explain", explain)
+  })
 }
 
 // For a route that ranks every common search. Its two indexes have an entry for each word of each
