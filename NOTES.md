@@ -1,18 +1,19 @@
 # Notes
 
 ## Open questions
-- **May a typing mistake be corrected to a `literal` word?** The ticket says that such a word is never corrected, and that a mistake becomes "a word that some article has". So yes, and a mistyped product name finds its article. The alternative is to leave those words out of the candidates.
-- **Does a `literal` word keep its synonyms?** The ticket says that it matches only itself, but also that no search changes until `forms` or `typos` is on. So it keeps them, since a writer listed them on purpose. It loses just its forms and its correction.
+- **Should a takedown override a protected search?** The ticket wants an editor to pull an article alone, but doesn't mention protections, and a takedown is numbered and listed as a release. So rule 2 stands: a takedown that would cost a protected search its answer gets 409 `blocked`, whether that answer is the article itself or another that would fall. The wrong advice then stays up until a lead lifts or changes the protection. The alternative is to exempt takedowns from rule 2, which lets an editor undo a lead's protection.
 
 ## Rules that always hold
 1. Nothing in a draft changes what customers see: no result, score, suggestion or article.
-2. No release takes a protected search's expected article out of its required top positions.
+2. No release or takedown takes a protected search's expected article out of its required top positions.
 3. The order that I previewed is the order that customers get after the release, ties included.
 4. Every rise or fall in a preview comes with the words, or the pin, responsible for it.
-5. Only writers draft, only support leads keep the common searches, and only editors release.
-6. A release goes out whole or not at all, and doesn't silently undo another.
+5. Only writers draft, only support leads keep the common searches, and only editors release or take an article down.
+6. A release or a takedown goes out whole or not at all, and doesn't silently undo another.
 7. A corrected search gives exactly the results of typing the corrected words, and a word that finds an article is never corrected.
 8. Until a release switches `forms` or `typos` on, a search matches only exact words and their synonyms, whatever is in `literal`.
+9. Once an article has been taken down, no customer gets it from a search, a suggestion or its address, until it's published again.
+10. A takedown changes nothing that's published except that article and its places in pins.
 
 ## Other rules
 - There's one help center, and all staff share it. Any writer may edit or discard any draft.
@@ -24,6 +25,7 @@
 - A search finds an article that has any of its words. Words end at spaces, emoji and punctuation other than an apostrophe. Customers search in English, so forms and corrections are only for words of a to z.
 - An upgrade doesn't split saved text into words again. An article, a synonym or a pin keeps the words that it was saved with, until it's drafted and released again.
 - The matching setting is drafted whole, as one change. With `forms` on, a word or a synonym also matches the other forms of its bases. With `typos` on, a word that finds no article becomes the commonest word that's one slip away, unless the search has a pin as typed. A `literal` word has neither. README.md has the exact rules.
+- A mistake may be corrected to a `literal` word, and a `literal` word keeps its synonyms.
 - `literal` words are saved in lower case and without accents, as searches are read, and once each.
 - A synonym is one word, and works in one direction and for one step.
 - A pin applies only to a search with exactly its words, and shows its article even if that has none of them.
@@ -38,4 +40,7 @@
 - A draft that was saved without a record of when it started counts as older than every release, for the changes that are added to it.
 - Suggestions are titles, shortest first. The last word typed may be unfinished, and synonyms, pins and the matching setting play no part.
 - A released draft is removed. The list of releases keeps what each changed, but not the old text, so undoing one takes a new draft.
+- To open drafts, a takedown is a release like any other. Their previews go stale, a change to the article or to one of its pins gets a conflict, and a drafted pin that lists it is broken.
+- A takedown doesn't keep the article's text. It leaves the common searches alone, even those that expect the article.
+- A takedown that's overtaken by a release, another takedown or an edit to the common searches is judged again, and never gets `stale_preview`.
 - An article's id is 1 to 80 of a-z, 0-9 and -. Only a published article's removal can be drafted.
