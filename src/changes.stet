@@ -96,3 +96,15 @@ pub fn apply_all(edit collection: Collection, changes: [Change]) {
     }
   }
 }
+
+// The changes that take an article down: its removal, and then each pin that lists it, by name.
+pub fn takedown_of(collection: Collection, article: ArticleId) -> List<Change> {
+  var changes: List<Change> = [:remove_article(article)]
+  for (query, pinned) in collection.pins.all().to_list() {
+    if pinned.has(article) {
+      changes.push(:set_pins(query, pinned.filter(id => id != article)))
+    }
+  }
+
+  changes
+}
