@@ -1,7 +1,7 @@
-// Runs the common searches against a draft, and decides whether it may be released.
+// Runs the common searches against a draft or a takedown, and decides whether it may go out.
 import json { Json }
 import ./changes { Kind }
-import ./collection { Collection }
+import ./collection { ArticleId, Collection }
 import ./ranking { Hit, Ranking, Searcher }
 import ./state { CommonSearch, max_articles, Stamp, State }
 import ./words { Query }
@@ -169,7 +169,7 @@ fn broken_pins_in(proposed: Collection) -> List<Blocker> {
   })
 }
 
-// Only `judge` makes one of these, and nothing is published without one.
+// Only `judge` makes one of these, and no draft is published without one.
 pub type Approval { pub readonly stamp: Stamp }
 
 pub type Verdict = approved(Approval) | blocked(List<Blocker>) | stale | no_such_draft
@@ -213,6 +213,31 @@ pub fn judge(state: State, stamp: Stamp) -> Verdict {
   blockers = draft_blockers(state, stamp.draft, proposed)
     + buried_searches(state.published, proposed, state.searches.all().to_list())
   if blockers.is_empty() { :approved(Approval { stamp }) } else { :blocked(blockers) }
+}
+
+// Only `judge_takedown` makes one of these, and no article is taken down without one. Its numbers
+// name the versions that were judged, as a stamp's do.
+pub type Clearance {
+  pub readonly article: ArticleId,
+  pub readonly last_release: Int,
+  pub readonly searches_revision: Int,
+}
+
+pub type TakedownVerdict = cleared(Clearance) | blocked(List<Blocker>) | not_published
+
+// A takedown can bury another article too, since it changes words' weights and corrections. So
+// every protected search is ranked, in a read as for `judge`.
+pub fn judge_takedown(state: State, article: ArticleId) -> TakedownVerdict {
+  if not state.published.articles.has(article) { return :not_published }
+
+  protected = state.searches.all().to_list().filter(((_, search)) => search.is_protected)
+  blockers = buried_searches(state.published, state.without(article), protected)
+  if not blockers.is_empty() { return :blocked(blockers) }
+  :cleared(Clearance {
+    article,
+    last_release: state.last_release,
+    searches_revision: state.searches_revision,
+  })
 }
 
 spec fn is_safe(state: State, draft: Str, proposed: Collection) -> Bool {

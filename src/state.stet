@@ -4,10 +4,10 @@ import json { Json }
 import server/http
 import server/saved_state { Tx }
 import server/store
-import ./changes { agree_on, apply_all, Change, has_change, Kind, Target }
+import ./changes { agree_on, apply_all, Change, has_change, Kind, takedown_of, Target }
 import ./collection { ArticleId, Collection, Title }
 import ./ranking { page_size }
-import ./rehearsal { Approval }
+import ./rehearsal { Approval, Clearance }
 import ./words { QueryText }
 
 // No role includes another, so an editor can't lift the protection that blocks a release.
@@ -199,10 +199,32 @@ pub fn State.publish(edit self, approval: Approval, editor: Str, now: Moment) ->
 
   name = @drafts.get(draft)?.name else panic("a draft that has a stamp exists")
   drafted = @changes_in(draft)
-  apply_all(edit @published, drafted)
   @remove_draft(draft)
+  @release(drafted, name, editor, now)
+}
 
-  release = Release { name, editor, at: now, changed: drafted.map(change => change.target()) }
+// What would be published if the article were taken down now.
+pub fn State.without(self, article: ArticleId) -> Collection {
+  var collection = copy @published
+  apply_all(edit collection, takedown_of(@published, article))
+  collection
+}
+
+// Returns none, and does nothing, if anything that the clearance rests on has changed since.
+pub fn State.take_down(edit self, clearance: Clearance, editor: Str, now: Moment) -> Release? {
+  if clearance.last_release != @last_release or clearance.searches_revision != @searches_revision {
+    return none
+  }
+
+  article = clearance.article
+  @release(takedown_of(@published, article), "Take down {article}", editor, now)
+}
+
+// Publishes the changes, and records them under the next number.
+fn State.release(edit self, made: [Change], name: Str, editor: Str, now: Moment) -> Release {
+  apply_all(edit @published, made)
+
+  release = Release { name, editor, at: now, changed: made.map(change => change.target()) }
   @last_release += 1
   @releases.put(@last_release, release)
   for target in release.changed {

@@ -79,6 +79,43 @@ test "only an editor releases" {
   expect who_may(state => state.last_release -= 1).is_empty()
 }
 
+fn state_with_fees() -> State {
+  var state = sample_state()
+  state.published.articles.put("fees", Frozen.of(Article("Fees", "")))
+  state
+}
+
+fn clearance_for(state: State) -> Clearance {
+  :cleared(clearance) = rehearsal.judge_takedown(state, "fees") else panic("it's refused")
+  clearance
+}
+
+test "a clearance is no use once a search has been added, or there's been a release" {
+  var state = state_with_fees()
+  clearance = clearance_for(state)
+  if each(true, false) { add_search(edit state, 1) } else { state.last_release += 1 }
+  expect state.take_down(clearance, "Ed", Moment.epoch()) is none
+  expect state.published.articles.has("fees")
+}
+
+test "only an editor takes an article down" {
+  member = each("admin", "writer", "lead", "editor", "")
+  is_saved = is_allowed(state_with_fees(), member, state => {
+    expect state.take_down(clearance_for(state), "Ed", Moment.epoch())?.name == "Take down fees"
+    expect not state.published.articles.has("fees")
+  })
+
+  expect is_saved == (member == "editor")
+}
+
+test "an article isn't cleared if it's unpublished, or a protected answer" {
+  var state = sample_state()
+  add_search(edit state, 1)
+  expect rehearsal.judge_takedown(state, "tax") is :not_published
+  state.published.articles.put("tax", Frozen.of(Article("Tax", "")))
+  expect rehearsal.judge_takedown(state, "tax") is :blocked([:buried(_)])
+}
+
 test "the record of an earlier release never changes" {
   record = Release { name: "Forged", editor: "Ed", at: Moment.epoch(), changed: [] }
   expect who_may(state => state.releases.put(0, record)).is_empty()
