@@ -311,15 +311,25 @@ fn set_up_team(name: Str) -> Customer {
     refused: [
       (writer, "POST PUT DELETE /* except /drafts/* /login /logout /password"),
       (lead, "POST PUT DELETE /* except /searches/* /login /logout /password"),
-      (editor, "POST PUT DELETE /* except /releases /login /logout /password"),
+      (editor, "POST PUT DELETE /* except /releases /articles/* /login /logout /password"),
       (nobody, "/* except /search /suggest /articles/* /healthz /login /logout /password"),
+      (nobody, "DELETE /articles/*"),
     ],
   }
 }
 
+// The search below finds a takedown by itself, and never gets a draft released if it starts here.
+fn set_up_team_with_takedown(name: Str) -> Customer {
+  team = set_up_team(name)
+  [writer, _, editor, _] = team.people else panic("a team has four people")
+  expect try_release(editor, draft_of(writer, [("old", "Old", name)])).status() == 201
+  expect editor.delete("/articles/old").status() == 200
+  team
+}
+
 test "each route refuses those without its role" {
   set_time_limit(5m)
-  access_test.run(with_server, set_up_team, [
+  access_test.run(with_server, set_up_team_with_takedown, [
     :shared("/*"),
     :shared_reply("GET /articles/:article"),
   ])

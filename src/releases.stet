@@ -1,18 +1,22 @@
-// The routes for releasing a draft, and for the list of releases.
+// The routes for releasing a draft, for taking an article down, and for the list of releases.
 import error
 import json { Json }
 import server/http { Created, Reply, Request, Response, SignedIn }
 import server/verbs { Verbs }
 import ./access
 import ./changes { Target }
+import ./collection { ArticleId }
 import ./previews { long_rehearsal }
-import ./rehearsal { Blocker }
+import ./rehearsal { Blocker, TakedownVerdict }
 import ./results { Paging }
 import ./state { database, Release, Stamp }
 
 pub fn add_routes(edit router: http.Router<Text>) {
   router.read("GET /releases", list)
-  router.with(long_rehearsal, group => group.write("POST /releases", release))
+  router.with(long_rehearsal, group => {
+    group.write("POST /releases", release)
+    group.write("DELETE /articles/:article", take_down)
+  })
 }
 
 data ShownRelease is Json {
@@ -62,6 +66,44 @@ fn release(caller: SignedIn<Text>, request: Request, stamp: Stamp) -> Response {
         editor = tx.members.get(tx.user_id) else panic("a caller is a member")
         saved = state.publish(approval, editor.name, tx.now) else fail stale_preview()
         Created(shown(state.last_release, saved)).respond()
+      }
+    }
+  })
+}
+
+// `article` is any text, so that someone who isn't an editor gets 403 even if it's no id.
+fn take_down(caller: SignedIn<Text>, request: Request, article: Str) -> Response {
+  // The editor has no preview to read again, so a verdict that has gone stale is made afresh.
+  loop {
+    verdict = database.read(request, state => {
+      access.permit_preparing(state, caller, :editor)
+      rehearsal.judge_takedown(state, error.found(ArticleId.of(article)))
+    })
+
+    return carry_out(caller, request, verdict) catch error.Error { code: "stale_preview", .. } {
+      continue
+    }
+  }
+}
+
+// As in `release`, even a refusal waits for the write.
+fn carry_out(caller: SignedIn<Text>, request: Request, verdict: TakedownVerdict) -> Response {
+  database.write(request, caller, (state, tx) => {
+    access.permit(state, tx, :editor)
+    match verdict {
+      :not_published => fail error.not_found("That article isn't published.")
+      :blocked(blockers) => {
+        message = "A protected search would lose its answer. A lead can lift the protection."
+        http.json(409, json.encode(Refusal { error: "blocked", message, blockers }))
+      }
+      :cleared(clearance) => {
+        editor = tx.members.get(tx.user_id) else panic("a caller is a member")
+        saved = state.take_down(clearance, editor.name, tx.now) else {
+          tx.rollback()  // This lets the request write again.
+          fail stale_preview()
+        }
+
+        http.json_of(200, shown(state.last_release, saved))
       }
     }
   })
