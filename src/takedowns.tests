@@ -1,8 +1,10 @@
 // Taking an article down, as customers and staff meet it in a small shop's help center.
 import json
+import tasks
 import server/scenarios { anonymous, power_loss, start, TestClient }
 import ./scenes {
-  draft_of, hire, hire_ann, logged_in, new_draft, publish, scores_in, try_release, with_server,
+  common_search, draft_of, found, hire, hire_ann, logged_in, new_draft, protect, publish, resolve,
+  scores_in, stamp_of, try_release, with_server,
 }
 
 with scenarios
@@ -136,5 +138,126 @@ test "the limits on drafts don't apply to a takedown" {
     expect record.status() == 200 and record.int_at("changed.size") == 251
     expect ann.get("/pins").json_at("pins") == "[]"
     expect ann.get("/drafts").int_at("drafts.size") == 100
+  })
+}
+
+// Without gifts, "refund" is rarer, which lifts refunds above cart.
+test "a takedown that buries a protected answer is refused, until a lead lifts the protection" {
+  with_server(() => {
+    ann = open_pinned_shop()
+    (query, expected, to) = each(("gift card", "gifts", "null"), ("refund item", "cart", "2"))
+    search = protect(ann, query, expected, 1)
+    before = (scores(query), ann.get("/pins").body)
+
+    refusal = ann.delete("/articles/gifts")
+    expect refusal.status() == 409 and refusal.text_at("error") == "blocked"
+    expect refusal.int_at("blockers.size") == 1
+      and refusal.text_at("blockers.0.problem") == "buried"
+    expect refusal.text_at("blockers.0.expected") == expected
+    expect refusal.int_at("blockers.0.from") == 1 and refusal.json_at("blockers.0.to") == to
+    expect (scores(query), ann.get("/pins").body) == before and record_count(ann) == 1
+
+    expect ann.put(search, common_search(query, expected, 1, is_protected: false)).status() == 200
+    listed = ann.get("/searches").body
+    expect ann.delete("/articles/gifts").status() == 200 and ann.get("/searches").body == listed
+  })
+}
+
+test "a protected search that keeps its answer, or is already failing, doesn't stop a takedown" {
+  with_server(() => {
+    ann = open_pinned_shop()
+    _ = protect(ann, "refund item", "cart", 2)
+    _ = protect(ann, "refund", "gifts", 1)
+    expect ann.delete("/articles/gifts").status() == 200
+  })
+}
+
+test "a draft from before a takedown can't silently undo it" {
+  with_server(() => {
+    ann = open_pinned_shop()
+    edited = draft_of(ann, [("gifts", "Gift cards", "No refunds.")])
+    pinned = new_draft(ann)
+    pin(ann, pinned, "refund", ["cart"])
+    pin(ann, pinned, "voucher", ["gifts"])
+    stamp = stamp_of(ann, edited)
+    expect ann.delete("/articles/gifts").status() == 200
+
+    expect ann.post("/releases", stamp).text_at("error") == "stale_preview"
+    expect try_release(ann, edited).json_at("blockers")
+      == `[{"problem":"conflict","kind":"articles","name":"gifts","release":2}]`
+    expect try_release(ann, pinned).json_at("blockers")
+      == `[{"problem":"conflict","kind":"pins","name":"refund","release":2},`
+        + `{"problem":"broken_pin","query":"voucher","article":"gifts"}]`
+    expect anonymous().get("/articles/gifts").status() == 404
+
+    expect resolve(ann, edited, "articles", "gifts", 2).status() == 200
+    expect try_release(ann, edited).status() == 201 and found("gift") == "gifts"
+  })
+}
+
+test "takedowns that race all go out, and each article's just once" {
+  with_server(() => {
+    ann = open_pinned_shop()
+    articles = ["gifts", "gifts", "news"]
+    statuses = simulate(only: [], () => tasks.map_index(3, i => {
+      ann.with_header("idempotency-key", "k{i}").delete("/articles/{articles[i]}").status()
+    }))
+
+    expect statuses == [200, 404, 200] or statuses == [404, 200, 200]
+    expect record_count(ann) == 3
+    expect ann.get("/pins").json_at("pins.1") == `{"query":"refund","articles":["cart"]}`
+  })
+}
+
+test "a takedown that races a release never leaves the article, or a pin to it" {
+  with_server(() => {
+    ann = open_shop()
+    draft = draft_of(ann, [("gifts", "Gift cards", "No refunds.")])
+    pin(ann, draft, "gift", ["gifts"])
+    stamp = stamp_of(ann, draft)
+    statuses = simulate(only: [], () => tasks.map_index(2, i => {
+      if i == 0 {
+        ann.post("/releases", stamp).status()
+      } else {
+        ann.delete("/articles/gifts").status()
+      }
+    }))
+
+    expect statuses == [201, 200] or statuses == [409, 200]
+    expect found("gift") == "" and ann.get("/pins").json_at("pins") == "[]"
+  })
+}
+
+test "a takedown can't slip past a release that makes its article a protected answer" {
+  with_server(() => {
+    ann = open_shop()
+    _ = protect(ann, "voucher", "gifts", 1)
+    draft = new_draft(ann)
+    pin(ann, draft, "voucher", ["gifts"])
+    stamp = stamp_of(ann, draft)
+    statuses = simulate(only: [], () => tasks.map_index(2, i => {
+      if i == 0 {
+        ann.post("/releases", stamp).status()
+      } else {
+        ann.delete("/articles/gifts").status()
+      }
+    }))
+
+    expect (statuses == [201, 409] and found("voucher") == "gifts")
+      or (statuses == [409, 200] and found("gift") == "")
+  })
+}
+
+test "whatever fails, a takedown is whole or absent, and a retry doesn't repeat it" {
+  with_server(() => {
+    ann = open_pinned_shop()
+    retrying = ann.with_header("idempotency-key", "k")
+    reply = simulate(() => retrying.delete("/articles/gifts"))
+    seen = (found("refund"), ann.get("/pins").int_at("pins.size"), record_count(ann))
+    expect seen == ("news cart refunds", 2, 2)
+      or (seen == ("news gifts cart refunds", 3, 1) and reply.end is not :status(200))
+
+    expect retrying.delete("/articles/gifts").int_at("number") == 2
+    expect found("refund") == "news cart refunds" and record_count(ann) == 2
   })
 }
