@@ -35,6 +35,7 @@ test "they agree with more than a page of results too" (crowd: Crowd, rounds: Ro
 }
 
 // Publishes `first`. Then each round drafts some edits, protects a search, and tries to release.
+// Last, it tries to take down each article that a round wished for.
 fn play(first: [Edit], rounds: Rounds) {
   with_server(() => {
     ann = hire_ann()
@@ -51,7 +52,41 @@ fn play(first: [Edit], rounds: Rounds) {
     kill()
     start([])
     expect_published(model)
+    for (_, wish) in rounds {
+      _ = try_taking_down(ann, wish.expected, edit model, protections)
+    }
   })
+}
+
+// Returns the kind and name of each thing that it changed.
+fn try_taking_down(
+  editor: TestClient,
+  id: Id,
+  edit model: Model,
+  protections: [Protection],
+) -> List<(Text, Text)> {
+  reply = editor.delete("/articles/{id.name}")
+  lost = protections.count(it => is_met(model, it) and not is_met(model.without(id), it))
+  var changed = List<(Text, Text)>()
+  if not model.pages.has(id) {
+    expect reply.status() == 404
+  } else if lost > 0 {
+    expect reply.status() == 409 and reply.int_at("blockers.size") == lost
+  } else {
+    changed.push(("articles", id.name))
+    for name in model.pinning(id).map(search => spelled(words_of(search))).sorted() {
+      changed.push(("pins", name))
+    }
+
+    expect changed == List.filled_by(reply.int_at("changed.size"), i => {
+      (reply.text_at("changed.{i}.kind"), reply.text_at("changed.{i}.name"))
+    })
+
+    model = model.without(id)
+  }
+
+  expect_published(model)
+  changed
 }
 
 fn play_round(
@@ -146,7 +181,7 @@ fn expect_published(model: Model) {
   }
 }
 
-type Step = save(Edit) | undo | resolve | release
+type Step = save(Edit) | undo | resolve | release | take_down(Id)
 type Turns = List<(Bool, Step)> where 20 <= it.size <= 40
 
 // Its maps go by a change's kind and name. `missed` has the last release to change each since the
@@ -222,6 +257,13 @@ test "two open drafts get just the conflicts that the model does" (
           }
 
           expect_published(model)
+        }
+        :take_down(id) => {
+          changed = try_taking_down(ann, id.among(2), edit model, [])
+          if not changed.is_empty() { releases += 1 }
+          for edit draft in drafts {
+            for target in changed { draft.missed[target] = releases }
+          }
         }
       }
 

@@ -69,6 +69,18 @@ pub fn Model.after(self, edits: [Edit]) -> Model {
   model
 }
 
+// The searches whose pins list the article.
+pub fn Model.pinning(self, id: Id) -> List<Int> {
+  @pins.filter_map((search, ids) => if ids.has(id) { search } else { none })
+}
+
+pub fn Model.without(self, id: Id) -> Model {
+  var model = copy self
+  _ = model.pages.swap_remove(id)
+  for search, ids in @pins { model.pins[search] = ids.filter(it => it != id) }
+  model
+}
+
 fn Model.weight(self, word: Word) -> Int {
   having = @pages.count((_, page) => page.title == word or page.body.has(word))
   (1000.0 * (F64(@pages.size + 1) / (F64(having) + 0.5)).ln()).ceil().to_int()
