@@ -40,7 +40,10 @@ pub fn main() {
 
   // Check the settings first, since opening the data may upgrade it, and that can't be undone.
   http_config.validate(host)
-  with saved_state.Store = database.open() {
+
+  // A takedown rewrites any number of pins in one change. Every other write has limits of its own.
+  options = saved_state.Options { max_change_bytes: system.no_limit }
+  with saved_state.Store = database.open(options) {
     members.add_admin_from_env("ADMIN_NAME", "ADMIN_PASSWORD", database, admin_role)
     cores.each(config.core_count(port), _ => {
       http.serve(

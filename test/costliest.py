@@ -62,5 +62,6 @@ try:
     assert len(preview["searches"]) == 500 and all(it["moves"] for it in preview["searches"])
     timed("release", lambda: call("POST", "/releases", preview["stamp"], 201))
     assert timed("search", lambda: call("GET", f"/search?{longest}")) == previewed
+    timed("takedown", lambda: call("DELETE", f"/articles/{article_id(0)}"))
 finally:
     server.kill()

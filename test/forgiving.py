@@ -117,5 +117,6 @@ try:
         query = report["search"]["query"].replace(" ", "+")
         results = call("GET", f"/search?q={query}")["results"]
         assert [result["article"] for result in results] == report["after"]
+    timed("takedown", lambda: call("DELETE", "/articles/a0000"))
 finally:
     server.kill()
