@@ -97,8 +97,44 @@ pub fn apply_all(edit collection: Collection, changes: [Change]) {
   }
 }
 
+// Whether `after` is just `before`, less the article and its places in pins.
+pub spec fn is_without(after: Collection, before: Collection, article: ArticleId) -> Bool {
+  after.articles.row(article) is none and every name: Text {
+    (name == article or agree_on(after, before, :articles, name))
+      and agree_on(after, before, :synonyms, name)
+      and agree_on(after, before, :matching, name)
+      and if before.pins.row(name) is some(pinned) and pinned.has(article) {
+        spec others = pinned.filter(id => id != article)
+        match after.pins.row(name) {
+          some(left) => left == others and others.size > 0
+          none => others.size == 0
+        }
+      } else {
+        agree_on(after, before, :pins, name)
+      }
+  }
+}
+
 // The changes that take an article down: its removal, and then each pin that lists it, by name.
 pub fn takedown_of(collection: Collection, article: ArticleId) -> List<Change> {
+  claim has_one_per_target(result)
+  claim result.size > 0 and result[0].is_to(:articles, article)
+  claim every query: Text {
+    if collection.pins.row(query) is some(pinned) and pinned.has(article) {
+      any change in result { change.is_to(:pins, query) }
+    }
+  }
+
+  claim every change in result {
+    match change {
+      :remove_article(id) => id == article
+      :set_pins(query, left) => collection.pins.row(query) is some(pinned)
+        and pinned.has(article)
+        and left == pinned.filter(id => id != article)
+      else => false
+    }
+  }
+
   var changes: List<Change> = [:remove_article(article)]
   for (query, pinned) in collection.pins.all().to_list() {
     if pinned.has(article) {

@@ -228,6 +228,29 @@ pub type TakedownVerdict = cleared(Clearance) | blocked(List<Blocker>) | not_pub
 // A takedown can bury another article too, since it changes words' weights and corrections. So
 // every protected search is ranked, in a read as for `judge`.
 pub fn judge_takedown(state: State, article: ArticleId) -> TakedownVerdict {
+  claim (result is :not_published) == (state.published.articles.row(article) is none)
+  claim if result is :cleared(clearance) {
+    clearance.article == article
+      and clearance.last_release == state.last_release
+      and clearance.searches_revision == state.searches_revision
+  }
+
+  claim if result is :cleared(_) {
+    every (_, search) in state.searches.entries() {
+      if search.is_protected {
+        keeps_answer(state.published, state.without(article), search)
+      }
+    }
+  }
+
+  // Nothing else stops a takedown.
+  claim if result is :blocked(_) {
+    any (_, search) in state.searches.entries() {
+      search.is_protected
+        and not surely_keeps_answer(state.published, state.without(article), search)
+    }
+  }
+
   if not state.published.articles.has(article) { return :not_published }
 
   protected = state.searches.all().to_list().filter(((_, search)) => search.is_protected)

@@ -27,6 +27,9 @@ pub fn search(collection: Collection, wanted: Wanted) -> Results {
       and follows(result.results, found.hits, wanted.offset)
   }
 
+  // Neither a pin nor a word brings back an article that has been taken down.
+  claim every shown in result.results { collection.articles.row(shown.article) is not none }
+
   // Every page lists just the words that were corrected.
   claim if ranking.search(collection, Query(wanted.q)) returns found {
     spec made = found.spellings.filter(it => it.used != it.typed)

@@ -4,7 +4,7 @@ import json { Json }
 import server/http
 import server/saved_state { Tx }
 import server/store
-import ./changes { agree_on, apply_all, Change, has_change, Kind, takedown_of, Target }
+import ./changes { agree_on, apply_all, Change, has_change, is_without, Kind, takedown_of, Target }
 import ./collection { ArticleId, Collection, Title }
 import ./ranking { page_size }
 import ./rehearsal { Approval, Clearance }
@@ -205,6 +205,8 @@ pub fn State.publish(edit self, approval: Approval, editor: Str, now: Moment) ->
 
 // What would be published if the article were taken down now.
 pub fn State.without(self, article: ArticleId) -> Collection {
+  claim is_without(result, @published, article)
+
   var collection = copy @published
   apply_all(edit collection, takedown_of(@published, article))
   collection
@@ -212,6 +214,33 @@ pub fn State.without(self, article: ArticleId) -> Collection {
 
 // Returns none, and does nothing, if anything that the clearance rests on has changed since.
 pub fn State.take_down(edit self, clearance: Clearance, editor: Str, now: Moment) -> Release? {
+  claim (result is not none)
+    == (clearance.last_release == old @last_release
+      and clearance.searches_revision == old @searches_revision)
+  claim if result is none { identical(self, old self) }
+
+  // What's left is the very collection that was judged, and it has lost nothing else.
+  claim if result is not none {
+    identical(@published, (old self).without(clearance.article))
+      and is_without(@published, old @published, clearance.article)
+  }
+
+  // No pin still lists it. One that did would block releases, or put it back on top later.
+  claim if result is not none {
+    every query: Text {
+      not (@published.pins.row(query) else []).has(clearance.article)
+    }
+  }
+
+  // The drafts stay as they were, and get their conflicts.
+  claim identical(@drafts, old @drafts) and identical(@changes, old @changes)
+  claim every kind: Kind {
+    every name: Text {
+      agree_on(@published, old @published, kind, name)
+        or @changed_in.row((kind.name, name)) == old @last_release + 1
+    }
+  }
+
   if clearance.last_release != @last_release or clearance.searches_revision != @searches_revision {
     return none
   }

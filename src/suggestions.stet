@@ -10,6 +10,8 @@ const max_suggestions = 10
 // A title has to have every word, though the last may be unfinished. Short titles come first, since
 // more of them has been typed, and ties go by id.
 pub fn suggest(collection: Collection, typed: Str) -> List<Suggestion> {
+  claim every suggestion in result { collection.articles.row(suggestion.article) is not none }
+
   var finished = words_in(typed)
   unfinished = finished.pop() else return []
   var found = List<Suggestion>()
