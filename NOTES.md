@@ -42,5 +42,5 @@
 - A released draft is removed. The list of releases keeps what each changed, but not the old text, so undoing one takes a new draft.
 - To open drafts, a takedown is a release like any other. Their previews go stale, a change to the article or to one of its pins gets a conflict, and a drafted pin that lists it is broken.
 - A takedown doesn't keep the article's text. It leaves the common searches alone, even those that expect the article.
-- A takedown that's overtaken by a release, another takedown or an edit to the common searches is judged again, and never gets `stale_preview`.
+- A takedown that's overtaken by a release, another takedown or an edit to the common searches is judged again, for up to the request's two minutes. It never gets `stale_preview`.
 - An article's id is 1 to 80 of a-z, 0-9 and -. Only a published article's removal can be drafted.

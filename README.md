@@ -1,6 +1,6 @@
 # Help Search Dress Rehearsal
 
-An HTTP service that previews how drafted help articles, synonyms, pins and forgiving matching would change search results, and refuses a release that buries an important answer. Writers draft, support leads list the common searches, an editor releases, and customers search what's published.
+An HTTP service that previews how drafted help articles, synonyms, pins and forgiving matching would change search results, and refuses a release that buries an important answer. Writers draft, support leads list the common searches, an editor releases a draft or takes an article down, and customers search what's published.
 
 ## Running it
 
@@ -70,6 +70,7 @@ Bodies are JSON, and staff send `Authorization: Bearer TOKEN`. A failure is `{"e
 | | `POST /drafts/:id/resolve` `{kind, name, release}` | Lets a change overwrite the release that its `conflict` names |
 | `lead` | `POST /searches`, `PUT /searches/:id` `{query, expected, top, protected}` | Says that `expected` belongs in the first `top` results. `DELETE` removes it |
 | `editor` | `POST /releases` | Releases a draft. The body is its preview's `stamp` |
+| | `DELETE /articles/:article` | Takes a published article down, with no draft and no body |
 | Admin | `GET /staff`, `POST /staff` `{name, password, roles}`, `PUT /staff/:id/roles` `{roles}`, `DELETE /staff/:id` | Manages staff |
 
 A **preview** has a `stamp`, `can_release`, `blockers`, and a report on each common search: its `outcome` (`kept`, `lost`, `gained` or `still_missing`), the first page `before` and `after`, and its `moves`. A move's `reasons` name each word or pin responsible, the `rival` that it changed places with, and the points that each gained or lost, with the cause: `added`, `removed`, `spelling`, `edited`, `synonyms`, `forms` or `rarity`. Each side uses its own setting and articles, so a search may be corrected differently before and after. A reason names the word as typed, and the move's `summary` says what was searched for on each side.
@@ -79,6 +80,8 @@ A **release** gets 409 `stale_preview` if the draft, the common searches or what
 - `conflict`: another release has changed the same article, synonym or pin, or the matching, since the draft was started. The blocker gives its `kind`, its `name` and that `release`'s number. Look at what's published, and then either undo the draft's change, or edit it as needed and resolve it with that number. Saving it again isn't enough. Any other number gets 409 `no_such_conflict`.
 - `broken_pin`: a pinned article wouldn't exist.
 - `too_many_articles`.
+
+A **takedown** unpublishes the article and takes it out of every published pin. Those keep their other articles in order, and a pin that's left with none is removed. The reply is 200 with a record that `GET /releases` lists too: the next `number`, the `name` "Take down" and the id, the `editor`, `at`, and `changed`, which has the article and then those pins by name. An article that isn't published gets 404. If a protected search would lose its answer, whether that's this article or another, it gets 409 `blocked` with `buried` blockers, until a lead lifts or changes the protection. To an open draft, a takedown counts as a release.
 
 ## Ranking
 
@@ -109,7 +112,7 @@ In the formula, mentions of all those words count as its own, and so do the arti
 
 ## Limits
 
-There can be 2,000 published articles of 20,000 bytes, 100 drafts of 200 changes, and 500 common searches of 12 words, with `top` from 1 to 10. A title or a search has up to 200 characters, a word 5 synonyms, and a search 10 pins. There can be 200 literal words. With that many articles and searches on four cores, a usual search took under 10 ms, a preview 1 to 4 s, and the server 0.6 to 1.3 GB. A preview or a release needs up to 1 GB more while it runs, and a draft of 200 of the longest articles 45 to 100 MB. If more previews run at once than fit in memory, the rest get 503 or 507. With `forms` and `typos` on, a search with a mistake took 0.07 s, and the costliest preview 10 s. The costliest search takes about 0.1 s, or 0.3 s and 180 MB with both on, and nothing limits how often a customer searches.
+There can be 2,000 published articles of 20,000 bytes, 100 drafts of 200 changes, and 500 common searches of 12 words, with `top` from 1 to 10. A title or a search has up to 200 characters, a word 5 synonyms, and a search 10 pins. There can be 200 literal words. With that many articles and searches on four cores, a usual search took under 10 ms, a preview 1 to 4 s, and the server 0.6 to 1.3 GB. A preview or a release needs up to 1 GB more while it runs, and a draft of 200 of the longest articles 45 to 100 MB. A takedown costs about as much as a release, and 1 s more for an article in 24,000 pins. If more previews run at once than fit in memory, the rest get 503 or 507. With `forms` and `typos` on, a search with a mistake took 0.07 s, and the costliest preview 10 s. The costliest search takes about 0.1 s, or 0.3 s and 180 MB with both on, and nothing limits how often a customer searches.
 
 ## What's proved, and what's tested
 
@@ -117,16 +120,18 @@ The proofs trust the library's store, and cover calls that return. That no reque
 
 | Proved | Where the proof stops |
 |-|-|
-| **Drafts stay private.** The search, suggestion and article routes reach the store only through one line, and nothing but a release changes the published collection | That this line hands them just that collection, and that no reply or refusal gives a draft away, is tested by running the server with and without one. Timing isn't covered |
-| **No approved draft buries a protected answer.** If a customer's search has the expected article in its top positions now, it has it there in the collection that the draft proposes. Nor has an approved draft a conflict, a broken pin or too many articles | Splitting a search into words is only tested. The one function that releases needs an approval, but no proof would stop a second that didn't |
+| **Drafts stay private.** The search, suggestion and article routes reach the store only through one line, and nothing but a release or a takedown changes the published collection | That this line hands them just that collection, and that no reply or refusal gives a draft away, is tested by running the server with and without one. Timing isn't covered |
+| **No approved draft buries a protected answer.** If a customer's search has the expected article in its top positions now, it has it there in the collection that the draft proposes. Nor has an approved draft a conflict, a broken pin or too many articles | Splitting a search into words is only tested. The one function that releases a draft needs an approval, but no proof would stop a second that didn't |
 | **A safe draft is approved,** if its stamp is current. A preview's `can_release` and `blockers` are exactly that decision's | The details inside a blocker, such as its positions, are only tested |
 | **The preview is what goes out.** It reports on every common search, with the first pages that a customer's search gives before and after, ties included, and the `outcome`, positions and moves that follow from those results. A release publishes the collection that it ranked. A release needs a current stamp, and every change to a draft's contents, the common searches or the published collection advances a number in the stamp | The copy of the common search that heads a report is only tested, and so is `/explain` |
 | **A release has every change of its draft, and leaves all else as it was.** It takes nothing from another draft, and those stay and keep their changes | This rests on each change being stored under its own name. Every write is proved to keep that so, but saved data isn't checked for it. Staying whole through crashes, disk faults, retries and races is only tested |
 | **An edit never clears a conflict.** A new change may overwrite only the releases from before its draft was started, and no write both alters a change and lets it overwrite more. A release records everything that it changes | That a change with a conflict isn't released is also checked at run time, on every write. That only `resolve` clears one, for the release that it names, is only tested. NOTES.md says what gets no conflict |
+| **A takedown removes the article and its places in pins, and changes nothing else that's published.** Those pins keep their other articles in order. The drafts stay as they were, and all that it changes is recorded for their conflicts. A search or a suggestion gives only published articles | That the article's address then gets 404 is only tested. So are the record that's sent and listed, and staying whole through crashes, retries and races |
+| **No takedown buries a protected answer,** and a published article's takedown is blocked for no other reason. It leaves the very collection that was judged, and does nothing if there's been a release or an edit to the common searches since | That the route then judges it again is only tested |
 | **A search finds just the articles that are pinned or have points,** once each, in order of pin, score and id, and a page is the part that was asked for. A score is the sum, over the corrected search's words, of the best points of the word and its synonyms, each with its forms, by the formula above | The weights, the counts of an article's words, which words are forms of one another, and which search a pin is filed under are only tested |
 | **A corrected search gives exactly the results of typing the corrected words.** A word is never corrected if an article has it or a synonym of it, or any of the forms that were found for those. Otherwise it becomes the commonest of the slips that were found, just when the rules above say so, and every page lists the corrections | Finding a word's forms and its slips is only tested |
 | **Nothing is forgiven until the setting says so.** With `typos` off no word is corrected, and with `forms` off a word or a synonym matches only itself. A literal word is never corrected, and is never matched with a form | That a new help center starts with both off is only tested |
 | **Every move has a reason.** Comparing two rankings lists each article that moves on either first page, and the one that's watched, with its true positions and direction, and 1 to 10 reasons. Each names a pin that really changed, or a typed word and the points that each side really gained or lost on it. Words that are corrected to the same one count once. For a move within the results, each names a rival that it really changed places with, and a word's points go the way of the move | Which of such words gets the points, which rivals and words come first, whether a pin worked the way of the move, a reason's `cause` and `synonym`, and a move's `summary` are only tested |
-| **Roles hold for every write.** Only writers change drafts (though a release removes its own), only leads change the common searches, only editors release, and only an admin changes roles | Who may read what is only tested |
+| **Roles hold for every write.** Only writers change drafts (though a release removes its own), only leads change the common searches, only editors release or take an article down, and only an admin changes roles | Who may read what is only tested |
 
-Suggestions and the other limits are only tested. Rankings, reasons, previews and releases are compared with a plain model, on four articles and on sixteen, whose ties run across the end of the first page. So are the conflicts between two open drafts. Forms, corrections and their previews are compared with a second model, whose words are forms and slips of one another. test/largest.py runs the built server at its limits, test/costliest.py with the words that take the most memory, and test/forgiving.py with the most forms and mistakes.
+Suggestions and the other limits are only tested. Rankings, reasons, previews, releases and takedowns are compared with a plain model, on four articles and on sixteen, whose ties run across the end of the first page. So are the conflicts between two open drafts. Forms, corrections and their previews are compared with a second model, whose words are forms and slips of one another. test/largest.py runs the built server at its limits, test/costliest.py with the words that take the most memory, test/forgiving.py with the most forms and mistakes, and test/pinned.py with an article in 24,000 pins.
