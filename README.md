@@ -116,22 +116,27 @@ There can be 2,000 published articles of 20,000 bytes, 100 drafts of 200 changes
 
 ## What's proved, and what's tested
 
-The proofs trust the library's store, and cover calls that return. That no request panics is only tested, and so is that each route passes the right values to the proved functions and sends what they give.
+The proofs trust the library's store, and cover calls that return. For every rule below, these parts are only tested:
+- that no request panics, and that each route passes the right values to the proved code and sends its answer;
+- splitting articles and searches into words;
+- that a release or a takedown stays whole through crashes, disk faults, retries and races.
+
+The rules about releases and takedowns are proved of the two functions that do those jobs today. No proof would make a third way to publish check the protected searches.
 
 | Proved | Where the proof stops |
 |-|-|
-| **Drafts stay private.** The search, suggestion and article routes reach the store only through one line, and nothing but a release or a takedown changes the published collection | That this line hands them just that collection, and that no reply or refusal gives a draft away, is tested by running the server with and without one. Timing isn't covered |
-| **No approved draft buries a protected answer.** If a customer's search has the expected article in its top positions now, it has it there in the collection that the draft proposes. Nor has an approved draft a conflict, a broken pin or too many articles | Splitting a search into words is only tested. The one function that releases a draft needs an approval, but no proof would stop a second that didn't |
-| **A safe draft is approved,** if its stamp is current. A preview's `can_release` and `blockers` are exactly that decision's | The details inside a blocker, such as its positions, are only tested |
-| **The preview is what goes out.** It reports on every common search, with the first pages that a customer's search gives before and after, ties included, and the `outcome`, positions and moves that follow from those results. A release publishes the collection that it ranked. A release needs a current stamp, and every change to a draft's contents, the common searches or the published collection advances a number in the stamp | The copy of the common search that heads a report is only tested, and so is `/explain` |
-| **A release has every change of its draft, and leaves all else as it was.** It takes nothing from another draft, and those stay and keep their changes | This rests on each change being stored under its own name. Every write is proved to keep that so, but saved data isn't checked for it. Staying whole through crashes, disk faults, retries and races is only tested |
-| **An edit never clears a conflict.** A new change may overwrite only the releases from before its draft was started, and no write both alters a change and lets it overwrite more. A release records everything that it changes | That a change with a conflict isn't released is also checked at run time, on every write. That only `resolve` clears one, for the release that it names, is only tested. NOTES.md says what gets no conflict |
-| **A takedown removes the article and its places in pins, and changes nothing else that's published.** Those pins keep their other articles in order. The drafts stay as they were, and all that it changes is recorded for their conflicts. A search or a suggestion gives only published articles | That the article's address then gets 404 is only tested. So are the record that's sent and listed, and staying whole through crashes, retries and races |
-| **No takedown buries a protected answer,** and a published article's takedown is blocked for no other reason. It leaves the very collection that was judged, and does nothing if there's been a release or an edit to the common searches since | That the route then judges it again is only tested |
-| **A search finds just the articles that are pinned or have points,** once each, in order of pin, score and id, and a page is the part that was asked for. A score is the sum, over the corrected search's words, of the best points of the word and its synonyms, each with its forms, by the formula above | The weights, the counts of an article's words, which words are forms of one another, and which search a pin is filed under are only tested |
-| **A corrected search gives exactly the results of typing the corrected words.** A word is never corrected if an article has it or a synonym of it, or any of the forms that were found for those. Otherwise it becomes the commonest of the slips that were found, just when the rules above say so, and every page lists the corrections | Finding a word's forms and its slips is only tested |
+| **Drafts stay private.** Nothing but a release or a takedown changes what's published, and customers' searches, suggestions and articles read the store through just one function | That this function gives them only what's published, and that no reply or refusal gives a draft away, is only tested. How long a reply takes isn't covered |
+| **No release or takedown buries a protected answer.** If the expected article is in its top positions now, it's there afterwards. Nor is a draft released with a conflict, a broken pin or too many articles | An answer that's already outside its top positions has no protection |
+| **A safe draft is approved,** if its stamp is current. A preview's `can_release` and `blockers` are exactly what the release will decide. A published article's takedown is `blocked` only if it would bury a protected answer | The details inside a blocker, such as its positions, are only tested |
+| **The preview is what goes out.** For every common search, it shows the first page that customers get before and after, ties included, with the `outcome`, positions and moves that follow. A release publishes just what was previewed, and is refused if the draft, the common searches or what's published has changed since | A draft's `/search` and `/explain` are only tested. So is the copy of the common search that heads each report |
+| **A release has every change of its draft, and leaves all else as it was.** It takes nothing from other drafts, and those keep their changes | This rests on each change being stored under its own name. Every write is proved to keep that so, but saved data isn't checked for it |
+| **An edit never clears a conflict.** A new change may overwrite only the releases from before its draft was started, and editing it doesn't let it overwrite more. A release records everything that it changes | That only `resolve` clears a conflict, for the release that it names, is only tested. NOTES.md says what gets no conflict |
+| **A takedown removes the article and its places in pins, and changes nothing else that's published.** Those pins keep their other articles in order. Open drafts stay as they were, and get a conflict if they change the same things. A search or a suggestion gives only published articles | That the article's address then gets 404 is only tested. So is the record that's sent and listed |
+| **A takedown never acts on a check that's out of date.** If a release, another takedown or an edit to the common searches comes while it's checking the protected searches, that attempt changes nothing | That it then tries again is only tested, and it may never get through: after two minutes it gets 503, and the article stays up |
+| **A search finds just the articles that are pinned or have points,** once each, in order of pin, score and id, and a page is the part that was asked for. A score adds up the points for each word of the corrected search, by the formula above. Only the best of a word and its synonyms counts, each with its forms | These are only tested: the weights, including a synonym's half; the counts of an article's words; which words are forms of one another; which search a pin belongs to; and a result's `title` and `pinned` |
+| **A corrected search gives exactly the results of typing the corrected words.** A word is never corrected if an article has it, a synonym of it, or a form of either. Other words are corrected as "Forgiving search" says, and every page lists the corrections | Which words are a word's forms, and which are one slip away from it, is only tested |
 | **Nothing is forgiven until the setting says so.** With `typos` off no word is corrected, and with `forms` off a word or a synonym matches only itself. A literal word is never corrected, and is never matched with a form | That a new help center starts with both off is only tested |
-| **Every move has a reason.** Comparing two rankings lists each article that moves on either first page, and the one that's watched, with its true positions and direction, and 1 to 10 reasons. Each names a pin that really changed, or a typed word and the points that each side really gained or lost on it. Words that are corrected to the same one count once. For a move within the results, each names a rival that it really changed places with, and a word's points go the way of the move | Which of such words gets the points, which rivals and words come first, whether a pin worked the way of the move, a reason's `cause` and `synonym`, and a move's `summary` are only tested |
-| **Roles hold for every write.** Only writers change drafts (though a release removes its own), only leads change the common searches, only editors release or take an article down, and only an admin changes roles | Who may read what is only tested |
+| **Every move on a first page has a true reason.** A preview lists each article that moves on the first page, before or after, and the expected article wherever it moves. Each has its true positions and direction, and 1 to 10 reasons. A reason names a pin that really changed, or a typed word with the points that were really gained or lost on it. If the article is in the results on both sides, the reason's rival really changed places with it, and a word's points go the way of the move | That the reasons are the ones that decided the move is only tested: whether a pin or a word is blamed, which come first, and which words are named for an article that enters or leaves. So are a reason's `cause` and `synonym`, a move's `summary`, and which typed word gets the points if several are corrected to the same one |
+| **Each job needs its role.** Only writers change drafts (though a release removes its own), only leads change the common searches, only editors release or take an article down, and only an admin changes roles | Signing in, who may add or remove staff, and who may read what are only tested |
 
-Suggestions and the other limits are only tested. Rankings, reasons, previews, releases and takedowns are compared with a plain model, on four articles and on sixteen, whose ties run across the end of the first page. So are the conflicts between two open drafts. Forms, corrections and their previews are compared with a second model, whose words are forms and slips of one another. test/largest.py runs the built server at its limits, test/costliest.py with the words that take the most memory, test/forgiving.py with the most forms and mistakes, and test/pinned.py with an article in 24,000 pins.
+Which titles are suggested, and the other limits, are only tested. Rankings, reasons, previews, releases and takedowns are compared with a plain model, on four articles and on sixteen, whose ties run across the end of the first page. So are the conflicts between two open drafts. Forms, corrections and their previews are compared with a second model, whose words are forms and slips of one another. test/largest.py runs the built server at its limits, test/costliest.py with the words that take the most memory, test/forgiving.py with the most forms and mistakes, and test/pinned.py with an article in 24,000 pins.
