@@ -31,3 +31,31 @@ These are gaps that NOTES.md or README.md names. I saw each of them.
 - **A stream of edits to the common searches holds a takedown off,** even if the edited search isn't protected. With the data of bug 1, I saved the unprotected search, unchanged, ten times a second. A takedown of 0.2 s ran for 120 s, and got 503.
 - **Strangers can slow everyone's search.** With articles and synonyms made for the costliest search, 32 callers who weren't signed in took the server to 3.3 GB, and another customer's one-word search to 1.4 s. None failed. With the data of bug 1 and forgiving search on, 64 callers took it to 0.4 s.
 - **A protected answer that's already too low can be taken down with no warning.** With the ticket's five articles, protect refunds as the top result for "refund", where it's second. Taking it down gets 200. That rule was settled for releases, where the preview at least shows `still_missing`. A takedown has no preview.
+
+## 2027-01-08, at cdf4634
+
+I looked where the review above didn't, and found one more bug. It loses no data, and gives no wrong ranking. The code hasn't changed, so the two bugs above are still open.
+
+### What I tried
+
+All of it ran against the built server, on four cores.
+- Full memory, under limits of 512 MB to 3 GB, and a data file that can't grow. With that file, saves and a release got 507, a takedown went through, and a restart kept every save that had succeeded.
+- Data files cut short, changed by a bit or missing, the folder replaced while in use, and a second server on it, directly and through a link.
+- 150 releases of real English prose, each with one kind of change. In 11,000 moves, `/explain` agreed with the preview, the causes suited the change, and the words named were enough to account for each change of places that had no pin. A draft's `/search` matched customers' on every page after its release, and 4,500 suggestions matched a model.
+- Text as it's pasted: curly quotes, ligatures, soft hyphens, trademarks and accents. Malformed JSON and queries, and paging by the longest names.
+- Changing a password, signing out, guessing passwords, and staff names that look alike.
+- One release sent 16 times at once, and 32 callers racing past the limits on drafts, changes and common searches.
+- With 2,000 of the longest articles and 500 common searches: 48 previews at once (15 s, none failed), and a restart with 100 full drafts (5 s, 3.4 GB). Separately, a draft that breaks 24,000 pins.
+
+### Bugs
+
+**1. Once drafts have filled its memory, a restart locks all the staff out.**
+- Input: start with `STET_MEMORY=1G`, which stands for a container of that size. Fill drafts with 200 articles each, of 20,000 bytes drawn from 20,000 words, until a save gets 507. That came in the 28th draft, of the 100 allowed. Stop the server with SIGTERM, and start it with the same limit. Then send `POST /login`, and with an earlier token, `DELETE /drafts/:id` for a full draft.
+- Right answer: 200 and 204, as they get before the restart. Refusing more drafts is fair, and README.md says how much memory they take. But staff have to be able to sign in and make room, and an editor to take wrong advice down. `stet doc STORE.Limits` says that a reserve lets most removals and sign-ins through.
+- What it did: every login got 503 `unavailable`, even the admin's. Every discard of a full draft got 507 `memory` or 500 `unsure`, and the draft stayed. Neither two minutes' wait nor another restart helped. Customers could still search, and an editor who was already signed in could take articles down, though in some runs the first one or two tries got 500.
+- It happened in every run at 512 MB, 1 GB and 1.5 GB. At 2 GB and 3 GB it happened when the articles were saved eight at a time, but not at 2 GB when they were saved in turn.
+- I found two ways out: restart with more memory, or use an earlier token to undo changes one by one. Logins worked again after 400 of those.
+
+### For the owner to decide
+- **When memory is full, a takedown can be refused for having an `Idempotency-Key`.** With the data of this bug, before the restart, one with that header got 507, and the same one without it got 200.
+- **After a crash, a data file that's cut short can put an article back up.** I took one down, killed the server, and cut the last 100 bytes of data from `state.1`, as a bad copy might. The server started, logged that it had dropped an unfinished write, and served the article. It can't tell that from a crash during a write, so it isn't a bug. After a clean stop it refuses such a file. README.md says nothing about backups or moving the data.
