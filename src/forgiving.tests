@@ -3,24 +3,11 @@ import json
 import server/scenarios { anonymous, kill, Reply, start, TestClient }
 import ./forgiving_model { Edit, FewEdits, Id, Model, names, Page, Search, Setting, spelled }
 import ./scenes {
-  draft_matching, draft_of, found, hire_ann, new_draft, protect, publish, put_article,
+  draft_matching, draft_of, found, hire_ann, new_draft, open_shop, protect, publish, put_article,
   publish_matching, scores_in, setting, try_release, with_server,
 }
 
 with scenarios
-
-fn open_shop() -> TestClient {
-  ann = hire_ann()
-  publish(ann, [
-    ("refunds", "Refunds", "We refund your card."),
-    ("gifts", "Gift cards", "No refund."),
-    ("reset", "Reset your password", "Changing it is easy."),
-    ("news", "News", "Cancelled deliveries."),
-    ("cart", "Your cart", "Add a new item."),
-  ])
-
-  ann
-}
 
 fn open_forgiving_shop() -> TestClient {
   ann = open_shop()

@@ -83,6 +83,26 @@ pub fn publish_matching(ann: TestClient, body: Str) {
   expect try_release(ann, draft_matching(ann, body)).status() == 201
 }
 
+// Release 1 has a small shop's five articles, and whatever `also` adds to its draft.
+pub fn open_shop_with(also: fn(TestClient, Str)) -> TestClient {
+  ann = hire_ann()
+  draft = draft_of(ann, [
+    ("refunds", "Refunds", "We refund your card."),
+    ("gifts", "Gift cards", "No refund."),
+    ("reset", "Reset your password", "Changing it is easy."),
+    ("news", "News", "Cancelled deliveries."),
+    ("cart", "Your cart", "Add a new item."),
+  ])
+
+  also(ann, draft)
+  expect try_release(ann, draft).int_at("number") == 1
+  ann
+}
+
+pub fn open_shop() -> TestClient {
+  open_shop_with((_, _) => {})
+}
+
 // The ids that a customer's search finds, with spaces between them.
 pub fn found(query: Str, offset: Int = 0) -> Text {
   reply = anonymous().get("/search?q={query.percent_encode()}&offset={offset}")

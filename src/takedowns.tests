@@ -3,31 +3,11 @@ import json
 import tasks
 import server/scenarios { anonymous, power_loss, start, TestClient }
 import ./scenes {
-  common_search, draft_of, found, hire, hire_ann, logged_in, new_draft, protect, publish, resolve,
-  scores_in, stamp_of, try_release, with_server,
+  common_search, draft_of, found, hire, hire_ann, logged_in, new_draft, open_shop, open_shop_with,
+  protect, publish, resolve, scores_in, stamp_of, try_release, with_server,
 }
 
 with scenarios
-
-// Release 1 has the five articles, and whatever `also` adds to its draft.
-fn open_shop_with(also: fn(TestClient, Str)) -> TestClient {
-  ann = hire_ann()
-  draft = draft_of(ann, [
-    ("refunds", "Refunds", "We refund your card."),
-    ("gifts", "Gift cards", "No refund."),
-    ("reset", "Reset your password", "Changing it is easy."),
-    ("news", "News", "Cancelled deliveries."),
-    ("cart", "Your cart", "Add a new item."),
-  ])
-
-  also(ann, draft)
-  expect try_release(ann, draft).int_at("number") == 1
-  ann
-}
-
-fn open_shop() -> TestClient {
-  open_shop_with((_, _) => {})
-}
 
 fn open_pinned_shop() -> TestClient {
   open_shop_with((ann, draft) => {

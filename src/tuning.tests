@@ -1,8 +1,8 @@
 import tasks
 import server/scenarios { anonymous, kill, start }
 import ./scenes {
-  draft_matching, draft_of, found, hire, hire_ann, new_draft, publish, publish_matching, resolve,
-  setting, stamp_of, try_release, with_server,
+  draft_matching, draft_of, found, hire, hire_ann, new_draft, open_shop, publish, publish_matching,
+  resolve, setting, stamp_of, try_release, with_server,
 }
 
 with scenarios
@@ -54,6 +54,28 @@ test "pins are drafted, released and removed" {
     removal = new_draft(ann)
     expect ann.put("{removal}/pins/form%20tax", `{"articles":[]}`).status() == 200
     expect try_release(ann, removal).status() == 201 and found("tax form") == "form"
+    expect ann.get("/pins").json_at("pins") == "[]"
+  })
+}
+
+test "a search that has a slash is pinned and unpinned as it's typed" {
+  with_server(() => {
+    ann = open_shop()
+    draft = new_draft(ann)
+    expect ann.put("{draft}/pins/24%2F7%20support", `{"articles":["cart"]}`).status() == 200
+    expect ann.get(draft).json_at("changes")
+      == `[{"kind":"pins","name":"24 7 support","articles":["cart"]}]`
+
+    expect try_release(ann, draft).status() == 201
+    for query in ["24%2F7+support", "support+24+7"] {
+      expect anonymous().get("/search?q={query}").json_at("results")
+        == `[{"position":1,"article":"cart","title":"Your cart","pinned":true,"score":0}]`
+    }
+
+    removal = new_draft(ann)
+    expect ann.put("{removal}/pins/24%2F7%20support", `{"articles":[]}`).status() == 200
+    expect try_release(ann, removal).status() == 201
+    expect found("24/7 support") == "" and found("support 24 7") == ""
     expect ann.get("/pins").json_at("pins") == "[]"
   })
 }
