@@ -1,5 +1,6 @@
+import json
 import tasks
-import server/scenarios { anonymous, kill, start }
+import server/scenarios { anonymous, kill, start, TestClient }
 import ./scenes {
   draft_matching, draft_of, found, hire, hire_ann, new_draft, open_shop, publish, publish_matching,
   resolve, setting, stamp_of, try_release, with_server,
@@ -136,6 +137,51 @@ test "whatever synonyms and pins are listed can be removed by those names" (piec
       expect ann.get("/{kind}").json_at(kind) == "[]"
     }
   })
+}
+
+// Each of these separates words, and many mean something in an address.
+fn separators() -> List<Text> {
+  marks = List
+    .filled_by(95, n => u8(32 + n))
+    .filter(byte => not byte.is_letter() and not byte.is_digit() and byte != '\'')
+  marks.map(byte => Text("{Char(byte)}")) + ["//", " / ", "/.../", "\u{ff0f}", "\u{2028}"]
+}
+
+test "punctuation that separates a search's words acts as a space does in a pin or a synonym" {
+  set_time_limit(2m)
+  (kind, field) = each(("pins", "articles"), ("synonyms", "also"))
+  with_server(() => {
+    ann = open_shop()
+    for separator in separators() {
+      expect found("gift{separator}card") == found("gift card")
+      for spaced in ["gift card", " gift "] {
+        for listed in [["cart"][..], []] {
+          body = json.object().put(field, listed).finish()
+          expect drafting(ann, kind, spaced.replace(" ", separator), body)
+            == drafting(ann, kind, spaced, body)
+        }
+      }
+    }
+  })
+}
+
+// The library allows neither in a path, so NOTES.md says to type a space.
+test "a pin's address can't have a control character, or just . or .. between slashes" {
+  with_server(() => {
+    ann = hire_ann()
+    for odd in ["\u{0}", "\t", "\n", "\u{7f}", "/./", "/../"] {
+      expect drafting(ann, "pins", "gift{odd}card", `{"articles":[]}`).contains("odd_path")
+    }
+  })
+}
+
+// Returns the changes that this makes in a new draft, or else the refusal.
+fn drafting(writer: TestClient, kind: Str, typed: Str, body: Str) -> Text {
+  draft = new_draft(writer)
+  reply = writer.put("{draft}/{kind}/{typed.percent_encode()}", body)
+  outcome = if reply.status() == 200 { writer.get(draft).json_at("changes") } else { reply.body }
+  expect writer.delete(draft).status() == 204
+  outcome
 }
 
 test "the matching is drafted, listed, undone and released" {
