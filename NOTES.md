@@ -29,6 +29,7 @@
 - `literal` words are saved in lower case and without accents, as searches are read, and once each.
 - A synonym is one word, and works in one direction and for one step.
 - A pin applies only to a search with exactly its words, and shows its article even if that has none of them.
+- In a pin's or a synonym's address, an encoded slash acts as a space. A control character such as a tab, or a part between slashes that's just `.` or `..`, gets 400 `odd_path`, so type a space for it.
 - A published pin or synonym can be removed by the name that it's listed under, even if no search gives that name.
 - A common search may expect an article that isn't published yet. Common searches are never suggested to customers.
 - Moves are listed for the articles on the first page, before or after, and for the expected article wherever it is. Each has at most 10 reasons, from its highest rivals and their strongest words.

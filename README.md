@@ -64,7 +64,7 @@ Bodies are JSON, and staff send `Authorization: Bearer TOKEN`. A failure is `{"e
 | `writer` | `POST /drafts` `{name}`, `DELETE /drafts/:id` | Starts or discards a draft |
 | | `PUT /drafts/:id/articles/:article` `{title, body}` | Drafts an article. `DELETE` drafts its removal |
 | | `PUT /drafts/:id/synonyms/:word` `{also}` | Has a search for `word` find these words too. `[]` removes them |
-| | `PUT /drafts/:id/pins/:query` `{articles}` | Puts these first for that search. `[]` removes them |
+| | `PUT /drafts/:id/pins/:query` `{articles}` | Puts these first for that search, whose slashes are sent as `%2F`. `[]` removes them |
 | | `PUT /drafts/:id/matching` `{forms, typos, literal}` | Sets how forgiving searches are. It's one change, of kind `matching` and name `all` |
 | | `DELETE /drafts/:id/changes/:kind/:name` | Undoes a change, named as `GET /drafts/:id` shows it |
 | | `POST /drafts/:id/resolve` `{kind, name, release}` | Lets a change overwrite the release that its `conflict` names |

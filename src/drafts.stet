@@ -2,7 +2,7 @@
 // writer may work on any draft.
 import error
 import json { Json }
-import server/http { Created, Reply, Request, Response, SignedIn }
+import server/http { Created, Reply, Request, Response, SignedIn, WithSlashes }
 import server/verbs { Verbs }
 import ./access
 import ./changes { Change, Kind, Target }
@@ -17,8 +17,8 @@ pub fn add_routes(edit router: http.Router<Text>) {
   router.read("GET /drafts/:id", show)
   router.write("DELETE /drafts/:id", discard)
   router.write("DELETE /drafts/:id/articles/:article", remove_article)
-  router.write("PUT /drafts/:id/synonyms/:word", set_synonyms)
-  router.write("PUT /drafts/:id/pins/:query", set_pins)
+  router.write("PUT /drafts/:id/synonyms/:word*", set_synonyms)
+  router.write("PUT /drafts/:id/pins/:query*", set_pins)
   router.write("DELETE /drafts/:id/changes/:kind/:name", undo_change)
   router.write("POST /drafts/:id/resolve", resolve_conflict)
 
@@ -133,21 +133,26 @@ fn remove_article(
   save_change(caller, request, id, :remove_article(article))
 }
 
+// A search may have slashes, as "24/7 support" does. They separate its words, as spaces do.
+fn spaced(typed: WithSlashes) -> Text { typed.text.replace("/", " ") }
+
 data NewSynonyms is Json { also: List<QueryText> }
 
 fn set_synonyms(
   caller: SignedIn<Text>,
   request: Request,
   id: Str,
-  word: Str,
+  word: WithSlashes,
   new: NewSynonyms,
 ) -> Response {
+  name = spaced(word)
+
   // A removal takes a listed word as it is, for the same reason as in `set_pins`.
-  if new.also.is_empty() and database.state().published.synonyms.has(word) {
-    return save_change(caller, request, id, :set_synonyms(word, []))
+  if new.also.is_empty() and database.state().published.synonyms.has(name) {
+    return save_change(caller, request, id, :set_synonyms(name, []))
   }
 
-  typed = error.found(QueryText.of(word))
+  typed = error.found(QueryText.of(name))
   searched = error.check_field("word", only_word(typed), "must be one word")
   var others = Set<Text>()
   for text in new.also {
@@ -165,16 +170,18 @@ fn set_pins(
   caller: SignedIn<Text>,
   request: Request,
   id: Str,
-  query: Str,
+  query: WithSlashes,
   new: NewPins,
 ) -> Response {
+  name = spaced(query)
+
   // A removal takes a listed name as it is, since no search may give it. It can be longer than what
   // was typed, or come from a build that split words another way.
-  if new.articles.is_empty() and database.state().published.pins.has(query) {
-    return save_change(caller, request, id, :set_pins(query, []))
+  if new.articles.is_empty() and database.state().published.pins.has(name) {
+    return save_change(caller, request, id, :set_pins(name, []))
   }
 
-  key = Query(error.found(QueryText.of(query))).key()
+  key = Query(error.found(QueryText.of(name))).key()
   error.check(not key.is_empty(), "The search has no words.")
   error.check(Set.of(new.articles).size == new.articles.size, "An article is pinned twice.")
   save_change(caller, request, id, :set_pins(key, new.articles))
