@@ -12,7 +12,8 @@ def start():
     return child
 
 
-def call(method, path, body=None, status=200):
+# Returns the status and the reply.
+def send(method, path, body=None):
     connection = http.client.HTTPConnection("127.0.0.1", int(os.environ["PORT"]), timeout=150)
     headers = {"Content-Type": "application/json"}
     if token:
@@ -21,8 +22,13 @@ def call(method, path, body=None, status=200):
     response = connection.getresponse()
     reply = response.read()
     connection.close()
-    assert response.status == status, (method, path, response.status, reply[:500])
-    return json.loads(reply) if reply else None
+    return response.status, json.loads(reply) if reply else None
+
+
+def call(method, path, body=None, status=200):
+    got, reply = send(method, path, body)
+    assert got == status, (method, path, got, str(reply)[:500])
+    return reply
 
 
 def timed(name, action):
