@@ -73,6 +73,9 @@ fn release(caller: SignedIn<Text>, request: Request, stamp: Stamp) -> Response {
 
 // `article` is any text, so that someone who isn't an editor gets 403 even if it's no id.
 fn take_down(caller: SignedIn<Text>, request: Request, article: Str) -> Response {
+  // However busy the other staff are, a takedown costs one check of the protected searches.
+  claim rehearsal.judge_takedown.calls.size <= 1
+
   // The editor has no preview to read again, so a verdict that has gone stale is made afresh.
   loop {
     verdict = database.read(request, state => {
