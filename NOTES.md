@@ -1,11 +1,11 @@
 # Notes
 
 ## Open questions
-- **Should a takedown override a protected search?** The ticket wants an editor to pull an article alone, but doesn't mention protections, and a takedown is numbered and listed as a release. So rule 2 stands: a takedown that would cost a protected search its answer gets 409 `blocked`, whether that answer is the article itself or another that would fall. The wrong advice then stays up until a lead lifts or changes the protection. The alternative is to exempt takedowns from rule 2, which lets an editor undo a lead's protection.
+None.
 
 ## Rules that always hold
 1. Nothing in a draft changes what customers see: no result, score, suggestion or article.
-2. No release or takedown takes a protected search's expected article out of its required top positions.
+2. No release or takedown takes a protected search's expected article out of its required top positions, whatever else is sent with it.
 3. The order that I previewed is the order that customers get after the release, ties included.
 4. Every rise or fall in a preview comes with the words, or the pin, responsible for it.
 5. Only writers draft, only support leads keep the common searches, and only editors release or take an article down.
@@ -14,13 +14,14 @@
 8. Until a release switches `forms` or `typos` on, a search matches only exact words and their synonyms, whatever is in `literal`.
 9. Once an article has been taken down, no customer gets it from a search, a suggestion or its address, until it's published again.
 10. A takedown changes nothing that's published except that article and its places in pins.
+11. No takedown fails just because other takedowns, releases or edits to the common searches came at the same time.
 
 ## Other rules
 - There's one help center, and all staff share it. Any writer may edit or discard any draft.
 - No role includes another. The admin has none until they give themselves one.
 - An admin chooses a member's first password, and the member doesn't have to change it. Changing it ends their other sessions.
 - Only an answer that's in its top positions today can be lost. A protected search that's already failing is `still_missing`, and blocks nothing, even if its answer falls further or is removed.
-- A refusal has no override, and only a lead can lift a protection.
+- A refusal has no override, even for a takedown, and only a lead can lift a protection.
 - A draft overwrites the releases from before it was started without asking. A save names no version, so of two writers in one draft, the last to save wins.
 - A search finds an article that has any of its words. Words end at spaces, emoji and punctuation other than an apostrophe. Customers search in English, so forms and corrections are only for words of a to z.
 - An upgrade doesn't split saved text into words again. An article, a synonym or a pin keeps the words that it was saved with, until it's drafted and released again.
@@ -43,5 +44,6 @@
 - A released draft is removed. The list of releases keeps what each changed, but not the old text, so undoing one takes a new draft.
 - To open drafts, a takedown is a release like any other. Their previews go stale, a change to the article or to one of its pins gets a conflict, and a drafted pin that lists it is broken.
 - A takedown doesn't keep the article's text. It leaves the common searches alone, even those that expect the article.
-- A takedown that's overtaken by a release, another takedown or an edit to the common searches is judged again, for up to the request's two minutes. It never gets `stale_preview`.
+- Takedowns go one at a time, each judged by what's published and protected when its turn comes. One waits for as long as those before it take, and then has two minutes. It never gets `stale_preview`.
+- A release or an edit to the common searches waits for the takedown that's under way, but not for the rest of the line.
 - An article's id is 1 to 80 of a-z, 0-9 and -. Only a published article's removal can be drafted.

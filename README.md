@@ -81,7 +81,7 @@ A **release** gets 409 `stale_preview` if the draft, the common searches or what
 - `broken_pin`: a pinned article wouldn't exist.
 - `too_many_articles`.
 
-A **takedown** unpublishes the article and takes it out of every published pin. Those keep their other articles in order, and a pin that's left with none is removed. The reply is 200 with a record that `GET /releases` lists too: the next `number`, the `name` "Take down" and the id, the `editor`, `at`, and `changed`, which has the article and then those pins by name. An article that isn't published gets 404. If a protected search would lose its answer, whether that's this article or another, it gets 409 `blocked` with `buried` blockers, until a lead lifts or changes the protection. To an open draft, a takedown counts as a release.
+A **takedown** unpublishes the article and takes it out of every published pin. Those keep their other articles in order, and a pin that's left with none is removed. The reply is 200 with a record that `GET /releases` lists too: the next `number`, the `name` "Take down" and the id, the `editor`, `at`, and `changed`, which has the article and then those pins by name. An article that isn't published gets 404. If a protected search would lose its answer, whether that's this article or another, it gets 409 `blocked` with `buried` blockers, until a lead lifts or changes the protection. To an open draft, a takedown counts as a release. Takedowns that are sent together go one at a time, and none fails for waiting, so give the client time for them all. A release or a lead's save waits for the one that's under way.
 
 ## Ranking
 
@@ -132,11 +132,11 @@ The rules about releases and takedowns are proved of the two functions that do t
 | **A release has every change of its draft, and leaves all else as it was.** It takes nothing from other drafts, and those keep their changes | This rests on each change being stored under its own name. Every write is proved to keep that so, but saved data isn't checked for it |
 | **An edit never clears a conflict.** A new change may overwrite only the releases from before its draft was started, and editing it doesn't let it overwrite more. A release records everything that it changes | That only `resolve` clears a conflict, for the release that it names, is only tested. NOTES.md says what gets no conflict |
 | **A takedown removes the article and its places in pins, and changes nothing else that's published.** Those pins keep their other articles in order. Open drafts stay as they were, and get a conflict if they change the same things. A search or a suggestion gives only published articles | That the article's address then gets 404 is only tested. So is the record that's sent and listed |
-| **A takedown never acts on a check that's out of date.** If a release, another takedown or an edit to the common searches comes while it's checking the protected searches, that attempt changes nothing | That it then tries again is only tested, and it may never get through: after two minutes it gets 503, and the article stays up |
+| **A takedown never acts on a check that's out of date.** It checks the protected searches at most once, and changes nothing if a release, another takedown or an edit to the common searches has been saved since | That those wait for their turns, so that it does get through, is only tested. If one outlasts its turn, as on a stalled disk, the takedown can get 503 |
 | **A search finds just the articles that are pinned or have points,** once each, in order of pin, score and id, and a page is the part that was asked for. A score adds up the points for each word of the corrected search, by the formula above. Only the best of a word and its synonyms counts, each with its forms | These are only tested: the weights, including a synonym's half; the counts of an article's words; which words are forms of one another; which search a pin belongs to; and a result's `title` and `pinned` |
 | **A corrected search gives exactly the results of typing the corrected words.** A word is never corrected if an article has it, a synonym of it, or a form of either. Other words are corrected as "Forgiving search" says, and every page lists the corrections | Which words are a word's forms, and which are one slip away from it, is only tested |
 | **Nothing is forgiven until the setting says so.** With `typos` off no word is corrected, and with `forms` off a word or a synonym matches only itself. A literal word is never corrected, and is never matched with a form | That a new help center starts with both off is only tested |
 | **Every move on a first page has a true reason.** A preview lists each article that moves on the first page, before or after, and the expected article wherever it moves. Each has its true positions and direction, and 1 to 10 reasons. A reason names a pin that really changed, or a typed word with the points that were really gained or lost on it. If the article is in the results on both sides, the reason's rival really changed places with it, and a word's points go the way of the move | That the reasons are the ones that decided the move is only tested: whether a pin or a word is blamed, which come first, and which words are named for an article that enters or leaves. So are a reason's `cause` and `synonym`, a move's `summary`, and which typed word gets the points if several are corrected to the same one |
 | **Each job needs its role.** Only writers change drafts (though a release removes its own), only leads change the common searches, only editors release or take an article down, and only an admin changes roles | Signing in, who may add or remove staff, and who may read what are only tested |
 
-Which titles are suggested, and the other limits, are only tested. Rankings, reasons, previews, releases and takedowns are compared with a plain model, on four articles and on sixteen, whose ties run across the end of the first page. So are the conflicts between two open drafts. Forms, corrections and their previews are compared with a second model, whose words are forms and slips of one another. test/largest.py runs the built server at its limits, test/costliest.py with the words that take the most memory, test/forgiving.py with the most forms and mistakes, and test/pinned.py with an article in 24,000 pins.
+Which titles are suggested, and the other limits, are only tested. Rankings, reasons, previews, releases and takedowns are compared with a plain model, on four articles and on sixteen, whose ties run across the end of the first page. So are the conflicts between two open drafts. Whatever races a takedown is compared with a model that takes requests one at a time. Forms, corrections and their previews are compared with a second model, whose words are forms and slips of one another. test/largest.py runs the built server at its limits, test/costliest.py with the words that take the most memory, test/forgiving.py with the most forms and mistakes, test/pinned.py with an article in 24,000 pins, and test/busy.py with 100 takedowns at once.

@@ -10,12 +10,13 @@ import ./previews { long_rehearsal }
 import ./rehearsal { Blocker, TakedownVerdict }
 import ./results { Paging }
 import ./state { database, Release, Stamp }
+import ./turns
 
 pub fn add_routes(edit router: http.Router<Text>) {
   router.read("GET /releases", list)
   router.with(long_rehearsal, group => {
     group.write("POST /releases", release)
-    group.write("DELETE /articles/:article", take_down)
+    group.with(turns.patient, inner => inner.write("DELETE /articles/:article", take_down))
   })
 }
 
@@ -53,7 +54,7 @@ fn release(caller: SignedIn<Text>, request: Request, stamp: Stamp) -> Response {
   })
 
   // Even a refusal waits for the write, so that a retry of a release that went out gets its reply.
-  database.write(request, caller, (state, tx) => {
+  turns.between_takedowns(() => database.write(request, caller, (state, tx) => {
     access.permit(state, tx, :editor)
     match verdict {
       :no_such_draft => fail error.not_found()
@@ -68,7 +69,7 @@ fn release(caller: SignedIn<Text>, request: Request, stamp: Stamp) -> Response {
         Created(shown(state.last_release, saved)).respond()
       }
     }
-  })
+  }))
 }
 
 // `article` is any text, so that someone who isn't an editor gets 403 even if it's no id.
@@ -76,17 +77,12 @@ fn take_down(caller: SignedIn<Text>, request: Request, article: Str) -> Response
   // However busy the other staff are, a takedown costs one check of the protected searches.
   claim rehearsal.judge_takedown.calls.size <= 1
 
-  // The editor has no preview to read again, so a verdict that has gone stale is made afresh.
-  loop {
-    verdict = database.read(request, state => {
-      access.permit_preparing(state, caller, :editor)
-      rehearsal.judge_takedown(state, error.found(ArticleId.of(article)))
-    })
-
-    return carry_out(caller, request, verdict) catch error.Error { code: "stale_preview", .. } {
-      continue
-    }
-  }
+  access.permit_preparing(database.state(), caller, :editor)
+  id = error.found(ArticleId.of(article))
+  turns.alone(() => {
+    verdict = database.read(request, state => rehearsal.judge_takedown(state, id))
+    carry_out(caller, request, verdict)
+  })
 }
 
 // As in `release`, even a refusal waits for the write.
@@ -101,11 +97,10 @@ fn carry_out(caller: SignedIn<Text>, request: Request, verdict: TakedownVerdict)
       }
       :cleared(clearance) => {
         editor = tx.members.get(tx.user_id) else panic("a caller is a member")
-        saved = state.take_down(clearance, editor.name, tx.now) else {
-          tx.rollback()  // This lets the request write again.
-          fail stale_preview()
-        }
 
+        // Only a write that outlasts its turn, as on a stalled disk, can overtake a takedown.
+        saved = state.take_down(clearance, editor.name, tx.now)
+          else fail error.unavailable("a takedown was overtaken")
         http.json_of(200, shown(state.last_release, saved))
       }
     }

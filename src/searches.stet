@@ -6,13 +6,16 @@ import server/verbs { Verbs }
 import ./access
 import ./collection { ArticleId }
 import ./state { CommonSearch, database, max_search_words, max_searches, Top }
+import ./turns
 import ./words { Query, QueryText }
 
 pub fn add_routes(edit router: http.Router<Text>) {
   router.read("GET /searches", list)
-  router.write("POST /searches", add)
-  router.write("PUT /searches/:id", update)
-  router.write("DELETE /searches/:id", remove)
+  router.with(turns.patient, group => {
+    group.write("POST /searches", add)
+    group.write("PUT /searches/:id", update)
+    group.write("DELETE /searches/:id", remove)
+  })
 }
 
 pub data ShownSearch is Json { id: Text, query: Text, expected: Text, top: Int, protected: Bool }
@@ -42,7 +45,7 @@ fn NewSearch.checked(self) -> CommonSearch {
 }
 
 fn add(caller: SignedIn<Text>, request: Request, new: NewSearch) -> Response {
-  database.write(request, caller, (state, tx) => {
+  turns.between_takedowns(() => database.write(request, caller, (state, tx) => {
     access.permit(state, tx, :lead)
     (id, search) = (tx.new_id(), new.checked())
     if state.searches.size() >= max_searches {
@@ -52,26 +55,26 @@ fn add(caller: SignedIn<Text>, request: Request, new: NewSearch) -> Response {
     state.searches.insert(id, search)
     state.searches_revision += 1
     Created(shown(id, search)).respond()
-  })
+  }))
 }
 
 fn update(caller: SignedIn<Text>, request: Request, id: Str, new: NewSearch) -> Response {
-  database.write(request, caller, (state, tx) => {
+  turns.between_takedowns(() => database.write(request, caller, (state, tx) => {
     access.permit(state, tx, :lead)
     if not state.searches.has(id) { fail error.not_found() }
     search = new.checked()
     state.searches.put(id, search)
     state.searches_revision += 1
     http.json_of(200, shown(id, search))
-  })
+  }))
 }
 
 fn remove(caller: SignedIn<Text>, request: Request, id: Str) -> Response {
-  database.write(request, caller, (state, tx) => {
+  turns.between_takedowns(() => database.write(request, caller, (state, tx) => {
     access.permit(state, tx, :lead)
     if not state.searches.has(id) { fail error.not_found() }
     state.searches.remove(id)
     state.searches_revision += 1
     http.empty(204)
-  })
+  }))
 }

@@ -1,7 +1,9 @@
 // Takedowns that race each other, releases, and edits to the common searches.
 import tasks
-import server/scenarios { anonymous, TestClient }
-import ./scenes { common_search, new_draft, open_shop, protect, scores_in, stamp_of, with_server }
+import server/scenarios { anonymous, set_disk_fault, TestClient }
+import ./scenes {
+  common_search, new_draft, open_shop, protect, publish, scores_in, stamp_of, with_server,
+}
 
 with scenarios
 
@@ -126,4 +128,17 @@ test "whatever is sent with a takedown is answered as though one at a time" (
 ) {
   set_time_limit(5m)
   race(is_protected, others[..] + [Act.take_down(article)])
+}
+
+test "no takedown fails for waiting, though the line takes longer than one of them may" {
+  set_time_limit(2m)
+  with_server(() => {
+    ann = open_shop()
+    ids = List.filled_by(150, n => Text("a{n}"))
+    publish(ann, ids.map(id => (id[..], "Retired", "")))
+    set_disk_fault(:slow(1s))
+    began = Clock.now()
+    numbers = tasks.map(ids, id => ann.with_timeout(10m).delete("/articles/{id}").int_at("number"))
+    expect numbers.sorted() == List.filled_by(150, n => n + 3) and Clock.now() - began > 120s
+  })
 }
