@@ -5,19 +5,21 @@ PASSWORD = "a long test password"
 token = None
 
 
-def start():
-    env = dict(os.environ, ADMIN_NAME="admin", ADMIN_PASSWORD=PASSWORD)
+def start(**settings):
+    env = dict(os.environ, ADMIN_NAME="admin", ADMIN_PASSWORD=PASSWORD, **settings)
     child = subprocess.Popen([os.environ["PROGRAM"]], env=env, stdout=subprocess.PIPE)
     assert child.stdout.readline(), "the server didn't start"
     return child
 
 
 # Returns the status and the reply.
-def send(method, path, body=None):
+def send(method, path, body=None, key=None):
     connection = http.client.HTTPConnection("127.0.0.1", int(os.environ["PORT"]), timeout=150)
     headers = {"Content-Type": "application/json"}
     if token:
         headers["Authorization"] = f"Bearer {token}"
+    if key:
+        headers["Idempotency-Key"] = key
     connection.request(method, path, None if body is None else json.dumps(body), headers)
     response = connection.getresponse()
     reply = response.read()
@@ -25,8 +27,8 @@ def send(method, path, body=None):
     return response.status, json.loads(reply) if reply else None
 
 
-def call(method, path, body=None, status=200):
-    got, reply = send(method, path, body)
+def call(method, path, body=None, status=200, key=None):
+    got, reply = send(method, path, body, key)
     assert got == status, (method, path, got, str(reply)[:500])
     return reply
 
@@ -46,8 +48,14 @@ def release(draft):
     call("POST", "/releases", call("GET", f"{draft}/preview")["stamp"], 201)
 
 
-def log_in_with_every_role():
+# Returns the member's id.
+def log_in(name):
     global token
-    admin = call("POST", "/login", {"name": "admin", "password": PASSWORD})
-    token = admin["token"]
-    call("PUT", f"/staff/{admin['id']}/roles", {"roles": ["writer", "lead", "editor"]})
+    token = None
+    member = call("POST", "/login", {"name": name, "password": PASSWORD})
+    token = member["token"]
+    return member["id"]
+
+
+def log_in_with_every_role():
+    call("PUT", f"/staff/{log_in('admin')}/roles", {"roles": ["writer", "lead", "editor"]})
