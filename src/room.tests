@@ -1,0 +1,40 @@
+// What staff can still do when there's no room for more data.
+import runtime
+import server/scenarios
+import ./scenes { common_search, draft_of, open_shop_with, protect, put_article, with_server }
+
+with scenarios
+
+type UrgentJob = take_down | take_down_pinned | unprotect | remove_search | discard
+
+test "with memory full, urgent jobs are done, and a repeat of a key gets the first reply" {
+  (job, has_key) = (each(UrgentJob.all), each(false, true))
+  with_server(() => {
+    // These pins make a longer reply than the store keeps when memory is short.
+    ann = open_shop_with((writer, draft) => {
+      for n in 0..20 {
+        expect writer.put("{draft}/pins/{"q".repeat(150)}{n}", `{"articles":["cart"]}`).status()
+          == 200
+      }
+    })
+
+    search = protect(ann, "password", "reset", 1)
+    draft = draft_of(ann, [("tips", "Tips", "")])
+    runtime.simulate_memory_shortage(true)
+    expect put_article(ann, draft, "more", "More").status() == 507
+
+    client = if has_key { ann.with_header("idempotency-key", "one") } else { ann }
+    replies = List.filled_by(if has_key { 2 } else { 1 }, _ => match job {
+      :take_down => client.delete("/articles/gifts")
+      :take_down_pinned => client.delete("/articles/cart")
+      :unprotect => client.put(search, common_search("password", "reset", 1, is_protected: false))
+      :remove_search => client.delete(search)
+      :discard => client.delete(draft)
+    })
+
+    for reply in replies {
+      expect reply.status() == if job is :remove_search | :discard { 204 } else { 200 }
+      expect reply.body == replies[0].body
+    }
+  })
+}
