@@ -44,6 +44,21 @@ fn list(caller: SignedIn<Text>, request: Request, paging: Paging) -> Releases {
   })
 }
 
+// What a write keeps for a repeat of its idempotency key. The store won't keep a long reply once
+// memory is half full, and a record never changes, so its number is enough.
+data Receipt is Json { number: Int }
+
+// Replaces a receipt with the record that it names, and leaves a refusal as it is.
+fn with_record(take response: Response) -> Response {
+  if response.status >= 400 { return response }
+
+  body = response.bytes()?.utf8() else panic("a receipt is text")
+  Receipt { number } = json.try_decode<Receipt>(body) else panic("a success has a receipt")
+  saved = database.state().releases.get(number) else panic("a record is never removed")
+  record = http.json_of(response.status, shown(number, saved))
+  if response.is_repeat { record.as_repeat() } else { record }
+}
+
 data Refusal is Json { error: Text, message: Text, blockers: List<Blocker> }
 
 // The body is the stamp of the preview that the editor read.
@@ -54,7 +69,7 @@ fn release(caller: SignedIn<Text>, request: Request, stamp: Stamp) -> Response {
   })
 
   // Even a refusal waits for the write, so that a retry of a release that went out gets its reply.
-  turns.between_takedowns(() => database.write(request, caller, (state, tx) => {
+  response = turns.between_takedowns(() => database.write(request, caller, (state, tx) => {
     access.permit(state, tx, :editor)
     match verdict {
       :no_such_draft => fail error.not_found()
@@ -65,11 +80,13 @@ fn release(caller: SignedIn<Text>, request: Request, stamp: Stamp) -> Response {
       }
       :approved(approval) => {
         editor = tx.members.get(tx.user_id) else panic("a caller is a member")
-        saved = state.publish(approval, editor.name, tx.now) else fail stale_preview()
-        Created(shown(state.last_release, saved)).respond()
+        _ = state.publish(approval, editor.name, tx.now) else fail stale_preview()
+        Created(Receipt { number: state.last_release }).respond()
       }
     }
   }))
+
+  with_record(response)
 }
 
 // `article` is any text, so that someone who isn't an editor gets 403 even if it's no id.
@@ -79,10 +96,12 @@ fn take_down(caller: SignedIn<Text>, request: Request, article: Str) -> Response
 
   access.permit_preparing(database.state(), caller, :editor)
   id = error.found(ArticleId.of(article))
-  turns.alone(() => {
+  response = turns.alone(() => {
     verdict = database.read(request, state => rehearsal.judge_takedown(state, id))
     carry_out(caller, request, verdict)
   })
+
+  with_record(response)
 }
 
 // As in `release`, even a refusal waits for the write.
@@ -99,9 +118,9 @@ fn carry_out(caller: SignedIn<Text>, request: Request, verdict: TakedownVerdict)
         editor = tx.members.get(tx.user_id) else panic("a caller is a member")
 
         // Only a write that outlasts its turn, as on a stalled disk, can overtake a takedown.
-        saved = state.take_down(clearance, editor.name, tx.now)
+        _ = state.take_down(clearance, editor.name, tx.now)
           else fail error.unavailable("a takedown was overtaken")
-        http.json_of(200, shown(state.last_release, saved))
+        http.json_of(200, Receipt { number: state.last_release })
       }
     }
   })

@@ -32,9 +32,17 @@ test "with memory full, urgent jobs are done, and a repeat of a key gets the fir
       :discard => client.delete(draft)
     })
 
+    // When it's this full, the store takes no new key for a write that removes nothing.
+    if job is :unprotect and has_key {
+      expect replies[0].status() == 507
+      return
+    }
+
     for reply in replies {
       expect reply.status() == if job is :remove_search | :discard { 204 } else { 200 }
       expect reply.body == replies[0].body
     }
+
+    if has_key { expect replies[1].contains("x-already-done") }
   })
 }

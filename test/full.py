@@ -91,7 +91,7 @@ def fill_and_recover(memory, bodies, at_once, stop):
 
         for draft, articles in saved.items():
             assert {change["name"] for change in call("GET", draft)["changes"]} == articles
-        call("PUT", search, dict(protection, protected=False))
+        call("PUT", search, dict(protection, protected=False), key="three")
         for draft in drafts[:3]:
             call("DELETE", draft, status=204)
         assert ["/drafts/" + it["id"] for it in call("GET", "/drafts")["drafts"]] == drafts[3:]
