@@ -15,6 +15,7 @@ None.
 9. Once an article has been taken down, no customer gets it from a search, a suggestion or its address, until it's published again.
 10. A takedown changes nothing that's published except that article and its places in pins.
 11. No takedown fails just because other takedowns, releases or edits to the common searches came at the same time.
+12. However much writers have been allowed to draft, staff can sign in, discard a draft, lift a protection and take an article down, before a restart and after it.
 
 ## Other rules
 - There's one help center, and all staff share it. Any writer may edit or discard any draft.
@@ -46,4 +47,5 @@ None.
 - A takedown doesn't keep the article's text. It leaves the common searches alone, even those that expect the article.
 - Takedowns go one at a time, each judged by what's published and protected when its turn comes. One waits for as long as those before it take, and then has two minutes. It never gets `stale_preview`.
 - A release or an edit to the common searches waits for the takedown that's under way, but not for the rest of the line.
+- While data takes over half of the memory, every change that's saved to a draft is refused, even a removal or a shorter text. Starting, undoing, resolving and releasing aren't.
 - An article's id is 1 to 80 of a-z, 0-9 and -. Only a published article's removal can be drafted.

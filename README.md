@@ -114,6 +114,10 @@ In the formula, mentions of all those words count as its own, and so do the arti
 
 There can be 2,000 published articles of 20,000 bytes, 100 drafts of 200 changes, and 500 common searches of 12 words, with `top` from 1 to 10. A title or a search has up to 200 characters, a word 5 synonyms, and a search 10 pins. There can be 200 literal words. With that many articles and searches on four cores, a usual search took under 10 ms, a preview 1 to 4 s, and the server 0.6 to 1.3 GB. A preview or a release needs up to 1 GB more while it runs, and a draft of 200 of the longest articles 45 to 100 MB. A takedown costs about as much as a release, and 1 s more for an article in 24,000 pins. If more previews run at once than fit in memory, the rest get 503 or 507. With `forms` and `typos` on, a search with a mistake took 0.07 s, and the costliest preview 10 s. The costliest search takes about 0.1 s, or 0.3 s and 180 MB with both on, and nothing limits how often a customer searches.
 
+**Drafting stops at half of the memory limit,** which is `STET_MEMORY`, or else the container's or the machine's. Once drafts, what's published and the rest of the data take that much, saving a change to a draft gets 507 `memory`, until enough has been discarded or taken down. The other half is for staff to sign in and do that. With `STET_MEMORY=1G`, about nine drafts of 200 long articles fit, and all 100 need 12 to 22 GB. The same data can count for a third more after a restart, so it may take a few discards before writers can save again.
+
+**If saved data is already past that limit,** it still opens, and staff can discard drafts until saves work. But if it takes three quarters of the memory, as data from an earlier version or a larger machine can, logins and discards fail too. Then start the server once with twice the `STET_MEMORY` that the data was saved under, on a larger machine if need be. Discard drafts until what's left fits the limit above, and go back.
+
 ## What's proved, and what's tested
 
 The proofs trust the library's store, and cover calls that return. For every rule below, these parts are only tested:
@@ -139,4 +143,4 @@ The rules about releases and takedowns are proved of the two functions that do t
 | **Every move on a first page has a true reason.** A preview lists each article that moves on the first page, before or after, and the expected article wherever it moves. Each has its true positions and direction, and 1 to 10 reasons. A reason names a pin that really changed, or a typed word with the points that were really gained or lost on it. If the article is in the results on both sides, the reason's rival really changed places with it, and a word's points go the way of the move | That the reasons are the ones that decided the move is only tested: whether a pin or a word is blamed, which come first, and which words are named for an article that enters or leaves. So are a reason's `cause` and `synonym`, a move's `summary`, and which typed word gets the points if several are corrected to the same one |
 | **Each job needs its role.** Only writers change drafts (though a release removes its own), only leads change the common searches, only editors release or take an article down, and only an admin changes roles | Signing in, who may add or remove staff, and who may read what are only tested |
 
-Which titles are suggested, and the other limits, are only tested. Rankings, reasons, previews, releases and takedowns are compared with a plain model, on four articles and on sixteen, whose ties run across the end of the first page. So are the conflicts between two open drafts. Whatever races a takedown is compared with a model that takes requests one at a time. Forms, corrections and their previews are compared with a second model, whose words are forms and slips of one another. test/largest.py runs the built server at its limits, test/costliest.py with the words that take the most memory, test/forgiving.py with the most forms and mistakes, test/pinned.py with an article in 24,000 pins, and test/busy.py with 100 takedowns at once.
+Which titles are suggested, and the other limits, are only tested. Rankings, reasons, previews, releases and takedowns are compared with a plain model, on four articles and on sixteen, whose ties run across the end of the first page. So are the conflicts between two open drafts. Whatever races a takedown is compared with a model that takes requests one at a time. Forms, corrections and their previews are compared with a second model, whose words are forms and slips of one another. test/largest.py runs the built server at its limits, test/costliest.py with the words that take the most memory, test/forgiving.py with the most forms and mistakes, test/pinned.py with an article in 24,000 pins, test/busy.py with 100 takedowns at once, and test/full.py with its memory filled by drafts, before a restart and after. That staff can still work then is only tested.

@@ -8,6 +8,7 @@ import ./access
 import ./changes { Change, Kind, Target }
 import ./collection { Article, ArticleId, Body, Pins, Synonyms, Title }
 import ./matching { Matching }
+import ./room { has_room_to_draft, no_room }
 import ./state { database, Draft, Drafted, max_changes, max_drafts }
 import ./words { only_word, Query, QueryText }
 
@@ -203,6 +204,7 @@ fn set_matching(caller: SignedIn<Text>, request: Request, id: Str, new: NewMatch
 
 // This replaces any change that the draft already has to the same target.
 fn save_change(caller: SignedIn<Text>, request: Request, id: Str, change: Change) -> Response {
+  has_room = has_room_to_draft()
   database.write(request, caller, (state, tx) => {
     access.permit(state, tx, :writer)
     draft = error.found(state.drafts.get(id)).revised()
@@ -220,6 +222,9 @@ fn save_change(caller: SignedIn<Text>, request: Request, id: Str, change: Change
     if state.changes.count_under(id) > max_changes {
       fail error.conflict("The draft has too many changes.", "too_many_changes")
     }
+
+    // It's refused in here, so that a retry of a save that succeeded still gets its reply.
+    if not has_room { fail no_room() }
 
     http.json_of(200, summary(id, draft))
   })

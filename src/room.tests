@@ -1,7 +1,9 @@
 // What staff can still do when there's no room for more data.
 import runtime
 import server/scenarios
-import ./scenes { common_search, draft_of, open_shop_with, protect, put_article, with_server }
+import ./scenes {
+  common_search, draft_of, hire_ann, new_draft, open_shop_with, protect, put_article, with_server,
+}
 
 with scenarios
 
@@ -44,5 +46,22 @@ test "with memory full, urgent jobs are done, and a repeat of a key gets the fir
     }
 
     if has_key { expect replies[1].contains("x-already-done") }
+  })
+}
+
+test "with no room, a writer is told to discard drafts, but a retry of an earlier save succeeds" {
+  with_server(() => {
+    ann = hire_ann()
+    (draft, retrying) = (new_draft(ann), ann.with_header("idempotency-key", "one"))
+    saved = put_article(retrying, draft, "tips", "Tips")
+    runtime.simulate_memory_shortage(true)
+    expect put_article(retrying, draft, "tips", "Tips").body == saved.body
+
+    refusal = ann.put("{draft}/pins/help", `{"articles":["tips"]}`)
+    expect refusal.status() == 507 and refusal.text_at("error") == "memory"
+    expect refusal.contains("Discard some drafts") and ann.get(draft).int_at("changes.size") == 1
+
+    runtime.simulate_memory_shortage(false)
+    expect ann.put("{draft}/pins/help", `{"articles":["tips"]}`).int_at("revision") == 2
   })
 }
