@@ -3,7 +3,7 @@ import json { Json }
 import ./changes { Kind }
 import ./collection { ArticleId, Collection }
 import ./ranking { Hit, Ranking, Searcher }
-import ./state { CommonSearch, max_articles, Stamp, State }
+import ./state { CommonSearch, max_articles, max_searches, Stamp, State }
 import ./words { Query }
 
 // One search's results, in the published collection and in a proposed one.
@@ -225,9 +225,16 @@ pub type Clearance {
 
 pub type TakedownVerdict = cleared(Clearance) | blocked(List<Blocker>) | not_published
 
+// How many searches are indexed at once. Fewer take less memory, but more time.
+pub type BatchSize = Int where 1 <= it <= max_searches
+
 // A takedown can bury another article too, since it changes words' weights and corrections. So
 // every protected search is ranked, in a read as for `judge`.
-pub fn judge_takedown(state: State, article: ArticleId) -> TakedownVerdict {
+pub fn judge_takedown(
+  state: State,
+  article: ArticleId,
+  batch_size: BatchSize = max_searches,
+) -> TakedownVerdict {
   claim (result is :not_published) == (state.published.articles.row(article) is none)
   claim if result is :cleared(clearance) {
     clearance.article == article
@@ -254,7 +261,7 @@ pub fn judge_takedown(state: State, article: ArticleId) -> TakedownVerdict {
   if not state.published.articles.has(article) { return :not_published }
 
   protected = state.searches.all().to_list().filter(((_, search)) => search.is_protected)
-  blockers = buried_searches(state.published, state.without(article), protected)
+  blockers = buried_in_batches(state.published, state.without(article), protected, batch_size)
   if not blockers.is_empty() { return :blocked(blockers) }
   :cleared(Clearance {
     article,
@@ -287,6 +294,31 @@ spec fn keeps_answer(published: Collection, proposed: Collection, search: Common
       has_answer(later.hits, search) or not has_answer(now.hits, search)
     }
   }
+}
+
+fn buried_in_batches(
+  published: Collection,
+  proposed: Collection,
+  searches: [(Text, CommonSearch)],
+  batch_size: BatchSize,
+) -> List<Blocker> {
+  claim if result.is_empty() {
+    every (_, search) in searches {
+      if search.is_protected { keeps_answer(published, proposed, search) }
+    }
+  }
+
+  claim result.is_empty() or any (_, search) in searches {
+    search.is_protected and not surely_keeps_answer(published, proposed, search)
+  }
+
+  decreases searches.size
+
+  if searches.size <= batch_size { return buried_searches(published, proposed, searches) }
+  first = buried_searches(published, proposed, searches[..batch_size])
+
+  // allow(deep-input): there are at most 500 common searches
+  first + buried_in_batches(published, proposed, searches[batch_size..], batch_size)
 }
 
 fn buried_searches(

@@ -1,15 +1,16 @@
 // The routes for releasing a draft, for taking an article down, and for the list of releases.
 import error
 import json { Json }
+import tasks
 import server/http { Created, Reply, Request, Response, SignedIn }
 import server/verbs { Verbs }
 import ./access
 import ./changes { Target }
 import ./collection { ArticleId }
 import ./previews { long_rehearsal }
-import ./rehearsal { Blocker, TakedownVerdict }
+import ./rehearsal { BatchSize, Blocker, TakedownVerdict }
 import ./results { Paging }
-import ./state { database, Release, Stamp }
+import ./state { database, max_searches, Release, Stamp }
 import ./turns
 
 pub fn add_routes(edit router: http.Router<Text>) {
@@ -91,17 +92,31 @@ fn release(caller: SignedIn<Text>, request: Request, stamp: Stamp) -> Response {
 
 // `article` is any text, so that someone who isn't an editor gets 403 even if it's no id.
 fn take_down(caller: SignedIn<Text>, request: Request, article: Str) -> Response {
-  // However busy the other staff are, a takedown costs one check of the protected searches.
-  claim rehearsal.judge_takedown.calls.size <= 1
+  // However busy the other staff are, a takedown is judged just once.
+  claim verdict_on.calls.size <= 1
 
   access.permit_preparing(database.state(), caller, :editor)
   id = error.found(ArticleId.of(article))
-  response = turns.alone(() => {
-    verdict = database.read(request, state => rehearsal.judge_takedown(state, id))
-    carry_out(caller, request, verdict)
-  })
+  with_record(turns.alone(() => carry_out(caller, request, verdict_on(request, id))))
+}
 
-  with_record(response)
+const batch_sizes: List<BatchSize> = [max_searches, 25, 1]
+
+// Drafts may not have left room to index every protected search at once. It then tries fewer.
+fn verdict_on(request: Request, article: ArticleId) -> TakedownVerdict {
+  for batch_size in batch_sizes {
+    return tasks.isolated(() => {
+      database.read(request, state => rehearsal.judge_takedown(state, article, batch_size))
+    }) catch tasks.StopReport(stop) {
+      match stop.reason {
+        :memory => continue
+        :canceled | :shutdown => fail error.unavailable("a takedown's check was canceled")
+        :panic | :cpu => fail error.new(500, "a takedown's check was stopped")
+      }
+    }
+  }
+
+  fail error.new(507, "there's no room to check even one search", code: "memory")
 }
 
 // As in `release`, even a refusal waits for the write.

@@ -116,6 +116,19 @@ test "an article isn't cleared if it's unpublished, or a protected answer" {
   expect rehearsal.judge_takedown(state, "tax") is :blocked([:buried(_)])
 }
 
+test "a takedown gets the same blockers however many searches are indexed at once" {
+  var state = state_with_fees()
+  for n in 0..5 {
+    query = QueryText(each("fees", "tax"))
+    state.searches.put("s{n}", CommonSearch { query, expected: "fees", top: 1, is_protected: true })
+  }
+
+  for batch_size in 1..=5 {
+    expect rehearsal.judge_takedown(state, "fees", batch_size)
+      == rehearsal.judge_takedown(state, "fees")
+  }
+}
+
 test "the record of an earlier release never changes" {
   record = Release { name: "Forged", editor: "Ed", at: Moment.epoch(), changed: [] }
   expect who_may(state => state.releases.put(0, record)).is_empty()
