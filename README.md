@@ -112,7 +112,7 @@ In the formula, mentions of all those words count as its own, and so do the arti
 
 ## Limits
 
-There can be 2,000 published articles of 20,000 bytes, 100 drafts of 200 changes, and 500 common searches of 12 words, with `top` from 1 to 10. A title or a search has up to 200 characters, a word 5 synonyms, and a search 10 pins. There can be 200 literal words. With that many articles and searches on four cores, a usual search took under 10 ms, a preview 1 to 4 s, and the server 0.6 to 1.3 GB. A preview or a release needs up to 1 GB more while it runs, and a draft of 200 of the longest articles 45 to 100 MB. A takedown costs about as much as a release, and 1 s more for an article in 24,000 pins. If its check doesn't fit in memory, it logs that a task was stopped, and checks fewer searches at a time. If more previews run at once than fit in memory, the rest get 503 or 507. With `forms` and `typos` on, a search with a mistake took 0.07 s, and the costliest preview 10 s. The costliest search takes about 0.1 s, or 0.3 s and 180 MB with both on, and nothing limits how often a customer searches.
+There can be 2,000 published articles of 20,000 bytes, 100 drafts of 200 changes, and 500 common searches of 12 words, with `top` from 1 to 10. A title or a search has up to 200 characters, a word 5 synonyms, and a search 10 pins. There can be 200 literal words. With that many articles and searches on four cores, a usual search took under 10 ms, a preview 1 to 4 s, and the server 0.6 to 1.3 GB. A preview or a release needs up to 1 GB more while it runs, and a draft of 200 of the longest articles 45 to 100 MB. A takedown costs about as much as a release, and 1 s more for an article in 24,000 pins. If its check doesn't fit in memory, it logs that a task was stopped, and checks fewer searches at a time. The server holds about three waiting takedowns or leads' saves for each MB of its memory limit, and any more get 503 after 30 s. If more previews run at once than fit in memory, the rest get 503 or 507. With `forms` and `typos` on, a search with a mistake took 0.07 s, and the costliest preview 10 s. The costliest search takes about 0.1 s, or 0.3 s and 180 MB with both on, and nothing limits how often a customer searches.
 
 **Drafting stops at half of the memory limit,** which is `STET_MEMORY`, or else the container's or the machine's. Once drafts, what's published and the rest of the data take that much, saving a change to a draft gets 507 `memory`, until enough has been discarded or taken down. The other half is for staff to sign in and do that. With `STET_MEMORY=1G`, about nine drafts of 200 long articles fit, and all 100 need 12 to 22 GB. The same data can count for a third more after a restart, so it may take a few discards before writers can save again.
 
@@ -136,7 +136,7 @@ The rules about releases and takedowns are proved of the two functions that do t
 | **A release has every change of its draft, and leaves all else as it was.** It takes nothing from other drafts, and those keep their changes | This rests on each change being stored under its own name. Every write is proved to keep that so, but saved data isn't checked for it |
 | **An edit never clears a conflict.** A new change may overwrite only the releases from before its draft was started, and editing it doesn't let it overwrite more. A release records everything that it changes | That only `resolve` clears a conflict, for the release that it names, is only tested. NOTES.md says what gets no conflict |
 | **A takedown removes the article and its places in pins, and changes nothing else that's published.** Those pins keep their other articles in order. Open drafts stay as they were, and get a conflict if they change the same things. A search or a suggestion gives only published articles | That the article's address then gets 404 is only tested. So is the record that's sent and listed |
-| **A takedown never acts on a check that's out of date.** It's judged at most once, and changes nothing if a release, another takedown or an edit to the common searches has been saved since | That those wait for their turns, so that it does get through, is only tested. If one outlasts its turn, as on a stalled disk, the takedown can get 503 |
+| **A takedown never acts on a check that's out of date.** It changes nothing if a release, another takedown or an edit to the common searches has been saved since its check began, and it never asks for a second verdict | That those wait for their turns, so that it does get through, is only tested. So is starting a check again when it runs out of memory. If a write outlasts its turn, as on a stalled disk, the takedown can get 503 |
 | **A search finds just the articles that are pinned or have points,** once each, in order of pin, score and id, and a page is the part that was asked for. A score adds up the points for each word of the corrected search, by the formula above. Only the best of a word and its synonyms counts, each with its forms | These are only tested: the weights, including a synonym's half; the counts of an article's words; which words are forms of one another; which search a pin belongs to; and a result's `title` and `pinned` |
 | **A corrected search gives exactly the results of typing the corrected words.** A word is never corrected if an article has it, a synonym of it, or a form of either. Other words are corrected as "Forgiving search" says, and every page lists the corrections | Which words are a word's forms, and which are one slip away from it, is only tested |
 | **Nothing is forgiven until the setting says so.** With `typos` off no word is corrected, and with `forms` off a word or a synonym matches only itself. A literal word is never corrected, and is never matched with a form | That a new help center starts with both off is only tested |
