@@ -18,34 +18,35 @@ None.
 12. However much writers have been allowed to draft, staff can sign in, discard a draft, lift a protection and take an article down, before a restart and after it.
 
 ## Other rules
-- There's one help center, and all staff share it. Any writer may edit or discard any draft.
+These are the ones that neither SPEC.md nor README.md gives.
+
+### Staff
+- There's one help center, and all staff share it. Any writer may edit or discard any draft. A save names no version, so of two writers in one draft, the last to save wins.
 - No role includes another. The admin has none until they give themselves one.
-- An admin chooses a member's first password, and the member doesn't have to change it. Changing it ends their other sessions.
-- Only an answer that's in its top positions today can be lost. A protected search that's already failing is `still_missing`, and blocks nothing, even if its answer falls further or is removed.
-- A refusal has no override, even for a takedown, and only a lead can lift a protection.
-- A draft overwrites the releases from before it was started without asking. A save names no version, so of two writers in one draft, the last to save wins.
-- A search finds an article that has any of its words. Words end at spaces, emoji and punctuation other than an apostrophe. Customers search in English, so forms and corrections are only for words of a to z.
-- An upgrade doesn't split saved text into words again. An article, a synonym or a pin keeps the words that it was saved with, until it's drafted and released again.
-- The matching setting is drafted whole, as one change. With `forms` on, a word or a synonym also matches the other forms of its bases. With `typos` on, a word that finds no article becomes the commonest word that's one slip away, unless the search has a pin as typed. A `literal` word has neither. README.md has the exact rules.
-- A mistake may be corrected to a `literal` word, and a `literal` word keeps its synonyms.
-- `literal` words are saved in lower case and without accents, as searches are read, and once each.
+- An admin chooses a member's first password, and the member doesn't have to change it.
+
+### Drafts, releases and takedowns
+- Only a published article's removal can be drafted.
+- A draft overwrites the releases from before it was started, with no conflict. If it was saved without a record of its start, the changes that are added to it count as older than every release. A resolved conflict stays resolved through later saves of that change, but comes back if the change is undone and drafted again, or if another release changes the same thing.
+- A released draft is removed. The record of a release or a takedown doesn't keep the old text, so undoing one takes a new draft.
+
+### Common searches
+- A common search may expect an article that isn't published yet, or has been taken down.
+- A protected search that's already failing is `still_missing`, and blocks nothing, even if its answer falls further, is removed or is taken down.
+- A refusal has no override, even for a takedown.
+
+### Words, synonyms and pins
+- A search finds an article that has any of its words. Words end at spaces, emoji and punctuation other than an apostrophe.
+- Text is split into words as it's drafted. Even after an upgrade, an article, a synonym or a pin keeps those words until it's drafted and released again.
+- `literal` words are saved in lower case and without accents, and once each. They keep their synonyms, and a mistake may be corrected to one.
 - A synonym is one word, and works in one direction and for one step.
 - A pin applies only to a search with exactly its words, and shows its article even if that has none of them.
 - In a pin's or a synonym's address, an encoded slash acts as a space. A control character such as a tab, or a part between slashes that's just `.` or `..`, gets 400 `odd_path`, so type a space for it.
 - A published pin or synonym can be removed by the name that it's listed under, even if no search gives that name.
-- A common search may expect an article that isn't published yet. Common searches are never suggested to customers.
-- Moves are listed for the articles on the first page, before or after, and for the expected article wherever it is. Each has at most 10 reasons, from its highest rivals and their strongest words.
-- If several things change an article's points for a word, the `cause` is the one that did the most in that direction. A gain names the synonym that earns the points now, and a loss the one that used to.
-- A reason names the word as it was typed. If that word's correction appears, changes or goes, the cause is `spelling`, unless the article was added or removed. A move's summary says what was searched for on each side, for each such word among its reasons, and for all of them if a pin is a reason.
-- If a change to `forms` or `literal` makes a word more common or rarer, the cause is `forms`, and not `rarity`.
+- Suggestions go by titles alone, shortest first, and never by common searches, synonyms, pins or the matching setting. The last word typed may be unfinished.
+
+### Moves and their reasons
+- A move's reasons come from its highest rivals and their strongest words.
+- A reason's `cause` is `added` or `removed` if the article was, or else `spelling` if the word's correction appears, changes or goes. Otherwise it's whatever did the most in that direction, and a change to `forms` or `literal` that makes a word more common or rarer counts as `forms`, not `rarity`. A gain names the synonym that earns the points now, and a loss the one that used to.
+- A summary says what was searched for only where a word's correction differs between the sides. It does so for the words among its reasons, or for all of them if a pin is a reason.
 - If several typed words come to the same word, it counts once. Its points go to the one that was typed correctly, or else to one that's corrected that way on both sides, or else to the first alphabetically.
-- A resolved conflict stays resolved through later saves of that change. It comes back if the change is undone and drafted again, or if another release changes the same thing.
-- A draft that was saved without a record of when it started counts as older than every release, for the changes that are added to it.
-- Suggestions are titles, shortest first. The last word typed may be unfinished, and synonyms, pins and the matching setting play no part.
-- A released draft is removed. The list of releases keeps what each changed, but not the old text, so undoing one takes a new draft.
-- To open drafts, a takedown is a release like any other. Their previews go stale, a change to the article or to one of its pins gets a conflict, and a drafted pin that lists it is broken.
-- A takedown doesn't keep the article's text. It leaves the common searches alone, even those that expect the article.
-- Takedowns go one at a time, each judged by what's published and protected when its turn comes. One waits for as long as those before it take, and then has two minutes. It never gets `stale_preview`.
-- A release or an edit to the common searches waits for the takedown that's under way, but not for the rest of the line.
-- While data takes over half of the memory, every change that's saved to a draft is refused, even a removal or a shorter text. Starting, undoing, resolving and releasing aren't.
-- An article's id is 1 to 80 of a-z, 0-9 and -. Only a published article's removal can be drafted.

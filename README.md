@@ -81,7 +81,9 @@ A **release** gets 409 `stale_preview` if the draft, the common searches or what
 - `broken_pin`: a pinned article wouldn't exist.
 - `too_many_articles`.
 
-A **takedown** unpublishes the article and takes it out of every published pin. Those keep their other articles in order, and a pin that's left with none is removed. The reply is 200 with a record that `GET /releases` lists too: the next `number`, the `name` "Take down" and the id, the `editor`, `at`, and `changed`, which has the article and then those pins by name. An article that isn't published gets 404. If a protected search would lose its answer, whether that's this article or another, it gets 409 `blocked` with `buried` blockers, until a lead lifts or changes the protection. To an open draft, a takedown counts as a release. Takedowns that are sent together go one at a time, and none fails for waiting, so give the client time for them all. A release or a lead's save waits for the one that's under way.
+A **takedown** unpublishes the article and takes it out of every published pin. Those keep their other articles in order, and a pin that's left with none is removed. The reply is 200 with a record that `GET /releases` lists too: the next `number`, the `name` "Take down" and the id, the `editor`, `at`, and `changed`, which has the article and then those pins by name. An article that isn't published gets 404. If a protected search would lose its answer, whether that's this article or another, it gets 409 `blocked` with `buried` blockers, until a lead lifts or changes the protection. To an open draft, a takedown counts as a release: its preview goes stale, a change to the article or to one of its pins gets a conflict, and a drafted pin that lists it is broken.
+
+Takedowns that are sent together go one at a time. Each is judged by what's published and protected when its turn comes, so it never gets `stale_preview`. It waits for as long as those before it take, and then has two minutes, so give the client time for them all. A release or a lead's save waits for the takedown that's under way, but not for the rest of the line.
 
 ## Ranking
 
@@ -112,9 +114,9 @@ In the formula, mentions of all those words count as its own, and so do the arti
 
 ## Limits
 
-There can be 2,000 published articles of 20,000 bytes, 100 drafts of 200 changes, and 500 common searches of 12 words, with `top` from 1 to 10. A title or a search has up to 200 characters, a word 5 synonyms, and a search 10 pins. There can be 200 literal words. With that many articles and searches on four cores, a usual search took under 10 ms, a preview 1 to 4 s, and the server 0.6 to 1.3 GB. A preview or a release needs up to 1 GB more while it runs, and a draft of 200 of the longest articles 45 to 100 MB. A takedown costs about as much as a release, and 1 s more for an article in 24,000 pins. If its check doesn't fit in memory, it logs that a task was stopped, and checks fewer searches at a time. The server holds about three waiting takedowns or leads' saves for each MB of its memory limit, and any more get 503 after 30 s. If more previews run at once than fit in memory, the rest get 503 or 507. With `forms` and `typos` on, a search with a mistake took 0.07 s, and the costliest preview 10 s. The costliest search takes about 0.1 s, or 0.3 s and 180 MB with both on, and nothing limits how often a customer searches.
+There can be 2,000 published articles of 20,000 bytes, 100 drafts of 200 changes, and 500 common searches of 12 words, with `top` from 1 to 10. A title or a search has up to 200 characters, a word 5 synonyms, and a search 10 pins. There can be 200 literal words. An article's id is 1 to 80 of a-z, 0-9 and -. With that many articles and searches on four cores, a usual search took under 10 ms, a preview 1 to 4 s, and the server 0.6 to 1.3 GB. A preview or a release needs up to 1 GB more while it runs, and a draft of 200 of the longest articles 45 to 100 MB. A takedown costs about as much as a release, and 1 s more for an article in 24,000 pins. If its check doesn't fit in memory, it logs that a task was stopped, and checks fewer searches at a time. The server holds about three waiting takedowns or leads' saves for each MB of its memory limit, and any more get 503 after 30 s. If more previews run at once than fit in memory, the rest get 503 or 507. With `forms` and `typos` on, a search with a mistake took 0.07 s, and the costliest preview 10 s. The costliest search takes about 0.1 s, or 0.3 s and 180 MB with both on, and nothing limits how often a customer searches.
 
-**Drafting stops at half of the memory limit,** which is `STET_MEMORY`, or else the container's or the machine's. Once drafts, what's published and the rest of the data take that much, saving a change to a draft gets 507 `memory`, until enough has been discarded or taken down. The other half is for staff to sign in and do that. With `STET_MEMORY=1G`, about nine drafts of 200 long articles fit, and all 100 need 12 to 22 GB. The same data can count for a third more after a restart, so it may take a few discards before writers can save again.
+**Drafting stops at half of the memory limit,** which is `STET_MEMORY`, or else the container's or the machine's. Once drafts, what's published and the rest of the data take that much, saving a change to a draft gets 507 `memory`, until enough has been discarded or taken down. That goes even for a removal or a shorter text, but not for starting, undoing, resolving or releasing. The other half is for staff to sign in and make room. With `STET_MEMORY=1G`, about nine drafts of 200 long articles fit, and all 100 need 12 to 22 GB. The same data can count for a third more after a restart, so it may take a few discards before writers can save again.
 
 **If saved data is already past that limit,** it still opens, and staff can discard drafts until saves work. But if it takes three quarters of the memory, as data from an earlier version or a larger machine can, logins and discards fail too. Then start the server once with twice the `STET_MEMORY` that the data was saved under, on a larger machine if need be. Discard drafts until what's left fits the limit above, and go back.
 
