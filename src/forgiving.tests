@@ -3,8 +3,9 @@ import json
 import server/scenarios { anonymous, kill, Reply, start, TestClient }
 import ./forgiving_model { Edit, FewEdits, Id, Model, names, Page, Search, Setting, spelled }
 import ./scenes {
-  draft_matching, draft_of, found, hire_ann, new_draft, open_shop, protect, publish, put_article,
-  publish_matching, scores_in, setting, try_release, with_server,
+  draft_matching, draft_of, found, give_synonyms, hire_ann, new_draft, open_shop, pin, protect,
+  publish, publish_change, publish_matching, put_article, scores, scores_in, search_for, setting,
+  try_release, with_server,
 }
 
 with scenarios
@@ -14,17 +15,6 @@ fn open_forgiving_shop() -> TestClient {
   publish_matching(ann, setting(true, true))
   ann
 }
-
-// `target` is the change's path in its draft.
-fn publish_change(ann: TestClient, target: Str, body: Str) {
-  draft = new_draft(ann)
-  expect ann.put("{draft}/{target}", body).status() == 200
-  expect try_release(ann, draft).status() == 201
-}
-
-fn search(query: Str) -> Reply { anonymous().get("/search?q={query.percent_encode()}") }
-
-fn scores(query: Str) -> Text { scores_in(search(query)) }
 
 test "forms match once they're released, and not before" {
   with_server(() => {
@@ -66,13 +56,13 @@ test "a literal word matches only itself, in a search or in an article" {
 test "a synonym matches its forms, but is looked up by its exact word" {
   with_server(() => {
     ann = open_forgiving_shop()
-    publish_change(ann, "synonyms/voucher", `{"also":["gifts"]}`)
+    publish_change(ann, draft => give_synonyms(ann, draft, "voucher", ["gifts"]))
     expect scores("voucher") == "gifts 1436" and scores("vouchers") == ""
   })
 }
 
 fn corrections(query: Str) -> Text? {
-  reply = search(query)
+  reply = search_for(query)
   if reply.contains("corrections") { reply.json_at("corrections") } else { none }
 }
 
@@ -87,7 +77,7 @@ test "a word that's one slip away is corrected" {
 
     expect corrections("pasword") == to_password and corrections("pasword password") == to_password
     for query in ["bassword", "paswrd", "crad"] {
-      expect search(query).body == `{"total":0,"results":[]}`
+      expect search_for(query).body == `{"total":0,"results":[]}`
     }
   })
 }
@@ -115,9 +105,9 @@ test "a correction goes to the word in more articles, and then alphabetically" {
 test "a corrected search has its own pins, unless it has a pin as typed" {
   with_server(() => {
     ann = open_forgiving_shop()
-    publish_change(ann, "pins/password", `{"articles":["cart"]}`)
+    publish_change(ann, draft => pin(ann, draft, "password", ["cart"]))
     expect scores("pasword") == "cart pinned, reset 2862" and scores("passwords") == "reset 2862"
-    publish_change(ann, "pins/pasword", `{"articles":["news"]}`)
+    publish_change(ann, draft => pin(ann, draft, "pasword", ["news"]))
     expect scores("pasword") == "news pinned" and corrections("pasword") is none
   })
 }
@@ -125,9 +115,9 @@ test "a corrected search has its own pins, unless it has a pin as typed" {
 test "a corrected search has its own synonyms, unless the typed word's find an article" {
   with_server(() => {
     ann = open_forgiving_shop()
-    publish_change(ann, "synonyms/password", `{"also":["cart"]}`)
+    publish_change(ann, draft => give_synonyms(ann, draft, "password", ["cart"]))
     expect scores("pasword") == "reset 2862, cart 1434"
-    publish_change(ann, "synonyms/pasword", `{"also":["cart"]}`)
+    publish_change(ann, draft => give_synonyms(ann, draft, "pasword", ["cart"]))
     expect scores("pasword") == "cart 1434" and corrections("pasword") is none
   })
 }
@@ -230,11 +220,11 @@ test "previews, refusals and releases agree with the model" (pages: [Page; 3], r
       }
 
       (live, drafted) =
-        (search(spelled(words)), ann.get("{draft}/search?q={spelled(words).percent_encode()}"))
+        (search_for(spelled(words)), ann.get("{draft}/search?q={spelled(words).percent_encode()}"))
       expect found(spelled(words)) == order_in(model, words).join(" ")
       expect ann.post("/releases", preview.json_at("stamp")).status()
         == if is_safe { 201 } else { 409 }
-      expect search(spelled(words)).body == if is_safe { drafted.body } else { live.body }
+      expect search_for(spelled(words)).body == if is_safe { drafted.body } else { live.body }
       if is_safe { model = proposed }
     }
   })

@@ -6,8 +6,8 @@ import server/scenarios { anonymous, kill, Reply, start, TestClient }
 import server/two_worlds
 import ./model { Crowd, Edit, FewEdits, Id, Model, Page, position_in, Search, spelled, words_of }
 import ./scenes {
-  draft_of, found, hire, hire_ann, logged_in, new_draft, protect, publish, publish_matching,
-  put_article, resolve, setting, try_release, with_server,
+  draft_of, found, give_synonyms, hire, hire_ann, logged_in, new_draft, pin, protect, publish,
+  publish_matching, put_article, resolve, setting, try_release, with_server,
 }
 
 with scenarios
@@ -295,8 +295,8 @@ test "customers can't tell that there's a draft" {
     _ = worlds.secretly(owner: ann, outsiders: [anonymous(), nobody], () => {
       draft = draft_of(ann, [("merger", "Tax merger", "fees"), ("fees", "Form", "")])
       _ = ann.delete("{draft}/articles/tax")
-      _ = ann.put("{draft}/synonyms/levy", `{"also":["tax"]}`)
-      _ = ann.put("{draft}/pins/tax", `{"articles":["fees"]}`)
+      give_synonyms(ann, draft, "levy", ["tax"])
+      pin(ann, draft, "tax", ["fees"])
       ann.get("{draft}/preview")
     })
 
@@ -331,8 +331,8 @@ fn set_up_team(name: Str) -> Customer {
   (editor, nobody) = (hire("{name}-editor", ["editor"]), hire("{name}-nobody", []))
   overtaken = draft_of(writer, [("tax", "Old tax", name), ("fees", "Old fees", name)])
   first = draft_of(writer, [("tax", "Tax", name), ("fees", "Fees", name)])
-  _ = writer.put("{first}/synonyms/vat", `{"also":["tax"]}`)
-  _ = writer.put("{first}/pins/fees", `{"articles":["fees"]}`)
+  give_synonyms(writer, first, "vat", ["tax"])
+  pin(writer, first, "fees", ["fees"])
   _ = writer.put("{first}/matching", setting(true, true, ["fees"]))
   released = try_release(editor, first)
   expect released.status() == 201

@@ -1,5 +1,7 @@
 import server/scenarios { anonymous }
-import ./scenes { found, hire_ann, new_draft, put_article, try_release, with_server }
+import ./scenes {
+  found, hire_ann, new_draft, pin, publish_change, put_article, try_release, with_server,
+}
 
 with scenarios
 
@@ -23,9 +25,9 @@ test "a search is checked as it comes in" {
 test "results come in pages, and an article can be read" {
   with_server(() => {
     ann = hire_ann()
-    draft = new_draft(ann)
-    for i in 10..22 { _ = put_article(ann, draft, "a{i}", "Tax", "Part {i}") }
-    expect try_release(ann, draft).status() == 201
+    publish_change(ann, draft => {
+      for i in 10..22 { _ = put_article(ann, draft, "a{i}", "Tax", "Part {i}") }
+    })
 
     expect found("tax") == "a10 a11 a12 a13 a14 a15 a16 a17 a18 a19"
     rest = anonymous().get("/search?q=tax&offset=10")
@@ -62,7 +64,7 @@ test "an emoji neither hides the word after it, nor counts as a word" {
     _ = put_article(ann, draft, "scams", "⚠\u{fe0f}Warning about scams")
     _ = put_article(ann, draft, "thanks", "We ❤\u{fe0f} you")
     _ = put_article(ann, draft, "returns", "Returns")
-    _ = ann.put("{draft}/pins/refund", `{"articles":["returns"]}`)
+    pin(ann, draft, "refund", ["returns"])
     expect try_release(ann, draft).status() == 201
 
     expect found("warning") == "scams"

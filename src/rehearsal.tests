@@ -2,8 +2,8 @@ import tasks
 import server/scenarios { anonymous }
 import ./collection { Article }
 import ./scenes {
-  common_search, draft_of, found, hire, hire_ann, new_draft, protect, publish, resolve, stamp_of,
-  try_release, with_server,
+  common_search, draft_of, found, hire, hire_ann, new_draft, pin, protect, publish, put_pins,
+  put_synonyms, resolve, stamp_of, try_release, with_server,
 }
 
 with scenarios
@@ -26,7 +26,7 @@ test "a release that buries a protected answer is refused, until the draft pins 
     expect refusal.status() == 409 and refusal.json_at("blockers") == preview.json_at("blockers")
     expect found("refund") == "policy"
 
-    _ = ann.put("{draft}/pins/refund", `{"articles":["policy"]}`)
+    pin(ann, draft, "refund", ["policy"])
     expect try_release(ann, draft).status() == 201 and found("refund") == "policy gifts"
   })
 }
@@ -62,8 +62,8 @@ test "a removal, a rewording, a synonym or a pin can bury an answer too" {
     _ = match each(0..4) {
       0 => ann.delete("{draft}/articles/answer")
       1 => scenes.put_article(ann, draft, "answer", "Help")
-      2 => ann.put("{draft}/synonyms/tax", `{"also":["vat"]}`)
-      else => ann.put("{draft}/pins/TAX", `{"articles":["other"]}`)
+      2 => put_synonyms(ann, draft, "tax", ["vat"])
+      else => put_pins(ann, draft, "TAX", ["other"])
     }
 
     expect try_release(ann, draft).text_at("blockers.0.problem") == "buried"
@@ -193,7 +193,7 @@ test "no release leaves a pin without its article" {
     ann = hire_ann()
     broken = `[{"problem":"broken_pin","query":"vat","article":"tax"}]`
     draft = new_draft(ann)
-    _ = ann.put("{draft}/pins/vat", `{"articles":["tax"]}`)
+    pin(ann, draft, "vat", ["tax"])
     expect try_release(ann, draft).json_at("blockers") == broken
     _ = scenes.put_article(ann, draft, "tax", "Tax")
     expect try_release(ann, draft).status() == 201
@@ -201,7 +201,7 @@ test "no release leaves a pin without its article" {
     removal = new_draft(ann)
     _ = ann.delete("{removal}/articles/tax")
     expect try_release(ann, removal).json_at("blockers") == broken
-    _ = ann.put("{removal}/pins/vat", `{"articles":[]}`)
+    pin(ann, removal, "vat", [])
     expect try_release(ann, removal).status() == 201
   })
 }

@@ -1,7 +1,8 @@
 import tasks
 import server/scenarios { anonymous, power_loss, start }
 import ./scenes {
-  draft_of, found, hire, hire_ann, publish, put_article, stamp_of, try_release, with_server,
+  draft_of, found, give_synonyms, hire, hire_ann, pin, publish, put_article, record_count,
+  search_for, stamp_of, try_release, with_server,
 }
 
 with scenarios
@@ -10,18 +11,18 @@ test "customers get the previewed results after the release, and the old ones un
   with_server(() => {
     ann = hire_ann()
     publish(ann, [("m", "Tax", ""), ("old", "Tax forms", "")])
-    published = anonymous().get("/search?q=tax+forms").body
+    published = search_for("tax forms").body
 
     draft = draft_of(ann, [("z", "Tax", ""), ("a", "Tax", "")])
     expect ann.delete("{draft}/articles/old").status() == 200
     previewed = ann.get("{draft}/search?q=tax+forms").body
-    expect anonymous().get("/search?q=tax+forms").body == published
+    expect search_for("tax forms").body == published
 
     released = try_release(ann, draft)
     expect released.int_at("number") == 2 and released.int_at("changed.size") == 3
     power_loss()
     start([])
-    expect anonymous().get("/search?q=tax+forms").body == previewed
+    expect search_for("tax forms").body == previewed
     expect found("tax forms") == "a m z"
     expect ann.get(draft).status() == 404
     expect ann.get("/releases").json_at("releases.0") == released.body
@@ -37,8 +38,8 @@ test "a release has every change of its draft, and none of another's" {
     names = ["fees", "tax", "vat"]
     drafts = names.map(name => {
       draft = draft_of(ann, [(name, name, "")])
-      _ = ann.put("{draft}/synonyms/{name}", `{"also":["levy"]}`)
-      _ = ann.put("{draft}/pins/{name}", `{"articles":["kept"]}`)
+      give_synonyms(ann, draft, name, ["levy"])
+      pin(ann, draft, name, ["kept"])
       draft
     })
 
@@ -103,6 +104,6 @@ test "whatever fails, a release is whole or absent, and a retry doesn't repeat i
     expect found("tax") == "a b" or (found("tax") == "" and reply.end is not :status(201))
 
     expect retrying.post("/releases", stamp).int_at("number") == 1
-    expect found("tax") == "a b" and ann.get("/releases").int_at("releases.size") == 1
+    expect found("tax") == "a b" and record_count(ann) == 1
   })
 }

@@ -2,7 +2,8 @@
 import runtime
 import server/scenarios
 import ./scenes {
-  common_search, draft_of, hire_ann, new_draft, open_shop_with, protect, put_article, with_server,
+  common_search, draft_of, hire_ann, new_draft, open_shop_with, pin, protect, put_article, put_pins,
+  with_server,
 }
 
 with scenarios
@@ -14,10 +15,7 @@ test "with memory full, urgent jobs are done, and a repeat of a key gets the fir
   with_server(() => {
     // These pins make a longer reply than the store keeps when memory is short.
     ann = open_shop_with((writer, draft) => {
-      for n in 0..20 {
-        expect writer.put("{draft}/pins/{"q".repeat(150)}{n}", `{"articles":["cart"]}`).status()
-          == 200
-      }
+      for n in 0..20 { pin(writer, draft, "{"q".repeat(150)}{n}", ["cart"]) }
     })
 
     search = protect(ann, "password", "reset", 1)
@@ -57,11 +55,11 @@ test "with no room, a writer is told to discard drafts, but a retry of an earlie
     runtime.simulate_memory_shortage(true)
     expect put_article(retrying, draft, "tips", "Tips").body == saved.body
 
-    refusal = ann.put("{draft}/pins/help", `{"articles":["tips"]}`)
+    refusal = put_pins(ann, draft, "help", ["tips"])
     expect refusal.status() == 507 and refusal.text_at("error") == "memory"
     expect refusal.contains("Discard some drafts") and ann.get(draft).int_at("changes.size") == 1
 
     runtime.simulate_memory_shortage(false)
-    expect ann.put("{draft}/pins/help", `{"articles":["tips"]}`).int_at("revision") == 2
+    expect put_pins(ann, draft, "help", ["tips"]).int_at("revision") == 2
   })
 }

@@ -51,6 +51,23 @@ pub fn draft_of(writer: TestClient, articles: [(Str, Str, Str)]) -> Text {
   draft
 }
 
+pub fn put_synonyms(writer: TestClient, draft: Str, word: Str, also: [Text]) -> Reply {
+  writer.put("{draft}/synonyms/{word.percent_encode()}", json.object().put("also", also).finish())
+}
+
+pub fn give_synonyms(writer: TestClient, draft: Str, word: Str, also: [Text]) {
+  expect put_synonyms(writer, draft, word, also).status() == 200
+}
+
+pub fn put_pins(writer: TestClient, draft: Str, query: Str, articles: [Text]) -> Reply {
+  body = json.object().put("articles", articles).finish()
+  writer.put("{draft}/pins/{query.percent_encode()}", body)
+}
+
+pub fn pin(writer: TestClient, draft: Str, query: Str, articles: [Text]) {
+  expect put_pins(writer, draft, query, articles).status() == 200
+}
+
 pub fn setting(forms: Bool, typos: Bool, literal: [Str] = []) -> Text {
   json.object().put("forms", forms).put("typos", typos).put("literal", literal).finish()
 }
@@ -83,6 +100,16 @@ pub fn publish_matching(ann: TestClient, body: Str) {
   expect try_release(ann, draft_matching(ann, body)).status() == 201
 }
 
+// Releases whatever `change` adds to a new draft, whose path it's given.
+pub fn publish_change(ann: TestClient, change: fn(Str)) {
+  draft = new_draft(ann)
+  change(draft)
+  expect try_release(ann, draft).status() == 201
+}
+
+// Counts releases and takedowns, up to a page of them.
+pub fn record_count(reader: TestClient) -> Int { reader.get("/releases").int_at("releases.size") }
+
 // Release 1 has a small shop's five articles, and whatever `also` adds to its draft.
 pub fn open_shop_with(also: fn(TestClient, Str)) -> TestClient {
   ann = hire_ann()
@@ -103,6 +130,8 @@ pub fn open_shop() -> TestClient {
   open_shop_with((_, _) => {})
 }
 
+pub fn search_for(query: Str) -> Reply { anonymous().get("/search?q={query.percent_encode()}") }
+
 // The ids that a customer's search finds, with spaces between them.
 pub fn found(query: Str, offset: Int = 0) -> Text {
   reply = anonymous().get("/search?q={query.percent_encode()}&offset={offset}")
@@ -119,6 +148,8 @@ pub fn scores_in(reply: Reply) -> Text {
     })
     .join(", ")
 }
+
+pub fn scores(query: Str) -> Text { scores_in(search_for(query)) }
 
 pub fn common_search(query: Str, expected: Str, top: Int, is_protected: Bool = true) -> Text {
   json.object()

@@ -1,10 +1,10 @@
 // Taking an article down, as customers and staff meet it in a small shop's help center.
-import json
 import tasks
 import server/scenarios { anonymous, power_loss, start, TestClient }
 import ./scenes {
-  common_search, draft_of, found, hire, hire_ann, logged_in, new_draft, open_shop, open_shop_with,
-  protect, publish, resolve, scores_in, stamp_of, try_release, with_server,
+  common_search, draft_of, found, give_synonyms, hire, logged_in, new_draft, open_shop,
+  open_shop_with, pin, protect, publish_change, record_count, resolve, scores, stamp_of,
+  try_release, with_server,
 }
 
 with scenarios
@@ -17,21 +17,10 @@ fn open_pinned_shop() -> TestClient {
   })
 }
 
-fn pin(writer: TestClient, draft: Str, query: Str, articles: [Str]) {
-  body = json.object().put("articles", articles).finish()
-  expect writer.put("{draft}/pins/{query.percent_encode()}", body).status() == 200
-}
-
-fn scores(query: Str) -> Text {
-  scores_in(anonymous().get("/search?q={query.percent_encode()}"))
-}
-
 fn suggested(typed: Str) -> List<Text> {
   reply = anonymous().get("/suggest?q={typed}")
   List.filled_by(reply.int_at("suggestions.size"), i => reply.text_at("suggestions.{i}.article"))
 }
-
-fn record_count(reader: TestClient) -> Int { reader.get("/releases").int_at("releases.size") }
 
 test "an editor takes an article down alone, and it stays down" {
   with_server(() => {
@@ -76,9 +65,7 @@ test "an article that's taken down leaves its pins, and comes back without them"
 
 test "a takedown leaves the synonyms, and can't be done twice" {
   with_server(() => {
-    ann = open_shop_with((writer, draft) => {
-      expect writer.put("{draft}/synonyms/voucher", `{"also":["gift"]}`).status() == 200
-    })
+    ann = open_shop_with((writer, draft) => give_synonyms(writer, draft, "voucher", ["gift"]))
 
     expect scores("voucher") == "gifts 1436"
     expect ann.delete("/articles/gifts").status() == 200 and scores("voucher") == ""
@@ -108,9 +95,9 @@ test "the limits on drafts don't apply to a takedown" {
   with_server(() => {
     ann = open_shop()
     for first in [0, 125] {
-      draft = new_draft(ann)
-      for n in first..first + 125 { pin(ann, draft, "q{n}", ["gifts"]) }
-      expect try_release(ann, draft).status() == 201
+      publish_change(ann, draft => {
+        for n in first..first + 125 { pin(ann, draft, "q{n}", ["gifts"]) }
+      })
     }
 
     for _ in 0..100 { _ = new_draft(ann) }

@@ -2,8 +2,9 @@ import json
 import tasks
 import server/scenarios { anonymous, kill, start, TestClient }
 import ./scenes {
-  draft_matching, draft_of, found, hire, hire_ann, new_draft, open_shop, publish, publish_matching,
-  resolve, setting, stamp_of, try_release, with_server,
+  draft_matching, draft_of, found, give_synonyms, hire, hire_ann, new_draft, open_shop, pin,
+  publish, publish_change, publish_matching, put_pins, put_synonyms, resolve, setting, stamp_of,
+  try_release, with_server,
 }
 
 with scenarios
@@ -13,16 +14,15 @@ test "synonyms are drafted, released and removed" {
     ann = hire_ann()
     publish(ann, [("tax", "Tax", "")])
     draft = new_draft(ann)
-    expect ann.put("{draft}/synonyms/VAT", `{"also":["Tax","tax","vat","duty"]}`).status() == 200
+    give_synonyms(ann, draft, "VAT", ["Tax", "tax", "vat", "duty"])
     expect ann.get("{draft}/search?q=vat").text_at("results.0.article") == "tax"
     expect found("vat") == ""
 
     expect try_release(ann, draft).status() == 201 and found("vat") == "tax"
     expect ann.get("/synonyms").json_at("synonyms") == `[{"word":"vat","also":["tax","duty"]}]`
 
-    removal = new_draft(ann)
-    expect ann.put("{removal}/synonyms/vat", `{"also":[]}`).status() == 200
-    expect try_release(ann, removal).status() == 201 and found("vat") == ""
+    publish_change(ann, removal => give_synonyms(ann, removal, "vat", []))
+    expect found("vat") == ""
     expect ann.get("/synonyms").json_at("synonyms") == "[]"
   })
 }
@@ -31,10 +31,10 @@ test "synonyms are single words, and a word has at most five" {
   with_server(() => {
     ann = hire_ann()
     draft = new_draft(ann)
-    expect ann.put("{draft}/synonyms/log%20in", `{"also":["login"]}`).status() == 400
-    expect ann.put("{draft}/synonyms/login", `{"also":["log in"]}`).status() == 400
-    expect ann.put("{draft}/synonyms/a", `{"also":["b","c","d","e","f","g"]}`).status() == 400
-    expect ann.put("{draft}/synonyms/a", `{"also":["b","c","d","e","f"]}`).status() == 200
+    expect put_synonyms(ann, draft, "log in", ["login"]).status() == 400
+    expect put_synonyms(ann, draft, "login", ["log in"]).status() == 400
+    expect put_synonyms(ann, draft, "a", ["b", "c", "d", "e", "f", "g"]).status() == 400
+    give_synonyms(ann, draft, "a", ["b", "c", "d", "e", "f"])
   })
 }
 
@@ -43,18 +43,17 @@ test "pins are drafted, released and removed" {
     ann = hire_ann()
     publish(ann, [("form", "Tax form", ""), ("help", "Contact us", "")])
     draft = new_draft(ann)
-    expect ann.put("{draft}/pins/Tax%20form", `{"articles":["help","help"]}`).status() == 400
-    expect ann.put("{draft}/pins/%3F", `{"articles":["help"]}`).status() == 400
-    expect ann.put("{draft}/pins/Tax%20form", `{"articles":["help"]}`).status() == 200
+    expect put_pins(ann, draft, "Tax form", ["help", "help"]).status() == 400
+    expect put_pins(ann, draft, "?", ["help"]).status() == 400
+    pin(ann, draft, "Tax form", ["help"])
     expect ann.get("{draft}/search?q=tax+form").json_at("results.0.pinned") == "true"
     expect found("tax form") == "form"
 
     expect try_release(ann, draft).status() == 201 and found("tax form") == "help form"
     expect ann.get("/pins").json_at("pins") == `[{"query":"form tax","articles":["help"]}]`
 
-    removal = new_draft(ann)
-    expect ann.put("{removal}/pins/form%20tax", `{"articles":[]}`).status() == 200
-    expect try_release(ann, removal).status() == 201 and found("tax form") == "form"
+    publish_change(ann, removal => pin(ann, removal, "form tax", []))
+    expect found("tax form") == "form"
     expect ann.get("/pins").json_at("pins") == "[]"
   })
 }
@@ -86,13 +85,13 @@ test "a pin can be removed by the name that its blocker gives, though no search 
     ann = hire_ann()
     draft = draft_of(ann, [("tax", "Tax", "")])
     typed = "ß".repeat(101)  // Each ß is filed as two letters.
-    _ = ann.put("{draft}/pins/{typed.percent_encode()}", `{"articles":["tax"]}`)
+    pin(ann, draft, typed, ["tax"])
     expect try_release(ann, draft).status() == 201
 
     removal = new_draft(ann)
     _ = ann.delete("{removal}/articles/tax")
     name = try_release(ann, removal).text_at("blockers.0.query")
-    expect ann.put("{removal}/pins/{name.percent_encode()}", `{"articles":[]}`).status() == 200
+    pin(ann, removal, name, [])
     expect try_release(ann, removal).status() == 201
   })
 }
@@ -118,8 +117,8 @@ test "whatever synonyms and pins are listed can be removed by those names" (piec
     ann = hire_ann()
     draft = draft_of(ann, [("tax", "Tax", "")])
     for typed in [part, part.repeat(200 / part.char_count())] {
-      _ = ann.put("{draft}/synonyms/{typed.percent_encode()}", `{"also":["tax"]}`)
-      _ = ann.put("{draft}/pins/{typed.percent_encode()}", `{"articles":["tax"]}`)
+      _ = put_synonyms(ann, draft, typed, ["tax"])
+      _ = put_pins(ann, draft, typed, ["tax"])
     }
 
     expect try_release(ann, draft).status() == 201
@@ -127,13 +126,14 @@ test "whatever synonyms and pins are listed can be removed by those names" (piec
       ("synonyms", "word", `{"also":[]}`),
       ("pins", "query", `{"articles":[]}`),
     ] {
-      (listed, removal) = (ann.get("/{kind}"), new_draft(ann))
-      for i in 0..listed.int_at("{kind}.size") {
-        name = listed.text_at("{kind}.{i}.{field}")
-        expect ann.put("{removal}/{kind}/{name.percent_encode()}", empty).status() == 200
-      }
+      listed = ann.get("/{kind}")
+      publish_change(ann, removal => {
+        for i in 0..listed.int_at("{kind}.size") {
+          name = listed.text_at("{kind}.{i}.{field}")
+          expect ann.put("{removal}/{kind}/{name.percent_encode()}", empty).status() == 200
+        }
+      })
 
-      expect try_release(ann, removal).status() == 201
       expect ann.get("/{kind}").json_at(kind) == "[]"
     }
   })

@@ -2,7 +2,7 @@
 import tasks
 import server/scenarios { anonymous, set_disk_fault, TestClient }
 import ./scenes {
-  common_search, new_draft, open_shop, protect, publish, scores_in, stamp_of, with_server,
+  common_search, new_draft, open_shop, protect, publish, scores, stamp_of, with_server,
 }
 
 with scenarios
@@ -20,8 +20,7 @@ test "two takedowns that are safe apart can't bury an answer by being sent at on
     first = if replies[0].status() == 200 { 0 } else { 1 }
     expect replies[first].status() == 200 and replies[first].int_at("number") == 2
     expect replies[1 - first].status() == 409 and replies[1 - first].text_at("error") == "blocked"
-    expect scores_in(anonymous().get("/search?q=your+deliveries"))
-      == "news 2017, cart 1434, {["reset 1432", "refunds 1155"][first]}"
+    expect scores(query) == "news 2017, cart 1434, {["reset 1432", "refunds 1155"][first]}"
   })
 }
 
