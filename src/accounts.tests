@@ -40,3 +40,19 @@ test "staff replace the password that they were given" {
       == 401
   })
 }
+
+test "logging out ends one session, and a new password ends the rest and gives a new token" {
+  with_server(() => {
+    sessions = [hire("wes", ["writer"]), logged_in("wes"), logged_in("wes")]
+    expect sessions[0].post("/logout", "").status() == 204
+    expect sessions.map(it => it.get("/drafts").status()) == [401, 200, 200]
+
+    change = `{"old_password":"wes secret phrase","new_password":"only mine now"}`
+    changed = sessions[1].put("/password", change)
+    expect changed.status() == 200
+    expect sessions.map(it => it.get("/drafts").status()) == [401, 401, 401]
+    renewed = anonymous().with_header("authorization", "Bearer {changed.text_at("token")}")
+    expect renewed.get("/drafts").status() == 200
+    expect anonymous().get("/healthz").status() == 200
+  })
+}

@@ -1,5 +1,7 @@
 import server/scenarios
-import ./scenes { draft_of, hire_ann, protect, publish, with_server }
+import ./scenes {
+  draft_of, hire_ann, new_draft, open_shop_with, pin, protect, publish, with_server,
+}
 
 with scenarios
 
@@ -40,5 +42,26 @@ test "an explanation has both first pages, and the article that's asked about be
     asked = ann.get("{draft}/explain?q=tax&article=l")
     expect asked.int_at("moves.size") == 12 and asked.text_at("moves.11.article") == "l"
     expect asked.int_at("moves.11.from") == 11 and asked.int_at("moves.11.to") == 12
+  })
+}
+
+test "when two pins change places, each move has both as its reasons" {
+  with_server(() => {
+    ann = open_shop_with((writer, first) => pin(writer, first, "help", ["cart", "news"]))
+    draft = new_draft(ann)
+    pin(ann, draft, "help", ["news", "cart"])
+
+    explained = ann.get("{draft}/explain?q=help")
+    expect explained.int_at("moves.size") == 2
+    for i, headline in ["Rises from 2 to 1", "Falls from 1 to 2"] {
+      expect explained.text_at("moves.{i}.summary") == "{headline}. news goes from pin 2 to pin 1."
+      expect explained.int_at("moves.{i}.reasons.size") == 2
+      for n, (article, from, to) in [("news", 2, 1), ("cart", 1, 2)] {
+        reason = "moves.{i}.reasons.{n}"
+        expect explained.text_at("{reason}.by") == "pin"
+        expect explained.text_at("{reason}.article") == article
+        expect explained.int_at("{reason}.from") == from and explained.int_at("{reason}.to") == to
+      }
+    }
   })
 }

@@ -1,8 +1,8 @@
 import tasks
-import server/scenarios { anonymous, power_loss, start }
+import server/scenarios { anonymous, kill, power_loss, start }
 import ./scenes {
-  draft_of, found, give_synonyms, hire, hire_ann, pin, publish, put_article, record_count,
-  search_for, stamp_of, try_release, with_server,
+  draft_of, found, give_synonyms, hire, hire_ann, open_shop, pin, publish, put_article,
+  record_count, search_for, stamp_of, try_release, with_server,
 }
 
 with scenarios
@@ -105,5 +105,22 @@ test "whatever fails, a release is whole or absent, and a retry doesn't repeat i
 
     expect retrying.post("/releases", stamp).int_at("number") == 1
     expect found("tax") == "a b" and record_count(ann) == 1
+  })
+}
+
+test "repeating a release's key after a takedown and a crash doesn't bring the article back" {
+  with_server(() => {
+    ann = open_shop()
+    stamp = stamp_of(ann, draft_of(ann, [("tips", "Tips", "Hello")]))
+    retrying = ann.with_header("idempotency-key", "one")
+    first = retrying.post("/releases", stamp)
+    expect first.status() == 201 and first.int_at("number") == 2
+    expect ann.delete("/articles/tips").int_at("number") == 3
+
+    kill()
+    start([])
+    repeat = retrying.post("/releases", stamp)
+    expect repeat.status() == 201 and repeat.body == first.body
+    expect anonymous().get("/articles/tips").status() == 404 and record_count(ann) == 3
   })
 }

@@ -3,8 +3,8 @@ import tasks
 import server/scenarios { anonymous, power_loss, start, TestClient }
 import ./scenes {
   common_search, draft_of, found, give_synonyms, hire, logged_in, new_draft, open_shop,
-  open_shop_with, pin, protect, publish_change, record_count, resolve, scores, stamp_of,
-  try_release, with_server,
+  open_shop_with, pin, protect, publish_change, put_article, record_count, resolve, scores, setting,
+  stamp_of, try_release, with_server,
 }
 
 with scenarios
@@ -127,6 +127,30 @@ test "a takedown that buries a protected answer is refused, until a lead lifts t
     expect ann.put(search, common_search(query, expected, 1, is_protected: false)).status() == 200
     listed = ann.get("/searches").body
     expect ann.delete("/articles/gifts").status() == 200 and ann.get("/searches").body == listed
+  })
+}
+
+// Without checkout, "cardt" is corrected to "card" and not to "cart".
+test "a takedown can bury an answer by changing a correction" {
+  with_server(() => {
+    ann = open_shop_with((writer, draft) => {
+      expect put_article(writer, draft, "checkout", "Checkout", "Open your cart.").status() == 200
+      expect writer.put("{draft}/matching", setting(true, true)).status() == 200
+    })
+
+    expect scores("cardt") == "cart 2127, checkout 1720"
+    search = protect(ann, "cardt", "cart", 1)
+
+    refusal = ann.delete("/articles/checkout")
+    expect refusal.status() == 409 and refusal.text_at("error") == "blocked"
+    expect refusal.int_at("blockers.size") == 1
+    expect refusal.text_at("blockers.0.problem") == "buried"
+    expect refusal.int_at("blockers.0.from") == 1 and refusal.json_at("blockers.0.to") == "null"
+
+    expect ann.delete(search).status() == 204
+    record = ann.delete("/articles/checkout")
+    expect record.status() == 200 and record.int_at("number") == 2
+    expect scores("cardt") == "gifts 1812, refunds 1458"
   })
 }
 
