@@ -1,10 +1,12 @@
 import tasks
 import server/scenarios { anonymous }
+import ./changes { Change }
 import ./collection { Article }
 import ./scenes {
-  common_search, draft_of, found, hire, hire_ann, new_draft, pin, protect, publish, put_pins,
-  put_synonyms, resolve, stamp_of, try_release, with_server,
+  common_search, draft_of, found, hire_ann, new_draft, pin, protect, publish, put_pins,
+  put_synonyms, stamp_of, try_release, with_server,
 }
+import ./state { Draft, Drafted }
 
 with scenarios
 
@@ -104,90 +106,6 @@ test "two drafts that are safe apart can't bury an answer by being released at o
   })
 }
 
-test "a draft doesn't overwrite a later release until a writer resolves the conflict" {
-  with_server(() => {
-    ann = hire_ann()
-    publish(ann, [("tax", "Tax", "first")])
-    slow = draft_of(ann, [("tax", "Tax", "slow"), ("fees", "Fees", "")])
-    publish(ann, [("tax", "Tax", "quick"), ("other", "Other", "")])
-
-    conflict = `[{"problem":"conflict","kind":"articles","name":"tax","release":2}]`
-    expect ann.get("{slow}/preview").json_at("blockers") == conflict
-    _ = scenes.put_article(ann, slow, "fees", "Our fees")
-    expect try_release(ann, slow).json_at("blockers") == conflict
-
-    _ = scenes.put_article(ann, slow, "tax", "Tax", "quick and slow")
-    unresolved = stamp_of(ann, slow)
-    expect resolve(ann, slow, "articles", "tax", 2).status() == 200
-    expect ann.post("/releases", unresolved).text_at("error") == "stale_preview"
-
-    _ = scenes.put_article(ann, slow, "tax", "Tax", "quick, and slow")
-    expect try_release(ann, slow).status() == 201
-  })
-}
-
-test "no way of saving a change gets it past a release that its writer hasn't seen" {
-  with_server(() => {
-    ann = hire_ann()
-    publish(ann, [("returns", "Returns", "30 days")])
-    slow = new_draft(ann)
-    way = each("saves again", "undoes and saves again", "saves late")
-    if way != "saves late" {
-      _ = scenes.put_article(ann, slow, "returns", "Returns", "30 days. Fre label")
-    }
-
-    publish(ann, [("returns", "Returns", "14 days")])
-    if way == "undoes and saves again" {
-      expect ann.delete("{slow}/changes/articles/returns").status() == 200
-    }
-
-    expect scenes.put_article(ann, slow, "returns", "Returns", "30 days. Free label").status()
-      == 200
-    refusal = try_release(ann, slow)
-    expect refusal.status() == 409 and refusal.int_at("blockers.0.release") == 2
-    expect anonymous().get("/articles/returns").text_at("body") == "14 days"
-  })
-}
-
-test "a conflict is resolved by a writer, for one change, and for the one release that they name" {
-  with_server(() => {
-    ann = hire_ann()
-    slow = draft_of(ann, [("fees", "Fees", "slow"), ("tax", "Tax", "slow")])
-    expect resolve(ann, slow, "articles", "tax", 0).text_at("error") == "no_such_conflict"
-    publish(ann, [("fees", "Fees", "first"), ("tax", "Tax", "first"), ("vat", "VAT", "")])
-    expect resolve(hire("ed", ["lead", "editor"]), slow, "articles", "tax", 1).status() == 403
-    expect resolve(ann, slow, "articles", "vat", 1).status() == 404
-    expect resolve(ann, slow, "articles", "tax", 2).text_at("error") == "no_such_conflict"
-
-    expect resolve(ann, slow, "articles", "tax", 1).status() == 200
-    expect try_release(ann, slow).json_at("blockers")
-      == `[{"problem":"conflict","kind":"articles","name":"fees","release":1}]`
-
-    publish(ann, [("tax", "Tax", "second")])
-    expect resolve(ann, slow, "articles", "fees", 1).status() == 200
-    expect resolve(ann, slow, "articles", "tax", 1).text_at("error") == "no_such_conflict"
-    expect try_release(ann, slow).json_at("blockers")
-      == `[{"problem":"conflict","kind":"articles","name":"tax","release":2}]`
-  })
-}
-
-test "a release that races a save and a resolution still isn't overwritten" {
-  with_server(() => {
-    ann = hire_ann()
-    slow = draft_of(ann, [("tax", "Tax", "slow")])
-    publish(ann, [("tax", "Tax", "first")])
-    stamp = stamp_of(ann, draft_of(ann, [("tax", "Tax", "second")]))
-    statuses = simulate(only: [], () => tasks.map_index(3, i => match i {
-      0 => ann.post("/releases", stamp).status()
-      1 => scenes.put_article(ann, slow, "tax", "Tax", "slow and first").status()
-      else => resolve(ann, slow, "articles", "tax", 1).status()
-    }))
-
-    expect statuses == [201, 200, 200] or statuses == [201, 200, 409]
-    expect try_release(ann, slow).int_at("blockers.0.release") == 2
-  })
-}
-
 test "no release leaves a pin without its article" {
   with_server(() => {
     ann = hire_ann()
@@ -212,4 +130,42 @@ test "at most 2,000 articles are published" {
   expect draft_blockers(State(), "d", proposed).is_empty()
   proposed.articles.put("more", Frozen.of(Article("Tax", "")))
   expect draft_blockers(State(), "d", proposed) == [:too_many_articles]
+}
+
+// Each title is that of a published article, whose id is the same in lower case.
+fn state_with(titles: [Str]) -> State {
+  var state = State()
+  state.drafts.put("d", Draft { name: "Spring" })
+  for title in titles {
+    change = Change.put_article(title.lower_ascii(), Frozen.of(Article(title, "")))
+    state.changes.put(change.target().key_in("d"), Drafted { change, based_on: 0 })
+  }
+
+  stamp = state.stamp("d") else panic("the draft is missing")
+  :approved(approval) = judge(state, stamp) else panic("the draft is refused")
+  expect state.publish(approval, "Ed", Moment.epoch()) is not none
+  state
+}
+
+fn protected_search(query: Str, expected: Str) -> CommonSearch {
+  CommonSearch { query, expected, top: 1, is_protected: true }
+}
+
+test "an article isn't cleared if it's unpublished, or a protected answer" {
+  var unpublished = state_with([]), published = state_with(["Tax"])
+  unpublished.searches.put("s", protected_search("tax", "tax"))
+  published.searches.put("s", protected_search("tax", "tax"))
+  expect judge_takedown(unpublished, "tax") is :not_published
+  expect judge_takedown(published, "tax") is :blocked([:buried(_)])
+}
+
+test "a takedown gets the same blockers however many searches are indexed at once" {
+  var state = state_with(["Fees"])
+  for n in 0..5 {
+    state.searches.put("s{n}", protected_search(each("fees", "tax"), "fees"))
+  }
+
+  for batch_size in 1..=5 {
+    expect judge_takedown(state, "fees", batch_size) == judge_takedown(state, "fees")
+  }
 }

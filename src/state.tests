@@ -108,27 +108,6 @@ test "only an editor takes an article down" {
   expect is_saved == (member == "editor")
 }
 
-test "an article isn't cleared if it's unpublished, or a protected answer" {
-  var state = sample_state()
-  add_search(edit state, 1)
-  expect rehearsal.judge_takedown(state, "tax") is :not_published
-  state.published.articles.put("tax", Frozen.of(Article("Tax", "")))
-  expect rehearsal.judge_takedown(state, "tax") is :blocked([:buried(_)])
-}
-
-test "a takedown gets the same blockers however many searches are indexed at once" {
-  var state = state_with_fees()
-  for n in 0..5 {
-    query = QueryText(each("fees", "tax"))
-    state.searches.put("s{n}", CommonSearch { query, expected: "fees", top: 1, is_protected: true })
-  }
-
-  for batch_size in 1..=5 {
-    expect rehearsal.judge_takedown(state, "fees", batch_size)
-      == rehearsal.judge_takedown(state, "fees")
-  }
-}
-
 test "the record of an earlier release never changes" {
   record = Release { name: "Forged", editor: "Ed", at: Moment.epoch(), changed: [] }
   expect who_may(state => state.releases.put(0, record)).is_empty()

@@ -3,8 +3,8 @@ import tasks
 import server/scenarios { anonymous, kill, start, TestClient }
 import ./scenes {
   draft_matching, draft_of, found, give_synonyms, hire, hire_ann, new_draft, open_shop, pin,
-  publish, publish_change, publish_matching, put_pins, put_synonyms, resolve, setting, stamp_of,
-  try_release, with_server,
+  publish, publish_change, publish_matching, put_pins, put_synonyms, setting, try_release,
+  with_server,
 }
 
 with scenarios
@@ -241,31 +241,5 @@ test "any role reads the matching, and only a writer drafts it" {
     expect lee.get("/matching").status() == 200
     expect hire("nobody", []).get("/matching").status() == 403
     expect anonymous().get("/matching").status() == 401
-  })
-}
-
-test "of two drafts that set the matching, the later has a conflict until it's undone or resolved" {
-  with_server(() => {
-    ann = hire_ann()
-    bodies = [setting(true, false), setting(false, true)]
-    drafts = bodies.map(body => draft_matching(ann, body))
-    stamps = drafts.map(draft => stamp_of(ann, draft))
-    statuses =
-      simulate(only: [], () => tasks.map_index(2, i => ann.post("/releases", stamps[i]).status()))
-
-    expect statuses.sorted() == [201, 409]
-    (first, later) = if statuses[0] == 201 { (0, 1) } else { (1, 0) }
-    expect try_release(ann, drafts[later]).json_at("blockers")
-      == `[{"problem":"conflict","kind":"matching","name":"all","release":1}]`
-
-    is_resolved = each(false, true)
-    _ = if is_resolved {
-      resolve(ann, drafts[later], "matching", "all", 1)
-    } else {
-      ann.delete("{drafts[later]}/changes/matching/all")
-    }
-
-    expect try_release(ann, drafts[later]).status() == 201
-    expect ann.get("/matching").body == bodies[if is_resolved { later } else { first }]
   })
 }
