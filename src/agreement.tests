@@ -1,8 +1,9 @@
 // Compares the server's previews, releases, takedowns and searches with those of model.tests.
 import json
 import server/scenarios { anonymous, kill, Reply, start, TestClient }
-import ./model { Crowd, Edit, FewEdits, Id, Model, Page, position_in, Search, spelled, words_of }
-import ./scenes { found, hire_ann, new_draft, protect, put_article, setting, with_server }
+import ./edits { spelled }
+import ./model { Crowd, Edit, edit_among, FewEdits, Id, Model, Page, position_in, Search, words_of }
+import ./scenes { found, hire_ann, new_draft, protect, try_drafting, with_server }
 
 with scenarios
 
@@ -16,7 +17,7 @@ test "releases and searches agree with the model" (pages: [Page; 4], rounds: Rou
     List.filled_by(4, i => Edit.write(Id.all[i], pages[i])),
     rounds.map(
       ((edits, wish)) => (
-        FewEdits(edits.map(it => it.among(4))),
+        FewEdits(edits.map(it => edit_among(it, 4))),
         Protection { ..wish, expected: wish.expected.among(4), top: 1 + wish.top % 3 },
       )
     ),
@@ -62,15 +63,13 @@ pub fn try_taking_down(
   reply = editor.delete("/articles/{id.name}")
   lost = protections.count(it => is_met(model, it) and not is_met(model.without(id), it))
   var changed = List<(Text, Text)>()
-  if not model.pages.has(id) {
+  if not model.content.pages.has(id) {
     expect reply.status() == 404
   } else if lost > 0 {
     expect reply.status() == 409 and reply.int_at("blockers.size") == lost
   } else {
     changed.push(("articles", id.name))
-    for name in model.pinning(id).map(search => spelled(words_of(search))).sorted() {
-      changed.push(("pins", name))
-    }
+    for name in model.pinning(id).sorted() { changed.push(("pins", name)) }
 
     expect changed == List.filled_by(reply.int_at("changed.size"), i => {
       (reply.text_at("changed.{i}.kind"), reply.text_at("changed.{i}.name"))
@@ -94,12 +93,12 @@ fn play_round(
   at_risk = model.order(wish.search).get(wish.top - 1)
   protection = Protection { ..wish, expected: at_risk else wish.expected }
   draft = new_draft(ann)
-  proposed = model.after(edits.filter(change => try_drafting(ann, draft, change, model)))
+  proposed = model.after(edits.filter(change => try_drafting(ann, draft, change, model.content)))
   _ = protect(ann, spelled(words_of(protection.search)), protection.expected.name, protection.top)
   protections.push(protection)
   expect_published(model)
 
-  is_safe = not proposed.has_broken_pin()
+  is_safe = not proposed.content.has_broken_pin()
     and protections.all(it => is_met(proposed, it) or not is_met(model, it))
   preview = ann.get("{draft}/preview")
   expect preview.json_at("can_release") == "{is_safe}"
@@ -134,30 +133,6 @@ fn expect_report(preview: Reply, path: Str, protection: Protection, was: Model, 
       (false, true) => "gained"
       (false, false) => "still_missing"
     }
-}
-
-// Returns whether the edit was accepted.
-pub fn try_drafting(writer: TestClient, draft: Str, change: Edit, published: Model) -> Bool {
-  (reply, expected) = match change {
-    :write(id, page) =>
-      (put_article(writer, draft, id.name, page.title.name, spelled(page.body)), 200)
-    :remove(id) =>
-      (writer.delete("{draft}/articles/{id.name}"), if published.pages.has(id) { 200 } else { 404 })
-    :synonyms(word, also) => {
-      body = json.object().put("also", also.map(it => it.name)).finish()
-      (writer.put("{draft}/synonyms/{word.name}", body), 200)
-    }
-    :pins(search, ids) => {
-      body = json.object().put("articles", ids.map(id => id.name)).finish()
-      path = "{draft}/pins/{spelled(words_of(search)).percent_encode()}"
-      (writer.put(path, body), if Set.of(ids).size == ids.size { 200 } else { 400 })
-    }
-    :matching(forms, typos, literal) =>
-      (writer.put("{draft}/matching", setting(forms, typos, literal.map(it => it.name))), 200)
-  }
-
-  expect reply.status() == expected
-  expected == 200
 }
 
 fn is_met(model: Model, protection: Protection) -> Bool {

@@ -1,28 +1,16 @@
 // Compares forgiving searches, and what a rehearsal says of each word, with a plain model.
-import ./collection { Article, ArticleId, Collection }
-import ./forgiving_model {
-  distinct, Edit, FewEdits, Id, Model, names, Page, Search, Setting, spelled, Word,
-}
+import ./collection { Collection }
+import ./edits { names, search_name, spelled }
+import ./forgiving_model { distinct, Edit, FewEdits, Id, Model, Page, Search, Setting, Word }
 import ./moves { moves_between }
 import ./rehearsal { Stage }
 import ./results { Results, Wanted }
-import ./samples { with_matching }
+import ./samples { collection_for }
 import ./shifts { Shift, WordShift }
-
-fn collection_for(model: Model) -> Collection {
-  var made = Collection {}
-  for id, page in model.pages {
-    made.articles.put(id.name, Frozen.of(Article(page.title.name, names(page.body).join(" "))))
-  }
-
-  for word, also in model.synonyms { made.synonyms.put(word.name, names(also)) }
-  for search, id in model.pins { made.pins.put(search, [ArticleId(id.name)]) }
-  with_matching(made, model.setting.forms, model.setting.typos, names(model.setting.literal))
-}
 
 fn model_of(pages: [Page], edits: [Edit], setting: Setting) -> Model {
   Model {}.after(
-    List.filled_by(pages.size, i => Edit.write(Id.all[i], pages[i])) + edits + [:set(setting)]
+    List.filled_by(pages.size, i => Edit.write(Id.all[i], pages[i])) + edits + [:matching(setting)]
   )
 }
 
@@ -39,13 +27,13 @@ test "results and corrections are the model's, and those of typing the corrected
   set_time_limit(2m)
   model =
     model_of(pages, edits, Setting { forms: each(false, true), typos: each(false, true), literal })
-  help = collection_for(model)
+  help = collection_for(model.content)
   for search in Word.all.map(word => Search([word])) + [drawn] {
-    reply = reply_to(help, names(search).join(" "))
+    reply = reply_to(help, spelled(search))
     expect reply.results.map(it => (it.article, it.score))
       == model.results(search).map(((id, score)) => (Text(id.name), score))
     expect (reply.corrections else []).map(it => (it.typed, it.used)) == model.corrections(search)
-    expect reply_to(help, spelled(search.map(word => model.used(word, search))))
+    expect reply_to(help, search_name(search.map(word => model.used(word, search))))
       == Results { ..reply, corrections: none }
   }
 }
@@ -63,8 +51,9 @@ test "each typed word's points and cause are true, however the two sides correct
 
   // The last three are often corrected to the same word.
   searches: List<Search> = Word.all.map(word => Search([word])) + [drawn, [:cardt, :carst, :carts]]
-  texts = searches.map(search => spelled(search))
-  stage = Stage(collection_for(was), collection_for(now), texts.map(text => text[..]))
+  texts = searches.map(search => search_name(search))
+  stage =
+    Stage(collection_for(was.content), collection_for(now.content), texts.map(text => text[..]))
   for at, search in searches {
     trial = stage.trial(texts[at])
     compared = Comparison(trial.before, trial.after)
@@ -105,19 +94,20 @@ fn expect_true(shift: WordShift, id: Id, word: Word, search: [Word], was: Model,
   expect shift.after == after or (is_repeat_after and shift.after == 0)
   if shift.gain() == 0 { return }
 
-  if not was.pages.has(id) or not now.pages.has(id) {
-    expect shift.cause == if now.pages.has(id) { :added } else { :removed }
+  if not was.content.pages.has(id) or not now.content.pages.has(id) {
+    expect shift.cause == if now.content.pages.has(id) { :added } else { :removed }
   } else if old_word != new_word {
     expect shift.cause is :spelling
   } else {
     // The thing that's blamed has changed.
     expect shift.gain() == after - before
     expect match shift.cause {
-      :edited => was.pages.get(id) != now.pages.get(id)
-      :synonyms => was.synonyms.get(new_word) != now.synonyms.get(new_word)
-      :rarity => was.pages != now.pages
-      :forms => was.setting.forms != now.setting.forms
-        or (now.setting.forms and was.setting.literal != now.setting.literal)
+      :edited => was.content.pages.get(id) != now.content.pages.get(id)
+      :synonyms => was.content.synonyms.get(new_word) != now.content.synonyms.get(new_word)
+      :rarity => was.content.pages != now.content.pages
+      :forms => was.content.setting.forms != now.content.setting.forms
+        or (now.content.setting.forms
+          and was.content.setting.literal != now.content.setting.literal)
       :added | :removed | :spelling => false
     }
   }

@@ -1,11 +1,12 @@
 // A draft doesn't silently overwrite a release that came after it was started.
 import tasks
 import server/scenarios { anonymous, Reply, TestClient }
-import ./agreement { expect_published, try_drafting, try_taking_down }
-import ./model { Edit, FewEdits, Id, Model, spelled, words_of }
+import ./agreement { expect_published, try_taking_down }
+import ./edits { search_name }
+import ./model { Edit, edit_among, FewEdits, Id, Model }
 import ./scenes {
   draft_matching, draft_of, hire, hire_ann, new_draft, publish, put_article, resolve, setting,
-  stamp_of, try_release, with_server,
+  stamp_of, try_drafting, try_release, with_server,
 }
 
 with scenarios
@@ -142,8 +143,8 @@ fn target_of(change: Edit) -> (Text, Text) {
   match change {
     :write(id, _) | :remove(id) => ("articles", id.name)
     :synonyms(word, _) => ("synonyms", word.name)
-    :pins(search, _) => ("pins", spelled(words_of(search)))
-    :matching(_, _, _) => ("matching", "all")
+    :pins(words, _) => ("pins", search_name(words))
+    :matching(_) => ("matching", "all")
   }
 }
 
@@ -186,7 +187,7 @@ test "two open drafts get just the conflicts that the model does" (
         }
         :release => {
           proposed = model.after(drafts[own].edits.values())
-          is_safe = drafts[own].conflicts().is_empty() and not proposed.has_broken_pin()
+          is_safe = drafts[own].conflicts().is_empty() and not proposed.content.has_broken_pin()
           expect try_release(ann, path).status() == if is_safe { 201 } else { 409 }
           if is_safe {
             (model, releases) = (proposed, releases + 1)
@@ -219,6 +220,6 @@ fn open_draft(writer: TestClient, edits: [Edit], published: Model) -> OpenDraft 
 }
 
 fn OpenDraft.save(edit self, writer: TestClient, drawn: Edit, published: Model) {
-  change = drawn.among(2)
-  if try_drafting(writer, @path, change, published) { @edits[target_of(change)] = change }
+  change = edit_among(drawn, 2)
+  if try_drafting(writer, @path, change, published.content) { @edits[target_of(change)] = change }
 }

@@ -1,10 +1,11 @@
 // Word forms and typing mistakes, as customers and staff meet them in a small shop's help center.
 import json
-import server/scenarios { anonymous, kill, Reply, start, TestClient }
-import ./forgiving_model { Edit, FewEdits, Id, Model, names, Page, Search, Setting, spelled }
+import server/scenarios { anonymous, kill, start, TestClient }
+import ./edits { search_name }
+import ./forgiving_model { Edit, FewEdits, Id, Model, Page, Search, Setting }
 import ./scenes {
   draft_matching, draft_of, found, give_synonyms, hire_ann, new_draft, open_shop, pin, protect,
-  publish, publish_change, publish_matching, put_article, scores, scores_in, search_for, setting,
+  publish, publish_change, publish_matching, scores, scores_in, search_for, setting, try_drafting,
   try_release, with_server,
 }
 
@@ -154,34 +155,6 @@ test "suggestions aren't forgiving" {
   })
 }
 
-// Returns whether the edit was accepted.
-fn try_drafting(ann: TestClient, draft: Str, change: Edit, published: Model) -> Bool {
-  (reply, expected) = match change {
-    :write(id, page) =>
-      (put_article(ann, draft, id.name, page.title.name, names(page.body).join(" ")), 200)
-    :remove(id) =>
-      (ann.delete("{draft}/articles/{id.name}"), if published.pages.has(id) { 200 } else { 404 })
-    :synonyms(word, also) => (
-      ann.put("{draft}/synonyms/{word.name}", json.object().put("also", names(also)).finish()),
-      200,
-    )
-    :pin(words, id) => {
-      body = json.object().put("articles", [id.name]).finish()
-      (
-        ann.put("{draft}/pins/{spelled(words).percent_encode()}%3F", body),
-        if words.is_empty() { 400 } else { 200 },
-      )
-    }
-    :set(it) => (
-      ann.put("{draft}/matching", setting(it.forms, it.typos, it.literal.map(word => word.name))),
-      200,
-    )
-  }
-
-  expect reply.status() == expected
-  expected == 200
-}
-
 fn order_in(model: Model, words: Search) -> List<Text> {
   model.results(words).map(result => Text(result.0.name))
 }
@@ -193,25 +166,26 @@ type Rounds = List<(FewEdits, Setting, Search)> where 2 <= it.size <= 5
 test "previews, refusals and releases agree with the model" (pages: [Page; 3], rounds: Rounds) {
   set_time_limit(5m)
   first = List.filled_by(3, i => Edit.write(Id.all[i], pages[i]))
-    + [:set(Setting { forms: false, typos: true, literal: [] })]
+    + [:matching(Setting { forms: false, typos: true, literal: [] })]
 
   with_server(() => {
     (ann, opening) = (hire_ann(), Model {})
     launch = new_draft(ann)
-    var model = opening.after(first.filter(change => try_drafting(ann, launch, change, opening)))
+    var model =
+      opening.after(first.filter(change => try_drafting(ann, launch, change, opening.content)))
     expect try_release(ann, launch).status() == 201
 
     var protected = List<(Search, Text)>()
     for (edits, matching, words) in rounds {
       draft = new_draft(ann)
-      proposed =
-        model.after((edits + [:set(matching)]).filter(it => try_drafting(ann, draft, it, model)))
-      answer = order_in(model, words).first() else "a"
-      _ = protect(ann, spelled(words), answer, 1)
+      drawn = edits + [:matching(matching)]
+      proposed = model.after(drawn.filter(it => try_drafting(ann, draft, it, model.content)))
+      (query, answer) = (search_name(words), order_in(model, words).first() else "a")
+      _ = protect(ann, query, answer, 1)
       protected.push((words, answer))
 
       preview = ann.get("{draft}/preview")
-      var is_safe = proposed.pins.all((_, id) => proposed.pages.has(id))
+      var is_safe = not proposed.content.has_broken_pin()
       for i, (asked, expected) in protected {
         (before, after) = (order_in(model, asked), order_in(proposed, asked))
         expect preview.json_at("searches.{i}.before") == json.encode(before)
@@ -219,12 +193,11 @@ test "previews, refusals and releases agree with the model" (pages: [Page; 3], r
         if before.first() == expected and after.first() != expected { is_safe = false }
       }
 
-      (live, drafted) =
-        (search_for(spelled(words)), ann.get("{draft}/search?q={spelled(words).percent_encode()}"))
-      expect found(spelled(words)) == order_in(model, words).join(" ")
+      (live, drafted) = (search_for(query), ann.get("{draft}/search?q={query.percent_encode()}"))
+      expect found(query) == order_in(model, words).join(" ")
       expect ann.post("/releases", preview.json_at("stamp")).status()
         == if is_safe { 201 } else { 409 }
-      expect search_for(spelled(words)).body == if is_safe { drafted.body } else { live.body }
+      expect search_for(query).body == if is_safe { drafted.body } else { live.body }
       if is_safe { model = proposed }
     }
   })

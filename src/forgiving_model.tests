@@ -1,6 +1,8 @@
 // A slow, plain help center with forgiving search, written from the rules in README.md. It calls
 // none of the server's code. Its words are forms and slips of one another, which model.tests's
 // aren't, and it has just four articles, so that a word is often in none of them.
+import ./edits { Content, Few }
+
 pub type Word =
   | car
   | cars
@@ -17,49 +19,19 @@ pub type Word =
 
 pub type Id = a | b | c | d
 
-pub type FewWords = List<Word> where it.size <= 2
+pub type FewWords = Few<Word, 2>
 pub type Search = List<Word> where 1 <= it.size <= 3
+pub type Page = edits.Page<Word, 2>
+pub type Setting = edits.Setting<Word, 2>
+pub type Edit = edits.Edit<Id, Word, 2>
+pub type FewEdits = Few<Edit, 4>
 
-pub data Page { title: Word, body: FewWords }
-pub data Setting { forms: Bool, typos: Bool, literal: FewWords }
+pub data Model { content: Content<Id, Word, 2> = Content {} }
 
-pub type Edit =
-  | write(Id, Page)
-  | remove(Id)
-  | synonyms(Word, FewWords)
-  | pin(FewWords, Id)
-  | set(Setting)
-
-pub type FewEdits = List<Edit> where it.size <= 4
-
-pub data Model {
-  setting: Setting = Setting { forms: false, typos: false, literal: [] },
-  pages: Map<Id, Page> = Map(),
-  synonyms: Map<Word, FewWords> = Map(),
-  pins: Map<Text, Id> = Map(),  // by `spelled`
-}
-
-pub fn Model.after(self, edits: [Edit]) -> Model {
-  var model = copy self
-  for change in edits {
-    match change {
-      :write(id, page) => model.pages[id] = page
-      :remove(id) => _ = model.pages.swap_remove(id)
-      :synonyms(word, also) => model.synonyms[word] = also
-      :pin(words, id) => model.pins[spelled(words)] = id
-      :set(setting) => model.setting = setting
-    }
-  }
-
-  model
-}
-
-pub fn names(words: [Word]) -> List<Text> { words.map(word => Text(word.name)) }
+pub fn Model.after(self, made: [Edit]) -> Model { Model { content: @content.after(made) } }
 
 // A search's different words, in alphabetical order.
 pub fn distinct(words: [Word]) -> List<Word> { Set.of(words).keys().sorted_by(word => word.name) }
-
-pub fn spelled(words: [Word]) -> Text { names(distinct(words)).join(" ") }
 
 const letters = "abcdefghijklmnopqrstuvwxyz"
 
@@ -100,8 +72,8 @@ pub fn is_one_slip(word: Str, other: Str) -> Bool {
 }
 
 fn Model.matches(self, word: Word, other: Word) -> Bool {
-  is_literal = @setting.literal.has(word) or @setting.literal.has(other)
-  word == other or (@setting.forms and not is_literal and are_forms[Int(word)][Int(other)])
+  is_literal = @content.setting.literal.has(word) or @content.setting.literal.has(other)
+  word == other or (@content.setting.forms and not is_literal and are_forms[Int(word)][Int(other)])
 }
 
 fn Model.mentions(self, page: Page, word: Word) -> Int {
@@ -109,8 +81,8 @@ fn Model.mentions(self, page: Page, word: Word) -> Int {
 }
 
 fn Model.weight(self, word: Word) -> Int {
-  having = @pages.count((_, page) => @mentions(page, word) > 0)
-  (1000.0 * (F64(@pages.size + 1) / (F64(having) + 0.5)).ln()).ceil().to_int()
+  having = @content.pages.count((_, page) => @mentions(page, word) > 0)
+  (1000.0 * (F64(@content.pages.size + 1) / (F64(having) + 0.5)).ln()).ceil().to_int()
     else panic("too large")
 }
 
@@ -120,9 +92,9 @@ fn Model.bm25(self, page: Page, word: Word, weight: Int) -> Int {
 }
 
 pub fn Model.points(self, id: Id, word: Word) -> Int {
-  page = @pages.get(id) else return 0
+  page = @content.pages.get(id) else return 0
   var best = @bm25(page, word, @weight(word))
-  for synonym in @synonyms.get(word) else [] {
+  for synonym in @content.synonyms.get(word) else [] {
     best = max(best, @bm25(page, synonym, (min(@weight(synonym), @weight(word)) + 1) / 2))
   }
 
@@ -130,16 +102,19 @@ pub fn Model.points(self, id: Id, word: Word) -> Int {
 }
 
 fn Model.articles_with(self, word: Word) -> Int {
-  @pages.count((_, page) => page.title == word or page.body.has(word))
+  @content.pages.count((_, page) => page.title == word or page.body.has(word))
 }
 
 // What's searched for in place of one of a search's words.
 pub fn Model.used(self, word: Word, search: [Word]) -> Word {
-  if not @setting.typos or @setting.literal.has(word) or not 5 <= word.name.size <= 30 {
+  if not @content.setting.typos
+      or @content.setting.literal.has(word)
+      or not 5 <= word.name.size <= 30 {
     return word
   }
 
-  if @pins.has(spelled(search)) or Id.all.any(id => @points(id, word) > 0) { return word }
+  has_pin = not @content.pinned(search).is_empty()
+  if has_pin or Id.all.any(id => @points(id, word) > 0) { return word }
   near = Word.all.filter(it => {
     @articles_with(it) > 0 and it.name[0] == word.name[0] and is_one_slip(word.name, it.name)
   })
@@ -150,11 +125,11 @@ pub fn Model.used(self, word: Word, search: [Word]) -> Word {
 // Each result's id and score.
 pub fn Model.results(self, search: [Word]) -> List<(Id, Int)> {
   words = distinct(search.map(word => @used(word, search)))
-  pinned = @pins.get(spelled(words))
+  pinned = @content.pinned(words)
   Id.all
     .map(id => (id, words.sum(word => @points(id, word))))
-    .filter(((id, score)) => @pages.has(id) and (score > 0 or pinned == id))
-    .sorted_by(((id, score)) => (pinned != id, -score, id.name))
+    .filter(((id, score)) => @content.pages.has(id) and (score > 0 or pinned.has(id)))
+    .sorted_by(((id, score)) => (pinned.find(id) else pinned.size, -score, id.name))
 }
 
 // Each is a typed word and its correction.

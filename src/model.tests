@@ -1,36 +1,29 @@
 // A slow, plain help center, written from README.md. It calls none of the server's code, and its
 // words are few, so that generated articles often compete and tie.
+import ./edits { Content, Few }
+
 pub type Word = fee | form | tax
 
 // There are enough to run past the first page.
 pub type Id = a | b | c | d | e | f | g | h | i | j | k | l | m | n | o | p
 
-pub type FewWords = List<Word> where it.size <= 4
-pub type FewIds = List<Id> where it.size <= 2
-
-pub data Page { title: Word, body: FewWords }
+pub type FewWords = Few<Word, 4>
+pub type Page = edits.Page<Word, 4>
+pub type Edit = edits.Edit<Id, Word, 4>
+pub type FewEdits = Few<Edit, 4>
 
 // A search is a set of words, so its number has a bit for each.
 pub type Search = Int where 1 <= it <= 7
 
-pub type Edit =
-  | write(Id, Page)
-  | remove(Id)
-  | synonyms(Word, FewWords)
-  | pins(Search, FewIds)
-  | matching(Bool, Bool, FewWords)
-
-pub type FewEdits = List<Edit> where it.size <= 4
-
 // Keeps to the first `count` ids, so that edits often meet on one.
 pub fn Id.among(self, count: Int) -> Id { Id.all[Int(self) % count] }
 
-pub fn Edit.among(self, count: Int) -> Edit {
-  match self {
+pub fn edit_among(change: Edit, count: Int) -> Edit {
+  match change {
     :write(id, page) => :write(id.among(count), page)
     :remove(id) => :remove(id.among(count))
-    :synonyms(_, _) | :matching(_, _, _) => self
-    :pins(search, ids) => :pins(search, ids.map(id => id.among(count)))
+    :synonyms(_, _) | :matching(_) => change
+    :pins(words, ids) => :pins(words, ids.map(id => id.among(count)))
   }
 }
 
@@ -41,49 +34,30 @@ pub fn Crowd.edits(self) -> List<Edit> {
   Id.all.map(id => Edit.write(id, @pages[(Int(id) + @picks[Int(id)]) % 4]))
 }
 
-pub data Model {
-  pages: Map<Id, Page> = Map(),
-  synonyms: Map<Word, FewWords> = Map(),
-  pins: Map<Int, FewIds> = Map(),
-}
-
 pub fn words_of(search: Int) -> List<Word> {
   Word.all.filter(word => ((search >> Int(word)) & 1) == 1)
 }
 
-pub fn spelled(words: [Word]) -> Text { words.map(word => word.name).join(" ") }
+// It ignores the setting, since none of its words is a form of another, or long enough to correct.
+pub data Model { content: Content<Id, Word, 4> = Content {} }
 
-pub fn Model.after(self, edits: [Edit]) -> Model {
-  var model = copy self
-  for change in edits {
-    match change {
-      :write(id, page) => model.pages[id] = page
-      :remove(id) => _ = model.pages.swap_remove(id)
-      :synonyms(word, also) => model.synonyms[word] = also
-      :pins(search, ids) => model.pins[search] = ids
-      // None of these words is a form of another, or long enough to be corrected.
-      :matching(_, _, _) => {}
-    }
-  }
+pub fn Model.after(self, made: [Edit]) -> Model { Model { content: @content.after(made) } }
 
-  model
-}
-
-// The searches whose pins list the article.
-pub fn Model.pinning(self, id: Id) -> List<Int> {
-  @pins.filter_map((search, ids) => if ids.has(id) { search } else { none })
+// The names of the searches whose pins list the article.
+pub fn Model.pinning(self, id: Id) -> List<Text> {
+  @content.pins.filter_map((name, ids) => if ids.has(id) { name } else { none })
 }
 
 pub fn Model.without(self, id: Id) -> Model {
-  var model = copy self
-  _ = model.pages.swap_remove(id)
-  for search, ids in @pins { model.pins[search] = ids.filter(it => it != id) }
-  model
+  var content = copy @content
+  _ = content.pages.swap_remove(id)
+  for name, ids in @content.pins { content.pins[name] = ids.filter(it => it != id) }
+  Model { content }
 }
 
 fn Model.weight(self, word: Word) -> Int {
-  having = @pages.count((_, page) => page.title == word or page.body.has(word))
-  (1000.0 * (F64(@pages.size + 1) / (F64(having) + 0.5)).ln()).ceil().to_int()
+  having = @content.pages.count((_, page) => page.title == word or page.body.has(word))
+  (1000.0 * (F64(@content.pages.size + 1) / (F64(having) + 0.5)).ln()).ceil().to_int()
     else panic("too large")
 }
 
@@ -95,9 +69,9 @@ fn bm25(page: Page, word: Word, weight: Int) -> Int {
 }
 
 pub fn Model.points(self, id: Id, word: Word) -> Int {
-  page = @pages.get(id) else return 0
+  page = @content.pages.get(id) else return 0
   var best = bm25(page, word, @weight(word))
-  for synonym in @synonyms.get(word) else [] {
+  for synonym in @content.synonyms.get(word) else [] {
     best = max(best, bm25(page, synonym, (min(@weight(synonym), @weight(word)) + 1) / 2))
   }
 
@@ -110,8 +84,8 @@ pub fn Model.score(self, id: Id, search: Int) -> Int {
 
 pub fn Model.order(self, search: Int) -> List<Id> {
   var order = List<Id>()
-  for id in @pins.get(search) else [] {
-    if @pages.has(id) { order.push_unique(id) }
+  for id in @content.pinned(words_of(search)) {
+    if @content.pages.has(id) { order.push_unique(id) }
   }
 
   for id in Id.all.sorted_by(it => (-@score(it, search), it.name)) {
@@ -122,7 +96,3 @@ pub fn Model.order(self, search: Int) -> List<Id> {
 }
 
 pub fn position_in(order: [Id], id: Id) -> Int? { order.find(id).map(at => at + 1) }
-
-pub fn Model.has_broken_pin(self) -> Bool {
-  @pins.any((_, ids) => ids.any(id => not @pages.has(id)))
-}

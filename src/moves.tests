@@ -1,8 +1,9 @@
-import ./collection { Article, ArticleId, Collection }
-import ./model { Crowd, Edit, FewEdits, Id, Model, position_in, spelled, Word, words_of }
+import ./collection { Article, Collection }
+import ./edits { spelled }
+import ./model { Crowd, Edit, edit_among, FewEdits, Id, Model, position_in, Word, words_of }
 import ./reasons { WordReason }
 import ./rehearsal { Stage }
-import ./samples { collection_of, with_matching }
+import ./samples { collection_for, collection_of, with_matching }
 
 fn moves_for(
   query: Str,
@@ -118,25 +119,11 @@ test "a move past many rivals gives the highest 10" {
   }
 }
 
-fn collection_for(model: Model) -> Collection {
-  var made = Collection {}
-  for id, page in model.pages {
-    made.articles.put(id.name, Frozen.of(Article(page.title.name, spelled(page.body))))
-  }
-
-  for word, also in model.synonyms { made.synonyms.put(word.name, also.map(it => Text(it.name))) }
-  for search, ids in model.pins {
-    made.pins.put(spelled(words_of(search)), ids.map(id => ArticleId(id.name)))
-  }
-
-  made
-}
-
 fn id_named(name: Str) -> Id { Id.from_name(name) else panic("there's no such article") }
 
 test "every move is listed, and its reasons are true" (earlier: List<Edit>, drafted: List<Edit>) {
-  was = Model {}.after(earlier.map(it => it.among(4)))
-  expect_moves(was, was.after(drafted.map(it => it.among(4))), none)
+  was = Model {}.after(earlier.map(it => edit_among(it, 4)))
+  expect_moves(was, was.after(drafted.map(it => edit_among(it, 4))), none)
 }
 
 test "that's so with more than a page of results too" (
@@ -151,7 +138,7 @@ test "that's so with more than a page of results too" (
 }
 
 fn expect_moves(was: Model, now: Model, watched: Id?) {
-  (published, proposed) = (collection_for(was), collection_for(now))
+  (published, proposed) = (collection_for(was.content), collection_for(now.content))
   queries = List.filled_by(7, i => spelled(words_of(i + 1)))
   stage = Stage(published, proposed, queries.map(query => query[..]))
   for search in 1..=7 {
@@ -238,6 +225,6 @@ fn expect_true(reason: Reason, move: Move, was: Model, now: Model, search: Int) 
 }
 
 fn pin_in(model: Model, id: Id, search: Int) -> Int? {
-  if not model.pages.has(id) { return none }
-  (try (try model.pins.get(search)).find(id)) + 1
+  if not model.content.pages.has(id) { return none }
+  position_in(model.content.pinned(words_of(search)), id)
 }

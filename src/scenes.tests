@@ -1,6 +1,7 @@
 // Helpers for the tests that run the real server on a simulated network, disk and clock.
 import json
 import server/scenarios { Reply, TestClient, anonymous, as_user }
+import ./edits { Content, Edit, names, search_name, spelled }
 import ./main
 
 pub fn with_server(scene: fn()) {
@@ -68,7 +69,7 @@ pub fn pin(writer: TestClient, draft: Str, query: Str, articles: [Text]) {
   expect put_pins(writer, draft, query, articles).status() == 200
 }
 
-pub fn setting(forms: Bool, typos: Bool, literal: [Str] = []) -> Text {
+pub fn setting(forms: Bool, typos: Bool, literal: [Text] = []) -> Text {
   json.object().put("forms", forms).put("typos", typos).put("literal", literal).finish()
 }
 
@@ -77,6 +78,32 @@ pub fn draft_matching(writer: TestClient, body: Str) -> Text {
   draft = new_draft(writer)
   expect writer.put("{draft}/matching", body).status() == 200
   draft
+}
+
+// Returns whether the edit was accepted.
+pub fn try_drafting<I: Key + Plain + Shown, W: Key + Plain + Shown, n>(
+  writer: TestClient,
+  draft: Str,
+  change: Edit<I, W, n>,
+  published: Content<I, W, n>,
+) -> Bool {
+  (reply, expected) = match change {
+    :write(id, page) =>
+      (put_article(writer, draft, "{id}", "{page.title}", spelled(page.body)), 200)
+    :remove(id) =>
+      (writer.delete("{draft}/articles/{id}"), if published.pages.has(id) { 200 } else { 404 })
+    :synonyms(word, also) => (put_synonyms(writer, draft, "{word}", names(also)), 200)
+    :pins(words, ids) => {
+      is_valid = not words.is_empty() and Set.of(ids).size == ids.size
+      query = if words.is_empty() { Text("?") } else { search_name(words) }
+      (put_pins(writer, draft, query, names(ids)), if is_valid { 200 } else { 400 })
+    }
+    :matching(it) =>
+      (writer.put("{draft}/matching", setting(it.forms, it.typos, names(it.literal))), 200)
+  }
+
+  expect reply.status() == expected
+  expected == 200
 }
 
 pub fn resolve(writer: TestClient, draft: Str, kind: Str, name: Str, release: Int) -> Reply {

@@ -1,5 +1,6 @@
 import ./collection { Article }
-import ./model { FewWords, spelled, Word }
+import ./edits { spelled }
+import ./model { FewWords, Word }
 import ./ranking { Term }
 import ./rehearsal { Stage }
 import ./samples { collection_of, with_matching }

@@ -211,7 +211,7 @@ test "the matching is two booleans and up to 200 single words, all required" {
   with_server(() => {
     ann = hire_ann()
     words = List.filled_by(201, i => "w{i}")
-    draft = draft_matching(ann, setting(true, true, words[..200].map(word => word[..])))
+    draft = draft_matching(ann, setting(true, true, words[..200]))
     for bad in [
       `{"forms":true,"literal":[]}`,
       `{"typos":true,"literal":[]}`,
@@ -223,7 +223,7 @@ test "the matching is two booleans and up to 200 single words, all required" {
       `{"forms":true,"typos":true,"literal":["gift card"]}`,
       `{"forms":true,"typos":true,"literal":[""]}`,
       `{"forms":true,"typos":true,"literal":[],"plurals":true}`,
-      setting(true, true, words.map(word => word[..])),
+      setting(true, true, words),
       setting(true, true, words.map(_ => "same")),
     ] {
       expect ann.put("{draft}/matching", bad).status() == 400
