@@ -1,7 +1,7 @@
 // What a search runs against. The published collection is saved, and a proposed one is a copy of it
 // with a draft applied.
 import server/store
-import ./changes { Kind }
+import ./changes { Kind, Target }
 import ./matching { Matching, matching_name }
 import ./words { words_in }
 
@@ -118,6 +118,15 @@ pub data Collection {
 }
 
 pub Collection is store.Tables
+
+pub fn Collection.has(self, target: Target) -> Bool {
+  match target.kind {
+    :articles => @articles.has(target.name)
+    :synonyms => @synonyms.has(target.name)
+    :pins => @pins.has(target.name)
+    :matching => @settings.has(target.name)
+  }
+}
 
 pub fn Collection.synonyms_of(self, word: Str) -> Synonyms {
   claim result == (@synonyms.row(word) else [])

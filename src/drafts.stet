@@ -1,16 +1,14 @@
 // The routes for drafts. A draft is a set of changes that's previewed and released as one, and any
-// writer may work on any draft.
+// writer may work on any draft. Synonyms, pins and matching are drafted in tuning.stet.
 import error
 import json { Json }
-import server/http { Created, Reply, Request, Response, SignedIn, WithSlashes }
+import server/http { Created, Reply, Request, Response, SignedIn }
 import server/verbs { Verbs }
 import ./access
 import ./changes { Change, Kind, Target }
-import ./collection { Article, ArticleId, Body, Pins, Synonyms, Title }
-import ./matching { Matching }
+import ./collection { Article, ArticleId, Body, Title }
 import ./room { has_room_to_draft, no_room }
 import ./state { database, Draft, Drafted, max_changes, max_drafts }
-import ./words { only_word, Query, QueryText }
 
 pub fn add_routes(edit router: http.Router<Text>) {
   router.read("GET /drafts", list)
@@ -18,19 +16,12 @@ pub fn add_routes(edit router: http.Router<Text>) {
   router.read("GET /drafts/:id", show)
   router.write("DELETE /drafts/:id", discard)
   router.write("DELETE /drafts/:id/articles/:article", remove_article)
-  router.write("PUT /drafts/:id/synonyms/:word*", set_synonyms)
-  router.write("PUT /drafts/:id/pins/:query*", set_pins)
   router.write("DELETE /drafts/:id/changes/:kind/:name", undo_change)
   router.write("POST /drafts/:id/resolve", resolve_conflict)
 
   // A byte of an article can take six in JSON.
   router.with(http.Options { max_body: 131_072 }, group => {
     group.write("PUT /drafts/:id/articles/:article", put_article)
-  })
-
-  // There's room for 200 words as long as a search, whose characters can take 12 bytes in JSON.
-  router.with(http.Options { max_body: 524_288 }, group => {
-    group.write("PUT /drafts/:id/matching", set_matching)
   })
 }
 
@@ -134,76 +125,8 @@ fn remove_article(
   save_change(caller, request, id, :remove_article(article))
 }
 
-// A search may have slashes, as "24/7 support" does. They separate its words, as spaces do.
-fn spaced(typed: WithSlashes) -> Text { typed.text.replace("/", " ") }
-
-data NewSynonyms is Json { also: List<QueryText> }
-
-fn set_synonyms(
-  caller: SignedIn<Text>,
-  request: Request,
-  id: Str,
-  word: WithSlashes,
-  new: NewSynonyms,
-) -> Response {
-  name = spaced(word)
-
-  // A removal takes a listed word as it is, for the same reason as in `set_pins`.
-  if new.also.is_empty() and database.state().published.synonyms.has(name) {
-    return save_change(caller, request, id, :set_synonyms(name, []))
-  }
-
-  typed = error.found(QueryText.of(name))
-  searched = error.check_field("word", only_word(typed), "must be one word")
-  var others = Set<Text>()
-  for text in new.also {
-    other = error.check_field("also", only_word(text), "must have one word in each item")
-    if other != searched { others.add(other) }
-  }
-
-  also = error.check_field("also", Synonyms.of(others.keys()), "must have at most 5 words")
-  save_change(caller, request, id, :set_synonyms(searched, also))
-}
-
-data NewPins is Json { articles: Pins }
-
-fn set_pins(
-  caller: SignedIn<Text>,
-  request: Request,
-  id: Str,
-  query: WithSlashes,
-  new: NewPins,
-) -> Response {
-  name = spaced(query)
-
-  // A removal takes a listed name as it is, since no search may give it. It can be longer than what
-  // was typed, or come from a build that split words another way.
-  if new.articles.is_empty() and database.state().published.pins.has(name) {
-    return save_change(caller, request, id, :set_pins(name, []))
-  }
-
-  key = Query(error.found(QueryText.of(name))).key()
-  error.check(not key.is_empty(), "The search has no words.")
-  error.check(Set.of(new.articles).size == new.articles.size, "An article is pinned twice.")
-  save_change(caller, request, id, :set_pins(key, new.articles))
-}
-
-type TypedWords = List<Text> where it.size <= 200, "must have at most 200 words"
-
-// No field has a default, so a writer can't switch one off by leaving it out.
-data NewMatching is Json { forms: Bool, typos: Bool, literal: TypedWords }
-
-fn set_matching(caller: SignedIn<Text>, request: Request, id: Str, new: NewMatching) -> Response {
-  words = new.literal.map(text => {
-    error.check_field("literal", only_word(text), "must have one word in each item")
-  })
-
-  setting = Matching { forms: new.forms, typos: new.typos, literal: Set.of(words) }
-  save_change(caller, request, id, :set_matching(Frozen.of(setting)))
-}
-
 // This replaces any change that the draft already has to the same target.
-fn save_change(caller: SignedIn<Text>, request: Request, id: Str, change: Change) -> Response {
+pub fn save_change(caller: SignedIn<Text>, request: Request, id: Str, change: Change) -> Response {
   has_room = has_room_to_draft()
   database.write(request, caller, (state, tx) => {
     access.permit(state, tx, :writer)

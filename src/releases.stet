@@ -7,9 +7,9 @@ import server/verbs { Verbs }
 import ./access
 import ./changes { Target }
 import ./collection { ArticleId }
+import ./paging { Paging }
 import ./previews { long_rehearsal }
 import ./rehearsal { BatchSize, Blocker, TakedownVerdict }
-import ./results { Paging }
 import ./state { database, max_searches, Release, Stamp }
 import ./turns
 

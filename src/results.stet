@@ -2,16 +2,12 @@
 import json { Json }
 import server/http
 import ./collection { Collection }
+import ./paging { PageSize }
 import ./ranking { Hit, page_size }
 import ./spelling { Spelling }
 import ./words { Query, QueryText }
 
-pub type PageSize = Int where 1 <= it <= 100
-
 pub data Wanted is http.Query { q: QueryText, offset: u32 = 0, limit: PageSize = page_size }
-
-// For the other lists. `from` is the `next` of the page before.
-pub data Paging is http.Query { from: Text = "", limit: PageSize = 50 }
 
 // `position` counts from 1.
 pub data Result is Json { position: Int, article: Text, title: Text, pinned: Bool, score: Int }

@@ -4,7 +4,7 @@
 import itertools, os, random, threading
 from concurrent.futures import ThreadPoolExecutor, as_completed
 from contextlib import contextmanager
-from harness import call, log_in_with_every_role, new_draft, release, start, timed
+from harness import Server, log_in_with_every_role, timed
 
 rng = random.Random(1)
 vocabulary = [f"w{n}" for n in range(8_000)]
@@ -18,31 +18,22 @@ def words(count):
 
 # Returns the path and the body of each common search. Only the first isn't protected.
 def fill():
-    for first in range(0, 2_000, 200):
-        draft = new_draft()
-        bodies = {
-            f"{draft}/articles/{article}": {"title": words(5), "body": words(500)}
-            for article in articles[first : first + 200]
-        }
-        with ThreadPoolExecutor(8) as pool:
-            list(pool.map(lambda item: call("PUT", *item), bodies.items()))
-        release(draft)
-
+    admin.publish("articles", {it: {"title": words(5), "body": words(500)} for it in articles})
     searches = []
     for n in range(500):
         query = words(4)
-        best = call("GET", "/search?q=" + query.replace(" ", "+"))["results"][0]["article"]
+        best = admin.call("GET", "/search?q=" + query.replace(" ", "+"))["results"][0]["article"]
         search = {"query": query, "expected": best, "top": 10, "protected": n > 0}
-        searches.append(("/searches/" + call("POST", "/searches", search, 201)["id"], search))
+        searches.append(("/searches/" + admin.call("POST", "/searches", search, 201)["id"], search))
     return searches
 
 
 def take_down(article, status=200):
-    return call("DELETE", f"/articles/{article}", status=status)
+    return admin.call("DELETE", f"/articles/{article}", status=status)
 
 
 def processor_time():
-    with open(f"/proc/{server.pid}/stat") as stat:
+    with open(f"/proc/{server.process.pid}/stat") as stat:
         in_program, in_kernel = stat.read().rpartition(")")[2].split()[11:13]
     return (int(in_program) + int(in_kernel)) / os.sysconf("SC_CLK_TCK")
 
@@ -72,26 +63,25 @@ def meanwhile(action):
 
 
 def take_down_together(batch):
-    last = call("GET", "/releases")["releases"][0]["number"]
+    last = admin.call("GET", "/releases")["releases"][0]["number"]
     with ThreadPoolExecutor(len(batch)) as pool:
         pending = [pool.submit(take_down, article) for article in batch]
         next(as_completed(pending))
 
         # Neither a customer nor a lead waits for them all.
-        assert call("GET", "/search?q=w3")["total"] > 0
-        call("PUT", *searches[0])
+        assert admin.call("GET", "/search?q=w3")["total"] > 0
+        admin.call("PUT", *searches[0])
         assert sum(it.done() for it in pending) < len(batch) / 2
 
     records = sorted((it.result() for it in pending), key=lambda record: -record["number"])
     assert [record["number"] for record in records] == list(range(last + len(batch), last, -1))
-    assert call("GET", f"/releases?limit={len(batch)}")["releases"] == records
+    assert admin.call("GET", f"/releases?limit={len(batch)}")["releases"] == records
     for article in batch:
-        call("GET", f"/articles/{article}", status=404)
+        admin.call("GET", f"/articles/{article}", status=404)
 
 
-server = start()
-try:
-    log_in_with_every_role()
+with Server() as server:
+    admin = log_in_with_every_role()
     searches = timed("fill", fill)
     expected = {search["expected"] for _, search in searches}
     spares = (article for article in articles if article not in expected)
@@ -100,13 +90,11 @@ try:
     batch = list(itertools.islice(spares, 100))
     assert cost("100 together", lambda: take_down_together(batch)) < 2 * 100 * alone
 
-    with meanwhile(lambda: call("PUT", *searches[0])):
+    with meanwhile(lambda: admin.call("PUT", *searches[0])):
         assert cost("among saves", lambda: take_down(next(spares))) < 4 * alone
 
     (path, search), tops = searches[1], itertools.cycle([9, 10])
-    with meanwhile(lambda: call("PUT", path, dict(search, top=next(tops)))):
+    with meanwhile(lambda: admin.call("PUT", path, dict(search, top=next(tops)))):
         assert cost("among edits", lambda: take_down(next(spares))) < 4 * alone
         refusal = timed("refusal among edits", lambda: take_down(search["expected"], 409))
         assert refusal["error"] == "blocked"
-finally:
-    server.kill()

@@ -1,10 +1,8 @@
 #!/usr/bin/env python3
 # However much writers have been allowed to draft, staff can sign in, discard a draft, lift a
 # protection and take an article down, before a restart and after it.
-import itertools, random, shutil, signal, string
-from concurrent.futures import ThreadPoolExecutor
-from harness import PASSWORD, call, log_in, log_in_with_every_role, new_draft, release, send, start
-from harness import timed
+import itertools, random, signal, string
+from harness import PASSWORD, Server, log_in, log_in_with_every_role, timed
 
 rng = random.Random(1)
 words = ["".join(rng.choices(string.ascii_lowercase, k=rng.randint(4, 8))) for _ in range(20_000)]
@@ -13,91 +11,73 @@ short_words = ["".join(it) for it in itertools.product(string.ascii_lowercase, r
 protection = {"query": "password", "expected": "reset", "top": 1, "protected": True}
 
 
-# A new server with five articles, and one protected search.
-class Shop:
-    def __init__(self, memory):
-        self.memory = memory
-
-    def __enter__(self):
-        self.server = start(STET_MEMORY=self.memory)
-        return self
-
-    def __exit__(self, *_):
-        self.server.kill()
-        self.server.wait()
-        shutil.rmtree("data")
-
-    # Returns the search's path.
-    def open(self):
-        log_in_with_every_role()
-        call("POST", "/staff", {"name": "wes", "password": PASSWORD, "roles": ["writer"]}, 201)
-        draft = new_draft()
-        for article, title, body in [
-            ("refunds", "Refunds", "We refund your card."),
-            ("gifts", "Gift cards", "No refund."),
-            ("reset", "Reset your password", "Changing it is easy."),
-            ("news", "News", "Cancelled deliveries."),
-            ("cart", "Your cart", "Add a new item."),
-        ]:
-            call("PUT", f"{draft}/articles/{article}", {"title": title, "body": body})
-        release(draft)
-        return "/searches/" + call("POST", "/searches", protection, 201)["id"]
-
-    def restart(self, by):
-        self.server.send_signal(by)
-        self.server.wait()
-        self.server = start(STET_MEMORY=self.memory)
-        log_in("wes")
-        log_in("admin")
+# Publishes five articles, and protects one search. Returns the search's path.
+def open_shop(admin):
+    admin.call("POST", "/staff", {"name": "wes", "password": PASSWORD, "roles": ["writer"]}, 201)
+    articles = {
+        "refunds": {"title": "Refunds", "body": "We refund your card."},
+        "gifts": {"title": "Gift cards", "body": "No refund."},
+        "reset": {"title": "Reset your password", "body": "Changing it is easy."},
+        "news": {"title": "News", "body": "Cancelled deliveries."},
+        "cart": {"title": "Your cart", "body": "Add a new item."},
+    }
+    admin.publish("articles", articles)
+    return "/searches/" + admin.call("POST", "/searches", protection, 201)["id"]
 
 
 # Returns the ids of the articles that weren't refused.
-def save_articles(draft, bodies, at_once):
-    def save(article, body):
-        status, reply = send("PUT", f"{draft}/articles/{article}", {"title": "Help", "body": body})
+def save_articles(writer, draft, bodies, at_once):
+    articles = {f"{draft[-8:]}-{n}": {"title": "Help", "body": it} for n, it in enumerate(bodies)}
+    outcomes = writer.try_saving(draft, "articles", articles, at_once)
+    for status, reply in outcomes.values():
         assert status == 200 or (status, reply["error"]) == (507, "memory"), (status, reply)
-        return status == 200
-
-    articles = [f"{draft[-8:]}-{n}" for n in range(len(bodies))]
-    with ThreadPoolExecutor(at_once) as pool:
-        return set(itertools.compress(articles, pool.map(save, articles, bodies)))
+    return {article for article, (status, _) in outcomes.items() if status == 200}
 
 
 # Fills drafts until a save is refused, and returns what was saved in each.
-def fill(bodies, at_once):
+def fill(writer, bodies, at_once):
     saved = {}
     while all(len(articles) == 200 for articles in saved.values()):
-        draft = new_draft()
-        saved[draft] = save_articles(draft, bodies, at_once)
+        draft = writer.new_draft()
+        saved[draft] = save_articles(writer, draft, bodies, at_once)
     return saved
+
+
+# Both a plain writer and the admin have to get back in. Returns the admin.
+def restart_and_log_in(server, by):
+    server.restart(by)
+    log_in("wes")
+    return log_in("admin")
 
 
 # Returns how many drafts were filled.
 def fill_and_recover(memory, bodies, at_once, stop):
-    with Shop(memory) as shop:
-        search = shop.open()
-        saved = fill(bodies, at_once)
+    with Server(STET_MEMORY=memory) as server:
+        admin = log_in_with_every_role()
+        search = open_shop(admin)
+        saved = fill(admin, bodies, at_once)
         drafts = list(saved)
 
-        log_in("admin")
-        first = call("DELETE", "/articles/gifts", key="one")
-        results = call("GET", "/search?q=refund")["results"]
+        admin = log_in("admin")
+        first = admin.call("DELETE", "/articles/gifts", key="one")
+        results = admin.call("GET", "/search?q=refund")["results"]
         assert [(it["article"], it["score"]) for it in results] == [("refunds", 2003)]
 
-        shop.restart(stop)
-        second = call("DELETE", "/articles/news", key="two")
+        admin = restart_and_log_in(server, stop)
+        second = admin.call("DELETE", "/articles/news", key="two")
         assert (first["number"], second["number"]) == (2, 3)
-        assert call("DELETE", "/articles/gifts", key="one") == first
-        assert call("DELETE", "/articles/news", key="two") == second
-        assert len(call("GET", "/releases")["releases"]) == 3
+        assert admin.call("DELETE", "/articles/gifts", key="one") == first
+        assert admin.call("DELETE", "/articles/news", key="two") == second
+        assert len(admin.call("GET", "/releases")["releases"]) == 3
 
         for draft, articles in saved.items():
-            assert {change["name"] for change in call("GET", draft)["changes"]} == articles
-        call("PUT", search, dict(protection, protected=False), key="three")
+            assert {change["name"] for change in admin.call("GET", draft)["changes"]} == articles
+        admin.call("PUT", search, dict(protection, protected=False), key="three")
         for draft in drafts[:3]:
-            call("DELETE", draft, status=204)
-        assert ["/drafts/" + it["id"] for it in call("GET", "/drafts")["drafts"]] == drafts[3:]
-        call("PUT", f"{drafts[-1]}/articles/tips", {"title": "Tips", "body": "Hello"})
+            admin.call("DELETE", draft, status=204)
+        left = admin.call("GET", "/drafts")["drafts"]
+        assert ["/drafts/" + it["id"] for it in left] == drafts[3:]
+        admin.call("PUT", f"{drafts[-1]}/articles/tips", {"title": "Tips", "body": "Hello"})
         return len(drafts) - 1
 
 
@@ -108,29 +88,26 @@ def with_words(count):
 # Most of what's drafted is published, and protected searches look for every word of it. So a
 # takedown's check needs as much memory as it can.
 def fill_and_take_down(memory, count):
-    with Shop(memory) as shop:
-        shop.open()
+    with Server(STET_MEMORY=memory) as server:
+        admin = log_in_with_every_role()
+        open_shop(admin)
         typed = short_words[:count:6]
-        for first in range(0, len(typed), 200):
-            draft = new_draft()
-            for n, word in enumerate(typed[first : first + 200], first):
-                also = short_words[6 * n + 1 : 6 * n + 6]
-                call("PUT", f"{draft}/synonyms/{word}", {"also": also})
-            release(draft)
-        for draft in list(fill(with_words(count), 8))[:-1]:
-            release(draft)
+        synonyms = {it: {"also": short_words[6 * n + 1 : 6 * n + 6]} for n, it in enumerate(typed)}
+        admin.publish("synonyms", synonyms)
+        for draft in list(fill(admin, with_words(count), 8))[:-1]:
+            admin.release(draft)
         for n in range(498):
             search = dict(protection, query=" ".join(typed[n::498]), expected="unwritten")
-            call("POST", "/searches", search, 201)
-        call("POST", "/searches", dict(protection, query="item", expected="cart"), 201)
+            admin.call("POST", "/searches", search, 201)
+        admin.call("POST", "/searches", dict(protection, query="item", expected="cart"), 201)
 
-        call("DELETE", "/articles/gifts")
-        shop.restart(signal.SIGTERM)
-        timed("costly takedown", lambda: call("DELETE", "/articles/news"))
+        admin.call("DELETE", "/articles/gifts")
+        admin = restart_and_log_in(server, signal.SIGTERM)
+        timed("costly takedown", lambda: admin.call("DELETE", "/articles/news"))
 
         # The first search and the last are both still checked.
         for answer in ["reset", "cart"]:
-            refusal = call("DELETE", f"/articles/{answer}", status=409)
+            refusal = admin.call("DELETE", f"/articles/{answer}", status=409)
             assert [blocker["expected"] for blocker in refusal["blockers"]] == [answer]
 
 
