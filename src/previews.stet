@@ -4,13 +4,16 @@ import json { Json }
 import server/http { Request, SignedIn }
 import server/verbs { Verbs }
 import ./access
+import ./blockers { Blocker, draft_blockers }
 import ./collection { ArticleId, Collection }
 import ./moves { explains_all, Move, moves_between }
+import ./protection { blocker_in, buried_on, Outcome, outcome_of }
 import ./ranking { Hit, Ranking }
-import ./rehearsal { Blocker, Outcome, Stage, Trial }
+import ./rehearsal { Stage, Trial }
 import ./results { Results, Wanted }
 import ./searches { ShownSearch }
 import ./state { CommonSearch, database, Stamp, State }
+import ./verdicts { judge_release }
 import ./words { Query, QueryText }
 
 pub fn add_routes(edit router: http.Router<Text>) {
@@ -104,7 +107,7 @@ fn SearchReport.new(id: Str, common: CommonSearch, trial: Trial) -> SearchReport
 
   SearchReport {
     search: searches.shown(id, common),
-    outcome: trial.outcome(common),
+    outcome: outcome_of(trial, common),
     from: trial.before.position(common.expected),
     to: trial.after.position(common.expected),
     before: trial.before.first_page(),
@@ -134,8 +137,7 @@ fn preview(caller: SignedIn<Text>, request: Request, id: Str) -> Preview {
 fn preview_of(state: State, stamp: Stamp) -> Preview {
   // The release of this stamp gets the answer that the preview gave, with the very same blockers.
   claim result.stamp == stamp
-  claim if state.stamp(stamp.draft) == some(stamp)
-      and rehearsal.judge(state, stamp) returns verdict {
+  claim if state.stamp(stamp.draft) == some(stamp) and judge_release(state, stamp) returns verdict {
     match verdict {
       :approved(_) => result.can_release and result.blockers.is_empty()
       :blocked(blockers) => not result.can_release and result.blockers == blockers
@@ -150,18 +152,18 @@ fn preview_of(state: State, stamp: Stamp) -> Preview {
   }
 
   proposed = state.proposed(stamp.draft)
-  var blockers = rehearsal.draft_blockers(state, stamp.draft, proposed)
+  var blockers = draft_blockers(state, stamp.draft, proposed)
   spec others = blockers
   var reports = List<SearchReport>()
   listed = state.searches.all().to_list()
   stage = Stage.for_list(state.published, proposed, listed)
   for at, (id, common) in listed {
-    invariant blockers == others + stage.buried(listed[..at])
+    invariant blockers == others + buried_on(stage, listed[..at])
     invariant reports.size == at
     invariant every i, report in reports { report.is_true_of(listed[i], state.published, proposed) }
 
     trial = stage.trial(common.query)
-    if trial.blocker(id, common) is some(blocker) { blockers.push(blocker) }
+    if blocker_in(trial, id, common) is some(blocker) { blockers.push(blocker) }
     reports.push(SearchReport(id, common, trial))
   }
 

@@ -5,13 +5,15 @@ import tasks
 import server/http { Created, Reply, Request, Response, SignedIn }
 import server/verbs { Verbs }
 import ./access
+import ./blockers { Blocker }
 import ./changes { Target }
 import ./collection { ArticleId }
 import ./paging { Paging }
 import ./previews { long_rehearsal }
-import ./rehearsal { BatchSize, Blocker, TakedownVerdict }
+import ./protection { BatchSize }
 import ./state { database, max_searches, Release, Stamp }
 import ./turns
+import ./verdicts { TakedownVerdict }
 
 pub fn add_routes(edit router: http.Router<Text>) {
   router.read("GET /releases", list)
@@ -66,7 +68,7 @@ data Refusal is Json { error: Text, message: Text, blockers: List<Blocker> }
 fn release(caller: SignedIn<Text>, request: Request, stamp: Stamp) -> Response {
   verdict = database.read(request, state => {
     access.permit_preparing(state, caller, :editor)
-    rehearsal.judge(state, stamp)
+    verdicts.judge_release(state, stamp)
   })
 
   // Even a refusal waits for the write, so that a retry of a release that went out gets its reply.
@@ -106,7 +108,7 @@ const batch_sizes: List<BatchSize> = [max_searches, 25, 1]
 fn verdict_on(request: Request, article: ArticleId) -> TakedownVerdict {
   for batch_size in batch_sizes {
     return tasks.isolated(() => {
-      database.read(request, state => rehearsal.judge_takedown(state, article, batch_size))
+      database.read(request, state => verdicts.judge_takedown(state, article, batch_size))
     }) catch tasks.StopReport(stop) {
       match stop.reason {
         :memory => continue

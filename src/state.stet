@@ -7,7 +7,7 @@ import server/store
 import ./changes { agree_on, apply_all, Change, has_change, is_without, Kind, takedown_of, Target }
 import ./collection { ArticleId, Collection, Title }
 import ./ranking { page_size }
-import ./rehearsal { Approval, Clearance }
+import ./verdicts { Approval, Clearance }
 import ./words { QueryText }
 
 // No role includes another, so an editor can't lift the protection that blocks a release.
@@ -372,7 +372,8 @@ pub State is saved_state.Stored {
     kept_recorded = tx.keeps_rule("a release records all that it changes", is_recorded)
     proved require kept_recorded
 
-    // `judge` rules this out, but in an earlier read, which a proof of one change can't see.
+    // `judge_release` rules this out, but in an earlier read, which a proof of one change can't
+    // see.
     has_no_conflict = not is_release or changes.all_old_rows(before.changes, drafted => {
       before.last_release_of(drafted.change.target()) <= drafted.based_on
     })

@@ -60,7 +60,7 @@ test "only a release changes what's published" {
 
 fn approval_for(state: State) -> Approval {
   stamp = state.stamp("d") else panic("the draft is missing")
-  :approved(approval) = rehearsal.judge(state, stamp) else panic("the draft is refused")
+  :approved(approval) = verdicts.judge_release(state, stamp) else panic("the draft is refused")
   approval
 }
 
@@ -86,7 +86,7 @@ fn state_with_fees() -> State {
 }
 
 fn clearance_for(state: State) -> Clearance {
-  :cleared(clearance) = rehearsal.judge_takedown(state, "fees") else panic("it's refused")
+  :cleared(clearance) = verdicts.judge_takedown(state, "fees") else panic("it's refused")
   clearance
 }
 

@@ -1,12 +1,9 @@
 import tasks
-import server/scenarios { anonymous }
-import ./changes { Change }
-import ./collection { Article }
+import server/scenarios
 import ./scenes {
-  common_search, draft_of, found, hire_ann, new_draft, pin, protect, publish, put_pins,
+  common_search, draft_of, found, hire_ann, new_draft, pin, protect, publish, put_article, put_pins,
   put_synonyms, stamp_of, try_release, with_server,
 }
-import ./state { Draft, Drafted }
 
 with scenarios
 
@@ -63,7 +60,7 @@ test "a removal, a rewording, a synonym or a pin can bury an answer too" {
     draft = new_draft(ann)
     _ = match each(0..4) {
       0 => ann.delete("{draft}/articles/answer")
-      1 => scenes.put_article(ann, draft, "answer", "Help")
+      1 => put_article(ann, draft, "answer", "Help")
       2 => put_synonyms(ann, draft, "tax", ["vat"])
       else => put_pins(ann, draft, "TAX", ["other"])
     }
@@ -104,68 +101,4 @@ test "two drafts that are safe apart can't bury an answer by being released at o
     expect found("tax") == ["b m", "a m"][loser]
     expect try_release(ann, drafts[loser]).text_at("error") == "blocked"
   })
-}
-
-test "no release leaves a pin without its article" {
-  with_server(() => {
-    ann = hire_ann()
-    broken = `[{"problem":"broken_pin","query":"vat","article":"tax"}]`
-    draft = new_draft(ann)
-    pin(ann, draft, "vat", ["tax"])
-    expect try_release(ann, draft).json_at("blockers") == broken
-    _ = scenes.put_article(ann, draft, "tax", "Tax")
-    expect try_release(ann, draft).status() == 201
-
-    removal = new_draft(ann)
-    _ = ann.delete("{removal}/articles/tax")
-    expect try_release(ann, removal).json_at("blockers") == broken
-    pin(ann, removal, "vat", [])
-    expect try_release(ann, removal).status() == 201
-  })
-}
-
-test "at most 2,000 articles are published" {
-  var proposed = Collection {}
-  for i in 0..2_000 { proposed.articles.put("a{i}", Frozen.of(Article("Tax", ""))) }
-  expect draft_blockers(State(), "d", proposed).is_empty()
-  proposed.articles.put("more", Frozen.of(Article("Tax", "")))
-  expect draft_blockers(State(), "d", proposed) == [:too_many_articles]
-}
-
-// Each title is that of a published article, whose id is the same in lower case.
-fn state_with(titles: [Str]) -> State {
-  var state = State()
-  state.drafts.put("d", Draft { name: "Spring" })
-  for title in titles {
-    change = Change.put_article(title.lower_ascii(), Frozen.of(Article(title, "")))
-    state.changes.put(change.target().key_in("d"), Drafted { change, based_on: 0 })
-  }
-
-  stamp = state.stamp("d") else panic("the draft is missing")
-  :approved(approval) = judge(state, stamp) else panic("the draft is refused")
-  expect state.publish(approval, "Ed", Moment.epoch()) is not none
-  state
-}
-
-fn protected_search(query: Str, expected: Str) -> CommonSearch {
-  CommonSearch { query, expected, top: 1, is_protected: true }
-}
-
-test "an article isn't cleared if it's unpublished, or a protected answer" {
-  var unpublished = state_with([]), published = state_with(["Tax"])
-  unpublished.searches.put("s", protected_search("tax", "tax"))
-  published.searches.put("s", protected_search("tax", "tax"))
-  expect judge_takedown(unpublished, "tax") is :not_published
-  expect judge_takedown(published, "tax") is :blocked([:buried(_)])
-}
-
-test "a takedown gets the same blockers however many searches are indexed at once" {
-  var state = state_with(["Fees"])
-  for n in 0..5 {
-    state.searches.put("s{n}", protected_search(each("fees", "tax"), "fees"))
-  }
-
-  for batch_size in 1..=5 {
-    expect judge_takedown(state, "fees", batch_size) == judge_takedown(state, "fees")
-  }
 }
