@@ -12,9 +12,11 @@ import ./accounts
 import ./drafts
 import ./previews
 import ./public
+import ./records
 import ./releases
 import ./searches
 import ./state { admin_role, database }
+import ./takedowns
 import ./tuning
 
 fn add_routes(edit router: http.Router<Text>) {
@@ -25,6 +27,8 @@ fn add_routes(edit router: http.Router<Text>) {
   searches.add_routes(edit router)
   previews.add_routes(edit router)
   releases.add_routes(edit router)
+  takedowns.add_routes(edit router)
+  records.add_routes(edit router)
   router.health("/healthz", () => true)
 }
 

@@ -28,7 +28,10 @@ pub fn add_routes(edit router: http.Router<Text>) {
 
 // For a route that ranks every common search. Its two indexes have an entry for each word of each
 // article that some search looks for, which at the limits takes about 1 GB (test/costliest.py).
-pub const long_rehearsal = http.Options { cpu: 60s, time_limit: 120s, memory: 2 << 30 }
+pub const rehearsal_resources = http.Options { cpu: 60s, memory: 2 << 30 }
+
+// For a preview or a release.
+pub const long_rehearsal = http.Options { ..rehearsal_resources, time_limit: 120s }
 
 // Replies with just what GET /search would if the draft were released now.
 fn search(caller: SignedIn<Text>, request: Request, id: Str, wanted: Wanted) -> Results {
