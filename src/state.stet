@@ -263,8 +263,6 @@ fn State.release(edit self, made: [Change], name: Str, editor: Str, now: Moment)
   release
 }
 
-fn State.revision_of(self, draft: Str) -> Int { @drafts.get(draft)?.revision else 0 }
-
 pub State is saved_state.Stored {
   keeps_members = true
 
@@ -272,116 +270,143 @@ pub State is saved_state.Stored {
   fn rules(before: State, after: State, edit tx: Tx) {
     // A new table won't compile until it's listed here. Give it a rule.
     State {
-      roles,
-      published,
-      last_release,
-      releases,
-      changed_in,
-      drafts,
-      changes,
-      searches,
-      searches_revision,
+      roles: _,
+      published: _,
+      last_release: _,
+      releases: _,
+      changed_in: _,
+      drafts: _,
+      changes: _,
+      searches: _,
+      searches_revision: _,
     } = after
 
-    is_release = last_release == before.last_release + 1
-
-    // Who may change what.
-    by_admin = roles.all_changes(before.roles, (_, _, _) => tx.role >= admin_role)
-    kept_by_admin = tx.keeps_rule("only an admin changes roles", by_admin)
-    proved require kept_by_admin
-
-    // A release removes its draft.
-    is_writer = before.has_role(tx.user_id, :writer)
-    by_writer = drafts.all_changes(
-      before.drafts,
-      (_, _, new) => is_writer or (is_release and new is none),
-    )
-      and changes.all_changes(
-        before.changes,
-        (_, _, new) => is_writer or (is_release and new is none),
-      )
-    kept_by_writer = tx.keeps_rule("only a writer changes a draft", by_writer)
-    proved require kept_by_writer
-
-    by_lead = searches.all_changes(before.searches, (_, _, _) => before.has_role(tx.user_id, :lead))
-    kept_by_lead = tx.keeps_rule("only a lead changes the common searches", by_lead)
-    proved require kept_by_lead
-
-    by_editor =
-      last_release == before.last_release or (is_release and before.has_role(tx.user_id, :editor))
-    kept_by_editor = tx.keeps_rule("only an editor releases", by_editor)
-    proved require kept_by_editor
-
-    // These three make a stamp stale as soon as anything that its preview read has changed.
-    is_revised = changes.all_changes(before.changes, ((draft, _, _), _, _) => {
-      not drafts.has(draft) or after.revision_of(draft) > before.revision_of(draft)
-    })
-      and drafts.all_changes(before.drafts, (draft, _, new) => {
-        new is none or after.revision_of(draft) >= before.revision_of(draft)
-      })
-
-    kept_revised = tx.keeps_rule("an edit gives its draft a new revision", is_revised)
-    proved require kept_revised
-
-    is_list_revised = searches_revision > before.searches_revision
-      or (searches_revision == before.searches_revision
-        and searches.all_changes(before.searches, (_, _, _) => false))
-    kept_list_revised =
-      tx.keeps_rule("an edit gives the common searches a new revision", is_list_revised)
-    proved require kept_list_revised
-
-    only_by_release = is_release
-      or (published.all_changes(before.published, (_, _) => false)
-        and changed_in.all_changes(before.changed_in, (_, _, _) => false))
-    kept_published = tx.keeps_rule("only a release changes what's published", only_by_release)
-    proved require kept_published
-
-    is_logged = releases.all_changes(before.releases, (number, _, _) => {
-      is_release and number == last_release
-    })
-
-    kept_log = tx.keeps_rule("the record of an earlier release never changes", is_logged)
-    proved require kept_log
-
-    // These four keep a release from silently undoing another.
-    starts_are_fixed = drafts.all_changes(before.drafts, (_, was, new) => {
-      new is none or new?.based_on == (was?.based_on else before.last_release)
-    })
-
-    kept_starts =
-      tx.keeps_rule("a draft stays based on the release it started at", starts_are_fixed)
-    proved require kept_starts
-
-    only_by_resolution = changes.all_changes(before.changes, ((draft, _, _), was, new) => {
-      match (was, new) {
-        (_, none) => true
-        (none, some(added)) => drafts.get(draft)?.based_on == added.based_on
-        (some(earlier), some(later)) =>
-          later.based_on == earlier.based_on or later.change == earlier.change
-      }
-    })
-
-    kept_conflicts = tx.keeps_rule("an edit doesn't resolve a conflict", only_by_resolution)
-    proved require kept_conflicts
-
-    is_recorded = changed_in.all_changes(before.changed_in, (_, _, new) => new == last_release)
-      and published.all_changes(before.published, (kind, name) => {
-        changed_in.get((kind.name, name)) == last_release
-      })
-
-    kept_recorded = tx.keeps_rule("a release records all that it changes", is_recorded)
-    proved require kept_recorded
-
-    // `judge_release` rules this out, but in an earlier read, which a proof of one change can't
-    // see.
-    has_no_conflict = not is_release or changes.all_old_rows(before.changes, drafted => {
-      before.last_release_of(drafted.change.target()) <= drafted.based_on
-    })
-
-    tx.guard_rule("a change that has a conflict isn't released", has_no_conflict)
+    role_rules(before, after, edit tx)
+    version_rules(before, after, edit tx)
+    conflict_rules(before, after, edit tx)
 
     if not tx.skips_proof {
       proved require if before.is_valid() { after.is_valid() }
     }
   }
+}
+
+// A takedown counts as one too.
+fn is_release(before: State, after: State) -> Bool { after.last_release == before.last_release + 1 }
+
+// Who may change what.
+fn role_rules(before: State, after: State, edit tx: Tx) {
+  by_admin = tx.keeps_rule(
+    "only an admin changes roles",
+    after.roles.all_changes(before.roles, (_, _, _) => tx.role >= admin_role),
+  )
+  proved require by_admin
+
+  // A release removes its draft.
+  is_writer = before.has_role(tx.user_id, :writer)
+  may_remove = is_release(before, after)
+  by_writer = tx.keeps_rule(
+    "only a writer changes a draft",
+    after.drafts.all_changes(before.drafts, (_, _, new) => {
+      is_writer or (may_remove and new is none)
+    })
+      and after.changes.all_changes(before.changes, (_, _, new) => {
+        is_writer or (may_remove and new is none)
+      }),
+  )
+  proved require by_writer
+
+  by_lead = tx.keeps_rule(
+    "only a lead changes the common searches",
+    after.searches.all_changes(before.searches, (_, _, _) => before.has_role(tx.user_id, :lead)),
+  )
+  proved require by_lead
+
+  by_editor = tx.keeps_rule(
+    "only an editor releases",
+    after.last_release == before.last_release
+      or (is_release(before, after) and before.has_role(tx.user_id, :editor)),
+  )
+  proved require by_editor
+}
+
+fn State.revision_of(self, draft: Str) -> Int { @drafts.get(draft)?.revision else 0 }
+
+// A revision or a release's number always names the same thing. So a stamp is stale as soon as
+// anything that its preview read has changed.
+fn version_rules(before: State, after: State, edit tx: Tx) {
+  draft_is_revised = tx.keeps_rule(
+    "an edit gives its draft a new revision",
+    after.changes.all_changes(before.changes, ((draft, _, _), _, _) => {
+      not after.drafts.has(draft) or after.revision_of(draft) > before.revision_of(draft)
+    })
+      and after.drafts.all_changes(before.drafts, (draft, _, new) => {
+        new is none or after.revision_of(draft) >= before.revision_of(draft)
+      }),
+  )
+  proved require draft_is_revised
+
+  list_is_revised = tx.keeps_rule(
+    "an edit gives the common searches a new revision",
+    after.searches_revision > before.searches_revision
+      or (after.searches_revision == before.searches_revision
+        and after.searches.all_changes(before.searches, (_, _, _) => false)),
+  )
+  proved require list_is_revised
+
+  only_by_release = tx.keeps_rule(
+    "only a release changes what's published",
+    is_release(before, after)
+      or (after.published.all_changes(before.published, (_, _) => false)
+        and after.changed_in.all_changes(before.changed_in, (_, _, _) => false)),
+  )
+  proved require only_by_release
+
+  records_are_fixed = tx.keeps_rule(
+    "the record of an earlier release never changes",
+    after.releases.all_changes(before.releases, (number, _, _) => {
+      is_release(before, after) and number == after.last_release
+    }),
+  )
+  proved require records_are_fixed
+}
+
+// These keep a release from silently undoing another.
+fn conflict_rules(before: State, after: State, edit tx: Tx) {
+  starts_are_fixed = tx.keeps_rule(
+    "a draft stays based on the release it started at",
+    after.drafts.all_changes(before.drafts, (_, was, new) => {
+      new is none or new?.based_on == (was?.based_on else before.last_release)
+    }),
+  )
+  proved require starts_are_fixed
+
+  only_by_resolution = tx.keeps_rule(
+    "an edit doesn't resolve a conflict",
+    after.changes.all_changes(before.changes, ((draft, _, _), was, new) => match (was, new) {
+      (_, none) => true
+      (none, some(added)) => after.drafts.get(draft)?.based_on == added.based_on
+      (some(earlier), some(later)) =>
+        later.based_on == earlier.based_on or later.change == earlier.change
+    }),
+  )
+  proved require only_by_resolution
+
+  is_recorded = tx.keeps_rule(
+    "a release records all that it changes",
+    after.changed_in.all_changes(before.changed_in, (_, _, new) => new == after.last_release)
+      and after.published.all_changes(before.published, (kind, name) => {
+        after.changed_in.get((kind.name, name)) == after.last_release
+      }),
+  )
+  proved require is_recorded
+
+  // `judge_release` rules this out, but in an earlier read, which a proof of one change can't see.
+  // So it's only tested here.
+  tx.guard_rule(
+    "a change that has a conflict isn't released",
+    not is_release(before, after) or after.changes.all_old_rows(before.changes, drafted => {
+      before.last_release_of(drafted.change.target()) <= drafted.based_on
+    }),
+  )
 }
