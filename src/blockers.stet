@@ -1,7 +1,7 @@
 // What can stop a release or a takedown. protection.stet finds the answers that would be buried,
 // and this finds the rest.
 import json { Json }
-import ./changes { Kind }
+import ./changes { ChangeKey, draft_id, Kind }
 import ./collection { Collection }
 import ./state { max_articles, State }
 
@@ -21,8 +21,8 @@ pub data Conflict { kind: Kind, name: Text, release: Int }
 pub data BrokenPin { query: Text, article: Text }
 
 spec fn has_no_conflict(state: State, draft: Str) -> Bool {
-  every key: (Text, Text, Text) {
-    if key.0 == draft and state.changes.row(key) is some(drafted) {
+  every key: ChangeKey {
+    if draft_id(key) == draft and state.changes.row(key) is some(drafted) {
       state.last_release_of(drafted.change.target()) <= drafted.based_on
     }
   }
@@ -52,8 +52,8 @@ fn conflicts_in(state: State, draft: Str) -> List<Blocker> {
 
   rows = state.changes.all().under(draft).values()
   prove every drafted in rows {
-    any key: (Text, Text, Text) {
-      key.0 == draft and identical(state.changes.row(key), some(drafted))
+    any key: ChangeKey {
+      draft_id(key) == draft and identical(state.changes.row(key), some(drafted))
     }
   }
 

@@ -18,6 +18,8 @@ pub Kind is Json
 // What a change is to. A draft has at most one change for each, so their order doesn't matter.
 pub data Target is Json { kind: Kind, name: Text }
 
+pub fn Target.new(kind: Kind, name: Str) -> Target { Target { kind, name } }
+
 pub fn Change.target(self) -> Target {
   match self {
     :put_article(id, _) | :remove_article(id) => Target { kind: :articles, name: id }
@@ -27,8 +29,23 @@ pub fn Change.target(self) -> Target {
   }
 }
 
+// The store's keys are saved as plain texts. Only these functions make them or take them apart.
+pub type TargetKey = (Text, Text)
+pub type ChangeKey = (Text, Text, Text)
+
+pub fn Target.key(self) -> TargetKey { (@kind.name, @name) }
+
 // The key of a draft's change to this target.
-pub fn Target.key_in(self, draft: Str) -> (Text, Text, Text) { (draft, @kind.name, @name) }
+pub fn Target.key_in(self, draft: Str) -> ChangeKey { (draft, @kind.name, @name) }
+
+pub fn draft_id(key: ChangeKey) -> Str { key.0 }
+
+// The claims about the store use these keys too, so they rest on this.
+pub proof fn keys_never_collide(a: Target, b: Target, draft: Str) {
+  claim (a.key() == b.key()) == (a == b)
+  claim (a.key_in(draft) == b.key_in(draft)) == (a == b)
+  claim draft_id(a.key_in(draft)) == draft
+}
 
 // Whether the collection is as this change asks.
 pub spec fn has_change(collection: Collection, change: Change) -> Bool {
@@ -47,7 +64,8 @@ pub spec fn has_change(collection: Collection, change: Change) -> Bool {
   }
 }
 
-pub spec fn agree_on(a: Collection, b: Collection, kind: Kind, name: Str) -> Bool {
+pub spec fn agree_on(a: Collection, b: Collection, target: Target) -> Bool {
+  Target { kind, name } = target
   match kind {
     :articles => identical(a.articles.row(name), b.articles.row(name))
     :synonyms => identical(a.synonyms.row(name), b.synonyms.row(name))
@@ -56,7 +74,8 @@ pub spec fn agree_on(a: Collection, b: Collection, kind: Kind, name: Str) -> Boo
   }
 }
 
-pub spec fn Change.is_to(self, kind: Kind, name: Str) -> Bool {
+pub spec fn Change.is_to(self, target: Target) -> Bool {
+  Target { kind, name } = target
   match self {
     :put_article(id, _) | :remove_article(id) => kind is :articles and name == id
     :set_synonyms(word, _) => kind is :synonyms and name == word
@@ -73,11 +92,8 @@ spec fn has_one_per_target(changes: [Change]) -> Bool {
 
 // A preview does this to a copy of the published collection, and a release to the real one.
 pub fn apply_all(edit collection: Collection, changes: [Change]) {
-  claim every kind: Kind {
-    every name: Text {
-      agree_on(collection, old collection, kind, name)
-        or any change in changes { change.is_to(kind, name) }
-    }
+  claim every target: Target {
+    agree_on(collection, old collection, target) or any change in changes { change.is_to(target) }
   }
 
   claim if has_one_per_target(changes) {
@@ -100,9 +116,9 @@ pub fn apply_all(edit collection: Collection, changes: [Change]) {
 // Whether `after` is just `before`, less the article and its places in pins.
 pub spec fn is_without(after: Collection, before: Collection, article: ArticleId) -> Bool {
   after.articles.row(article) is none and every name: Text {
-    (name == article or agree_on(after, before, :articles, name))
-      and agree_on(after, before, :synonyms, name)
-      and agree_on(after, before, :matching, name)
+    (name == article or agree_on(after, before, Target { kind: :articles, name }))
+      and agree_on(after, before, Target { kind: :synonyms, name })
+      and agree_on(after, before, Target { kind: :matching, name })
       and if before.pins.row(name) is some(pinned) and pinned.has(article) {
         spec others = pinned.filter(id => id != article)
         match after.pins.row(name) {
@@ -110,7 +126,7 @@ pub spec fn is_without(after: Collection, before: Collection, article: ArticleId
           none => others.size == 0
         }
       } else {
-        agree_on(after, before, :pins, name)
+        agree_on(after, before, Target { kind: :pins, name })
       }
   }
 }
@@ -118,10 +134,10 @@ pub spec fn is_without(after: Collection, before: Collection, article: ArticleId
 // The changes that take an article down: its removal, and then each pin that lists it, by name.
 pub fn takedown_of(collection: Collection, article: ArticleId) -> List<Change> {
   claim has_one_per_target(result)
-  claim result.size > 0 and result[0].is_to(:articles, article)
+  claim result.size > 0 and result[0].is_to(Target { kind: :articles, name: article })
   claim every query: Text {
     if collection.pins.row(query) is some(pinned) and pinned.has(article) {
-      any change in result { change.is_to(:pins, query) }
+      any change in result { change.is_to(Target { kind: :pins, name: query }) }
     }
   }
 

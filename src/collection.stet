@@ -1,7 +1,7 @@
 // What a search runs against. The published collection is saved, and a proposed one is a copy of it
 // with a draft applied.
 import server/store
-import ./changes { Kind, Target }
+import ./changes { Target }
 import ./matching { Matching, matching_name }
 import ./words { words_in }
 
@@ -148,15 +148,11 @@ pub fn Collection.words_matching(self, word: Str) -> List<Text> {
 }
 
 // Whether `rule` is true of each row that's been added, edited or removed since `before`.
-pub inline fn Collection.all_changes(
-  self,
-  before: Collection,
-  rule: fn(Kind, Str) -> Bool,
-) -> Bool {
+pub inline fn Collection.all_changes(self, before: Collection, rule: fn(Target) -> Bool) -> Bool {
   // A new table won't compile until it's listed here.
   Collection { articles, synonyms, pins, settings } = self
-  articles.all_changes(before.articles, (id, _, _) => rule(:articles, id))
-    and synonyms.all_changes(before.synonyms, (word, _, _) => rule(:synonyms, word))
-    and pins.all_changes(before.pins, (query, _, _) => rule(:pins, query))
-    and settings.all_changes(before.settings, (name, _, _) => rule(:matching, name))
+  articles.all_changes(before.articles, (id, _, _) => rule(Target(:articles, id)))
+    and synonyms.all_changes(before.synonyms, (word, _, _) => rule(Target(:synonyms, word)))
+    and pins.all_changes(before.pins, (query, _, _) => rule(Target(:pins, query)))
+    and settings.all_changes(before.settings, (name, _, _) => rule(Target(:matching, name)))
 }

@@ -29,7 +29,7 @@ fn save_release(caller: SignedIn<Text>, request: Request, verdict: ReleaseVerdic
     :stale => fail stale_preview()
     :blocked(blockers) => :blocked("The draft can't be released.", blockers)
     :approved(approval) => {
-      _ = state.publish(approval, editor, now) else fail stale_preview()
+      _ = state.release_draft(approval, editor, now) else fail stale_preview()
       :went_out(status: 201)
     }
   })

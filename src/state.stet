@@ -4,7 +4,10 @@ import json { Json }
 import server/http
 import server/saved_state { Tx }
 import server/store
-import ./changes { agree_on, apply_all, Change, has_change, is_without, Kind, takedown_of, Target }
+import ./changes {
+  Kind, agree_on, apply_all, Change, ChangeKey, draft_id, has_change, is_without, takedown_of,
+  Target, TargetKey,
+}
 import ./collection { ArticleId, Collection, Title }
 import ./ranking { page_size }
 import ./verdicts { Approval, Clearance }
@@ -44,9 +47,9 @@ pub type State {
   pub readonly published: Collection = Collection {},
   pub readonly last_release: Int = 0,
   pub readonly releases: store.Table<Int, Release> = store.Table(),  // by number, from 1
-  changed_in: store.Table<(Text, Text), Int> = store.Table(),        // each target's last release
+  changed_in: store.Table<TargetKey, Int> = store.Table(),           // each target's last release
   pub drafts: store.Table<Text, Draft> = store.Table(),
-  pub changes: store.Table<(Text, Text, Text), Drafted> = store.Table(),  // by `Target.key_in`
+  pub changes: store.Table<ChangeKey, Drafted> = store.Table(),
   pub searches: store.Table<Text, CommonSearch> = store.Table(),
   pub searches_revision: Int = 0,
 }
@@ -67,10 +70,8 @@ pub fn State.has_role(self, member: Str, role: Role) -> Bool {
 
 // Each change is kept under its own target. `State.rules` proves that every write keeps this true.
 pub spec fn State.is_valid(self) -> Bool {
-  every key: (Text, Text, Text) {
-    if @changes.row(key) is some(drafted) {
-      key.1 == drafted.change.target().kind.name and key.2 == drafted.change.target().name
-    }
+  every key: ChangeKey {
+    if @changes.row(key) is some(drafted) { key == drafted.change.target().key_in(draft_id(key)) }
   }
 }
 
@@ -78,26 +79,26 @@ pub proof fn new_state_is_valid() { claim State {}.is_valid() }
 
 // Whether `collection` has every change of this draft, and is otherwise just what's published.
 pub spec fn State.is_result_of(self, draft: Str, collection: Collection) -> Bool {
-  every kind: Kind {
-    every name: Text {
-      match @changes.row((draft, kind.name, name)) {
-        some(drafted) => drafted.change.is_to(kind, name) and has_change(collection, drafted.change)
-        none => agree_on(collection, @published, kind, name)
-      }
+  every target: Target {
+    match @changes.row(target.key_in(draft)) {
+      some(drafted) => drafted.change.is_to(target) and has_change(collection, drafted.change)
+      none => agree_on(collection, @published, target)
     }
   }
 }
 
 pub fn State.changes_in(self, draft: Str) -> List<Change> {
-  claim every key: (Text, Text, Text) {
-    if key.0 == draft and @changes.row(key) is some(drafted) {
+  claim every key: ChangeKey {
+    if draft_id(key) == draft and @changes.row(key) is some(drafted) {
       any change in result { identical(change, drafted.change) }
     }
   }
 
   claim every change in result {
-    any key: (Text, Text, Text) {
-      key.0 == draft and @changes.row(key) is some(drafted) and identical(change, drafted.change)
+    any key: ChangeKey {
+      draft_id(key) == draft
+        and @changes.row(key) is some(drafted)
+        and identical(change, drafted.change)
     }
   }
 
@@ -106,9 +107,9 @@ pub fn State.changes_in(self, draft: Str) -> List<Change> {
 
 // Returns 0 if no release has changed it.
 pub fn State.last_release_of(self, target: Target) -> Int {
-  claim result == (@changed_in.row((target.kind.name, target.name)) else 0)
+  claim result == (@changed_in.row(target.key()) else 0)
 
-  @changed_in.get((target.kind.name, target.name)) else 0
+  @changed_in.get(target.key()) else 0
 }
 
 pub fn State.remove_draft(edit self, draft: Str) {
@@ -163,7 +164,7 @@ pub fn State.proposed(self, draft: Str) -> Collection {
 
 // Publishes an approved draft's changes, and removes the draft. Returns none, and does nothing, if
 // anything that the approval rests on has changed since.
-pub fn State.publish(edit self, approval: Approval, editor: Str, now: Moment) -> Release? {
+pub fn State.release_draft(edit self, approval: Approval, editor: Str, now: Moment) -> Release? {
   claim (result is not none) == ((old self).stamp(approval.stamp.draft) == some(approval.stamp))
   claim if result is none { identical(self, old self) }
 
@@ -182,15 +183,17 @@ pub fn State.publish(edit self, approval: Approval, editor: Str, now: Moment) ->
     id == approval.stamp.draft or identical(@drafts.row(id), (old self).drafts.row(id))
   }
 
-  claim every key: (Text, Text, Text) {
-    key.0 == approval.stamp.draft or identical(@changes.row(key), (old self).changes.row(key))
+  claim every key: ChangeKey {
+    draft_id(key) == approval.stamp.draft
+      or identical(@changes.row(key), (old self).changes.row(key))
   }
 
-  // Whatever it changes is recorded, so that those drafts get their conflicts.
+  // Whatever it changes is recorded, so that those drafts get their conflicts. This goes by kind
+  // and name, since the proof of `conflict_rules` gets stuck on `every target`.
   claim every kind: Kind {
     every name: Text {
-      agree_on(@published, old @published, kind, name)
-        or @changed_in.row((kind.name, name)) == @last_release
+      spec target = Target { kind, name }
+      agree_on(@published, old @published, target) or @changed_in.row(target.key()) == @last_release
     }
   }
 
@@ -200,7 +203,7 @@ pub fn State.publish(edit self, approval: Approval, editor: Str, now: Moment) ->
   name = @drafts.get(draft)?.name else panic("a draft that has a stamp exists")
   drafted = @changes_in(draft)
   @remove_draft(draft)
-  @release(drafted, name, editor, now)
+  @apply_and_record(drafted, name, editor, now)
 }
 
 // What would be published if the article were taken down now.
@@ -234,11 +237,9 @@ pub fn State.take_down(edit self, clearance: Clearance, editor: Str, now: Moment
 
   // The drafts stay as they were, and get their conflicts.
   claim identical(@drafts, old @drafts) and identical(@changes, old @changes)
-  claim every kind: Kind {
-    every name: Text {
-      agree_on(@published, old @published, kind, name)
-        or @changed_in.row((kind.name, name)) == old @last_release + 1
-    }
+  claim every target: Target {
+    agree_on(@published, old @published, target)
+      or @changed_in.row(target.key()) == old @last_release + 1
   }
 
   if clearance.last_release != @last_release or clearance.searches_revision != @searches_revision {
@@ -246,19 +247,23 @@ pub fn State.take_down(edit self, clearance: Clearance, editor: Str, now: Moment
   }
 
   article = clearance.article
-  @release(takedown_of(@published, article), "Take down {article}", editor, now)
+  @apply_and_record(takedown_of(@published, article), "Take down {article}", editor, now)
 }
 
 // Publishes the changes, and records them under the next number.
-fn State.release(edit self, made: [Change], name: Str, editor: Str, now: Moment) -> Release {
+fn State.apply_and_record(
+  edit self,
+  made: [Change],
+  name: Str,
+  editor: Str,
+  now: Moment,
+) -> Release {
   apply_all(edit @published, made)
 
   release = Release { name, editor, at: now, changed: made.map(change => change.target()) }
   @last_release += 1
   @releases.put(@last_release, release)
-  for target in release.changed {
-    @changed_in.put((target.kind.name, target.name), @last_release)
-  }
+  for target in release.changed { @changed_in.put(target.key(), @last_release) }
 
   release
 }
@@ -337,7 +342,8 @@ fn State.revision_of(self, draft: Str) -> Int { @drafts.get(draft)?.revision els
 fn version_rules(before: State, after: State, edit tx: Tx) {
   draft_is_revised = tx.keeps_rule(
     "an edit gives its draft a new revision",
-    after.changes.all_changes(before.changes, ((draft, _, _), _, _) => {
+    after.changes.all_changes(before.changes, (key, _, _) => {
+      draft = draft_id(key)
       not after.drafts.has(draft) or after.revision_of(draft) > before.revision_of(draft)
     })
       and after.drafts.all_changes(before.drafts, (draft, _, new) => {
@@ -357,7 +363,7 @@ fn version_rules(before: State, after: State, edit tx: Tx) {
   only_by_release = tx.keeps_rule(
     "only a release changes what's published",
     is_release(before, after)
-      or (after.published.all_changes(before.published, (_, _) => false)
+      or (after.published.all_changes(before.published, _ => false)
         and after.changed_in.all_changes(before.changed_in, (_, _, _) => false)),
   )
   proved require only_by_release
@@ -383,9 +389,9 @@ fn conflict_rules(before: State, after: State, edit tx: Tx) {
 
   only_by_resolution = tx.keeps_rule(
     "an edit doesn't resolve a conflict",
-    after.changes.all_changes(before.changes, ((draft, _, _), was, new) => match (was, new) {
+    after.changes.all_changes(before.changes, (key, was, new) => match (was, new) {
       (_, none) => true
-      (none, some(added)) => after.drafts.get(draft)?.based_on == added.based_on
+      (none, some(added)) => after.drafts.get(draft_id(key))?.based_on == added.based_on
       (some(earlier), some(later)) =>
         later.based_on == earlier.based_on or later.change == earlier.change
     }),
@@ -395,8 +401,8 @@ fn conflict_rules(before: State, after: State, edit tx: Tx) {
   is_recorded = tx.keeps_rule(
     "a release records all that it changes",
     after.changed_in.all_changes(before.changed_in, (_, _, new) => new == after.last_release)
-      and after.published.all_changes(before.published, (kind, name) => {
-        after.changed_in.get((kind.name, name)) == after.last_release
+      and after.published.all_changes(before.published, target => {
+        after.changed_in.get(target.key()) == after.last_release
       }),
   )
   proved require is_recorded

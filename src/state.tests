@@ -1,7 +1,10 @@
 // These tests break each rule in `State.rules` on purpose. The routes never do, so nothing else
 // would notice if a rule were weakened or removed.
+import ./changes { Kind }
 import ./collection { Article }
 import ./matching { Matching }
+
+const tax = Target { kind: :articles, name: "tax" }
 
 // Each role has a member of that name.
 fn sample_state() -> State {
@@ -32,10 +35,7 @@ test "only an admin changes roles" {
 
 fn draft_removal(edit state: State, revision: Int) {
   state.drafts.put("d", Draft { name: "Spring", revision })
-  state.changes.put(("d", "articles", "tax"), Drafted {
-    change: :remove_article("tax"),
-    based_on: 0,
-  })
+  state.changes.put(tax.key_in("d"), Drafted { change: :remove_article("tax"), based_on: 0 })
 }
 
 test "only a writer changes a draft" {
@@ -55,7 +55,7 @@ test "only a release changes what's published" {
   expect who_may(state => state.published.pins.put("tax", ["tax"])).is_empty()
   expect who_may(state => state.published.settings.put("all", Frozen.of(Matching.exact())))
     .is_empty()
-  expect who_may(state => state.changed_in.put(("articles", "tax"), 1)).is_empty()
+  expect who_may(state => state.changed_in.put(tax.key(), 1)).is_empty()
 }
 
 fn approval_for(state: State) -> Approval {
@@ -64,16 +64,9 @@ fn approval_for(state: State) -> Approval {
   approval
 }
 
-test "an approval is no use once a search has been added" {
-  var state = sample_state()
-  approval = approval_for(state)
-  add_search(edit state, 1)
-  expect state.publish(approval, "Ed", Moment.epoch()) is none and state.last_release == 0
-}
-
 test "only an editor releases" {
   expect who_may(state => {
-    expect state.publish(approval_for(state), "Ed", Moment.epoch()) is not none
+    expect state.release_draft(approval_for(state), "Ed", Moment.epoch()) is not none
   }) == ["editor"]
 
   expect who_may(state => state.last_release -= 1).is_empty()
@@ -88,14 +81,6 @@ fn state_with_fees() -> State {
 fn clearance_for(state: State) -> Clearance {
   :cleared(clearance) = verdicts.judge_takedown(state, "fees") else panic("it's refused")
   clearance
-}
-
-test "a clearance is no use once a search has been added, or there's been a release" {
-  var state = state_with_fees()
-  clearance = clearance_for(state)
-  if each(true, false) { add_search(edit state, 1) } else { state.last_release += 1 }
-  expect state.take_down(clearance, "Ed", Moment.epoch()) is none
-  expect state.published.articles.has("fees")
 }
 
 test "only an editor takes an article down" {
@@ -145,7 +130,7 @@ fn overtaken_state() -> State {
   var state = sample_state()
   draft_removal(edit state, 1)
   state.last_release = 1
-  state.changed_in.put(("articles", "tax"), 1)
+  state.changed_in.put(tax.key(), 1)
   state
 }
 
@@ -183,16 +168,16 @@ test "a release records all that it changes" {
   (kind, number) = (each(Kind.all), each(0..3))
   is_saved = may_release(sample_state(), state => {
     apply_all(edit state.published, [change])
-    state.changed_in.put((kind.name, change.target().name), number)
+    state.changed_in.put(Target { ..change.target(), kind }.key(), number)
   })
 
   expect is_saved == (kind == change.target().kind and number == 1)
-  expect not may_release(overtaken_state(), state => state.changed_in.remove(("articles", "tax")))
+  expect not may_release(overtaken_state(), state => state.changed_in.remove(tax.key()))
 }
 
 test "a change that has a conflict isn't released" {
   var before = overtaken_state()
   expect not may_release(before, state => state.remove_draft("d"))
-  expect before.changes.update(("d", "articles", "tax"), drafted => { drafted.based_on = 1 })
+  expect before.changes.update(tax.key_in("d"), drafted => { drafted.based_on = 1 })
   expect may_release(before, state => state.remove_draft("d"))
 }

@@ -57,7 +57,7 @@ fn set_synonyms(
   new: NewSynonyms,
 ) -> Response {
   name = spaced(word)
-  if removes_listed(Target { kind: :synonyms, name }, new.also) {
+  if removes_listed(Target(:synonyms, name), new.also) {
     return save_change(caller, request, id, :set_synonyms(name, []))
   }
 
@@ -95,7 +95,7 @@ fn set_pins(
   new: NewPins,
 ) -> Response {
   name = spaced(query)
-  if removes_listed(Target { kind: :pins, name }, new.articles) {
+  if removes_listed(Target(:pins, name), new.articles) {
     return save_change(caller, request, id, :set_pins(name, []))
   }
 

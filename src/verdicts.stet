@@ -13,8 +13,8 @@ pub type Approval { pub readonly stamp: Stamp }
 
 pub type ReleaseVerdict = approved(Approval) | blocked(List<Blocker>) | stale | no_such_draft
 
-// This may take seconds, which is too long for a change. So it runs in a read, and `State.publish`
-// then checks that the stamp is still current.
+// This may take seconds, which is too long for a change. So it runs in a read, and
+// `State.release_draft` then checks that the stamp is still current.
 pub fn judge_release(state: State, stamp: Stamp) -> ReleaseVerdict {
   claim if result is :approved(approval) {
     approval.stamp == stamp and state.stamp(stamp.draft) == some(stamp)
