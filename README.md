@@ -1,6 +1,8 @@
 # Help Search Dress Rehearsal
 
-An HTTP service that previews how drafted help articles, synonyms, pins and forgiving matching would change search results, and refuses a release that buries an important answer. Writers draft, support leads list the common searches, an editor releases a draft or takes an article down, and customers search what's published.
+A new help article can push the one that customers really need off the first page of search results. This HTTP service previews how drafted articles, synonyms, pins and forgiving matching would change those results, and refuses a release that buries an important answer.
+
+Writers draft the changes, and support leads list the common searches with the answers that they expect. An editor releases a draft or takes an article down, and customers search what's published.
 
 ## Running it
 
@@ -11,7 +13,7 @@ It listens on `HOST` and `PORT` (127.0.0.1:8080), and keeps its data in the fold
 
 ## A rehearsal
 
-This needs curl and python3. One person has all three roles here.
+Start a new server as above, and run this in another terminal. It needs curl and python3. One person has all three roles here.
 
 ```sh
 api() { curl -s -X "$1" "127.0.0.1:8080$2" -H "Authorization: Bearer $TOKEN" -H 'Content-Type: application/json' ${3:+-d} ${3:+"$3"}; echo; }
@@ -44,6 +46,18 @@ The preview's summary is:
 
 > Falls from 1 to 2. On 'refund', returns loses 173 points (the share of articles with the word changed) and gifts gains 378 points (it's new).
 
+The release after it gets `"error":"blocked"`. Once the answer is pinned, the draft goes out, and the last search gives returns and then gifts.
+
+## Backing up or moving the data
+
+1. Stop the server with Ctrl-C or SIGTERM, and wait for it to exit with 0. If it crashed or was killed, first start it and stop it again.
+2. Copy the whole folder, as in `cp -a data ../help-backup`. Keep the copy private, since it has the drafts and the staff's accounts.
+3. To use the copy, start the server with `DATA=../help-backup DATA_THERE=1`. The second setting makes a wrong path an error, where it would otherwise start an empty help center.
+
+Don't copy the folder of a server that's running or has crashed. If such a copy is cut short, the server takes that for an unfinished write and drops it, which can put an article back up. After a clean stop, it refuses a copy that has lost any writes.
+
+Going back to a backup undoes everything since, including takedowns and changes to staff and passwords, so do those again.
+
 ## Routes
 
 Bodies are JSON, and staff send `Authorization: Bearer TOKEN`. A failure is `{"error": code, "message": text}`. A write that repeats an `Idempotency-Key` header isn't done twice.
@@ -52,9 +66,11 @@ Bodies are JSON, and staff send `Authorization: Bearer TOKEN`. A failure is `{"e
 |-|-|-|
 | Anyone | `GET /search?q=&offset=&limit=` | Ranks the published articles, 10 to a page unless you ask for up to 100. Any `corrections` are listed on every page |
 | | `GET /suggest?q=` | Gives up to 10 titles that have the words typed so far |
-| | `GET /articles/:article`, `GET /healthz` | |
+| | `GET /articles/:article` | Gives a published article |
+| | `GET /healthz` | Replies with 200 while the server is up |
 | | `POST /login` `{name, password}` | Gives a `token` |
-| Signed in | `POST /logout`, `PUT /password` `{old_password, new_password}` | |
+| Signed in | `POST /logout` | Ends the session of the token that's sent |
+| | `PUT /password` `{old_password, new_password}` | Changes the password, and gives a new `token`. All the member's earlier tokens stop working |
 | Any role | `GET /drafts`, `/drafts/:id`, `/searches` | |
 | | `GET /synonyms`, `/pins`, `/releases` | Lists what's been released. Pass a page's `next` as `?from=` |
 | | `GET /matching` | Shows the published `{forms, typos, literal}` |
@@ -114,35 +130,133 @@ In the formula, mentions of all those words count as its own, and so do the arti
 
 ## Limits
 
-There can be 2,000 published articles of 20,000 bytes, 100 drafts of 200 changes, and 500 common searches of 12 words, with `top` from 1 to 10. A title or a search has up to 200 characters, a word 5 synonyms, and a search 10 pins. There can be 200 literal words. An article's id is 1 to 80 of a-z, 0-9 and -. With that many articles and searches on four cores, a usual search took under 10 ms, a preview 1 to 4 s, and the server 0.6 to 1.3 GB. A preview or a release needs up to 1 GB more while it runs, and a draft of 200 of the longest articles 45 to 100 MB. A takedown costs about as much as a release, and 1 s more for an article in 24,000 pins. If its check doesn't fit in memory, it logs that a task was stopped, and checks fewer searches at a time. The server holds about three waiting takedowns or leads' saves for each MB of its memory limit, and any more get 503 after 30 s. If more previews run at once than fit in memory, the rest get 503 or 507. With `forms` and `typos` on, a search with a mistake took 0.07 s, and the costliest preview 10 s. The costliest search takes about 0.1 s, or 0.3 s and 180 MB with both on, and nothing limits how often a customer searches.
+### Hard limits
 
-**Drafting stops at half of the memory limit,** which is `STET_MEMORY`, or else the container's or the machine's. Once drafts, what's published and the rest of the data take that much, saving a change to a draft gets 507 `memory`, until enough has been discarded or taken down. That goes even for a removal or a shorter text, but not for starting, undoing, resolving or releasing. The other half is for staff to sign in and make room. With `STET_MEMORY=1G`, about nine drafts of 200 long articles fit, and all 100 need 12 to 22 GB. The same data can count for a third more after a restart, so it may take a few discards before writers can save again.
+| What | At most |
+|-|-|
+| Published articles | 2,000 |
+| An article's id | 80 of a-z, 0-9 and - |
+| An article's body | 20,000 bytes |
+| A title or a search | 200 characters |
+| Drafts | 100 |
+| Changes in a draft | 200 |
+| Common searches | 500 |
+| Different words in a common search | 12 |
+| A common search's `top` | 10, and at least 1 |
+| Synonyms of a word | 5 |
+| Articles pinned for a search | 10 |
+| Literal words | 200 |
+| Items on a page | 100 |
+
+Nothing limits how often a customer searches.
+
+### Timings
+
+These were measured on four cores, with 2,000 articles and 500 common searches.
+
+| Job | Time |
+|-|-|
+| A usual search | Under 10 ms |
+| A search with a mistake, with `forms` and `typos` on | 0.07 s |
+| The costliest search | About 0.1 s, or 0.3 to 0.5 s with both on |
+| A preview | 1 to 4 s |
+| The costliest preview, with both on | 10 to 20 s |
+| A takedown | About as long as a release, and 1 s more for an article in 24,000 pins |
+
+### Memory
+
+The memory limit is `STET_MEMORY`, or else the container's or the machine's.
+
+| What | Memory |
+|-|-|
+| The server, with 2,000 articles and 500 common searches | 0.6 to 1.3 GB |
+| A preview or a release, while it runs | Up to 1 GB more |
+| A draft of 200 of the longest articles | 45 to 100 MB |
+| The costliest search, with `forms` and `typos` on | 180 MB |
+
+- If more previews run at once than fit in memory, the rest get 503 or 507.
+- If a takedown's check doesn't fit, it logs that a task was stopped, and checks fewer searches at a time.
+- About three takedowns or leads' saves can wait for each MB of the limit. Any more get 503 after 30 s.
+
+**Drafting stops at half of the memory limit.** Once drafts, what's published and the rest of the data take that much, saving a change to a draft gets 507 `memory`, until enough has been discarded or taken down. That goes even for a removal or a shorter text, but not for starting, undoing, resolving or releasing. The other half is for staff to sign in and make room.
+
+With `STET_MEMORY=1G`, about nine drafts of 200 long articles fit, and all 100 need 12 to 22 GB. The same data can count for a third more after a restart, so it may take a few discards before writers can save again.
 
 **If saved data is already past that limit,** it still opens, and staff can discard drafts until saves work. But if it takes three quarters of the memory, as data from an earlier version or a larger machine can, logins and discards fail too. Then start the server once with twice the `STET_MEMORY` that the data was saved under, on a larger machine if need be. Discard drafts until what's left fits the limit above, and go back.
 
 ## What's proved, and what's tested
 
+`stet prove --thorough` checks the proofs, and `stet test --thorough --scripts` runs the tests.
+
 The proofs trust the library's store, and cover calls that return. For every rule below, these parts are only tested:
-- that no request panics, and that each route passes the right values to the proved code and sends its answer;
-- splitting articles and searches into words;
-- that a release or a takedown stays whole through crashes, disk faults, retries and races.
+- No request panics, and each route passes the right values to the proved code and sends its answer.
+- Articles and searches are split into the right words.
+- A release or a takedown stays whole through crashes, disk faults, retries and races.
 
 The rules about releases and takedowns are proved of the two functions that do those jobs today. No proof would make a third way to publish check the protected searches.
 
-| Proved | Where the proof stops |
-|-|-|
-| **Drafts stay private.** Nothing but a release or a takedown changes what's published, and customers' searches, suggestions and articles read the store through just one function | That this function gives them only what's published, and that no reply or refusal gives a draft away, is only tested. How long a reply takes isn't covered |
-| **No release or takedown buries a protected answer.** If the expected article is in its top positions now, it's there afterwards. Nor is a draft released with a conflict, a broken pin or too many articles | An answer that's already outside its top positions has no protection |
-| **A safe draft is approved,** if its stamp is current. A preview's `can_release` and `blockers` are exactly what the release will decide. A published article's takedown is `blocked` only if it would bury a protected answer | The details inside a blocker, such as its positions, are only tested |
-| **The preview is what goes out.** For every common search, it shows the first page that customers get before and after, ties included, with the `outcome`, positions and moves that follow. A release publishes just what was previewed, and is refused if the draft, the common searches or what's published has changed since | A draft's `/search` and `/explain` are only tested. So is the copy of the common search that heads each report |
-| **A release has every change of its draft, and leaves all else as it was.** It takes nothing from other drafts, and those keep their changes | This rests on each change being stored under its own name. Every write is proved to keep that so, but saved data isn't checked for it |
-| **An edit never clears a conflict.** A new change may overwrite only the releases from before its draft was started, and editing it doesn't let it overwrite more. A release records everything that it changes | That only `resolve` clears a conflict, for the release that it names, is only tested. NOTES.md says what gets no conflict |
-| **A takedown removes the article and its places in pins, and changes nothing else that's published.** Those pins keep their other articles in order. Open drafts stay as they were, and get a conflict if they change the same things. A search or a suggestion gives only published articles | That the article's address then gets 404 is only tested. So is the record that's sent and listed |
-| **A takedown never acts on a check that's out of date.** It changes nothing if a release, another takedown or an edit to the common searches has been saved since its check began, and it never asks for a second verdict | That those wait for their turns, so that it does get through, is only tested. So is starting a check again when it runs out of memory. If a write outlasts its turn, as on a stalled disk, the takedown can get 503 |
-| **A search finds just the articles that are pinned or have points,** once each, in order of pin, score and id, and a page is the part that was asked for. A score adds up the points for each word of the corrected search, by the formula above. Only the best of a word and its synonyms counts, each with its forms | These are only tested: the weights, including a synonym's half; the counts of an article's words; which words are forms of one another; which search a pin belongs to; and a result's `title` and `pinned` |
-| **A corrected search gives exactly the results of typing the corrected words.** A word is never corrected if an article has it, a synonym of it, or a form of either. Other words are corrected as "Forgiving search" says, and every page lists the corrections | Which words are a word's forms, and which are one slip away from it, is only tested |
-| **Nothing is forgiven until the setting says so.** With `typos` off no word is corrected, and with `forms` off a word or a synonym matches only itself. A literal word is never corrected, and is never matched with a form | That a new help center starts with both off is only tested |
-| **Every move on a first page has a true reason.** A preview lists each article that moves on the first page, before or after, and the expected article wherever it moves. Each has its true positions and direction, and 1 to 10 reasons. A reason names a pin that really changed, or a typed word with the points that were really gained or lost on it. If the article is in the results on both sides, the reason's rival really changed places with it, and a word's points go the way of the move | That the reasons are the ones that decided the move is only tested: whether a pin or a word is blamed, which come first, and which words are named for an article that enters or leaves. So are a reason's `cause` and `synonym`, a move's `summary`, and which typed word gets the points if several are corrected to the same one |
-| **Each job needs its role.** Only writers change drafts (though a release removes its own), only leads change the common searches, only editors release or take an article down, and only an admin changes roles | Signing in, who may add or remove staff, and who may read what are only tested |
+### Proved of drafts and roles
 
-Which titles are suggested, and the other limits, are only tested. Rankings, reasons, previews, releases and takedowns are compared with a plain model, on four articles and on sixteen, whose ties run across the end of the first page. So are the conflicts between two open drafts. Whatever races a takedown is compared with a model that takes requests one at a time. Forms, corrections and their previews are compared with a second model, whose words are forms and slips of one another. test/largest.py runs the built server at its limits, test/costliest.py with the words that take the most memory, test/forgiving.py with the most forms and mistakes, test/pinned.py with an article in 24,000 pins, test/busy.py with 100 takedowns at once, and test/full.py with its memory filled by drafts, before a restart and after. That staff can still work then is only tested.
+**Drafts stay private.** Nothing but a release or a takedown changes what's published, and customers' searches, suggestions and articles read the store through just one function.
+- Only tested: That function gives them only what's published, and no reply or refusal gives a draft away.
+- Not covered: Nothing is checked about how long a reply takes.
+
+**Each job needs its role.** Only writers change drafts, though a release removes its own. Only leads change the common searches, only editors release or take an article down, and only an admin changes roles.
+- Only tested: Signing in works, only an admin adds or removes staff, and each caller reads only what they may.
+
+### Proved of releases
+
+**No release or takedown buries a protected answer.** If the expected article is in its top positions now, it's there afterwards. Nor is a draft released with a conflict, a broken pin or too many articles.
+- Not covered: An answer that's already outside its top positions has no protection.
+
+**A safe draft is approved,** if its stamp is current. A preview's `can_release` and `blockers` are exactly what the release will decide. A published article's takedown is `blocked` only if it would bury a protected answer.
+- Only tested: The details inside a blocker, such as its positions, are right.
+
+**The preview is what goes out.** For every common search, it shows the first page that customers get before and after, ties included, with the `outcome`, positions and moves that follow. A release publishes just what was previewed, and is refused if the draft, the common searches or what's published has changed since.
+- Only tested: A draft's `/search` and `/explain` are right, and so is the copy of the common search that heads each report.
+
+**A release has every change of its draft, and leaves all else as it was.** It takes nothing from other drafts, and those keep their changes.
+- Not covered: This rests on each change being stored under its own name. Every write is proved to keep that so, but saved data isn't checked for it.
+
+**An edit never clears a conflict.** A new change may overwrite only the releases from before its draft was started, and editing it doesn't let it overwrite more. A release records everything that it changes.
+- Only tested: Nothing but `resolve` clears a conflict, and only for the release that it names. NOTES.md says what gets no conflict.
+
+### Proved of takedowns
+
+**A takedown removes the article and its places in pins, and changes nothing else that's published.** Those pins keep their other articles in order. Open drafts stay as they were, and get a conflict if they change the same things. A search or a suggestion gives only published articles.
+- Only tested: The article's address then gets 404, and the record that's sent and listed is right.
+
+**A takedown never acts on a check that's out of date.** It changes nothing if a release, another takedown or an edit to the common searches has been saved since its check began, and it never asks for a second verdict.
+- Only tested: Those wait for their turns, so that it does get through, and a check starts again when it runs out of memory.
+- Not covered: If a write outlasts its turn, as on a stalled disk, the takedown can get 503.
+
+### Proved of searches
+
+**A search finds just the articles that are pinned or have points,** once each, in order of pin, score and id, and a page is the part that was asked for. A score adds up the points for each word of the corrected search, by the formula above. Only the best of a word and its synonyms counts, each with its forms.
+- Only tested: The weights are right, including a synonym's half, and so are the counts of an article's words.
+- Only tested: The right words are forms of one another, a pin belongs to the right search, and a result's `title` and `pinned` are right.
+
+**A corrected search gives exactly the results of typing the corrected words.** A word is never corrected if an article has it, a synonym of it, or a form of either. Other words are corrected as "Forgiving search" says, and every page lists the corrections.
+- Only tested: The right words count as a word's forms, and as one slip away from it.
+
+**Nothing is forgiven until the setting says so.** With `typos` off no word is corrected, and with `forms` off a word or a synonym matches only itself. A literal word is never corrected, and is never matched with a form.
+- Only tested: A new help center starts with both off.
+
+### Proved of explanations
+
+**Every move on a first page has a true reason.** A preview lists each article that moves on the first page, before or after, and the expected article wherever it moves. Each has its true positions and direction, and 1 to 10 reasons.
+
+A reason names a pin that really changed, or a typed word with the points that were really gained or lost on it. If the article is in the results on both sides, the reason's rival really changed places with it, and a word's points go the way of the move.
+- Only tested: The reasons are the ones that decided the move. That covers whether a pin or a word is blamed, which come first, and which words are named for an article that enters or leaves.
+- Only tested: A reason's `cause` and `synonym` and a move's `summary` are right, and the right typed word gets the points if several are corrected to the same one.
+
+### Only tested
+
+Nothing is proved of which titles are suggested, of the other limits, or of whether staff can still work once drafts have filled the memory.
+
+Generated tests compare the server with three plain models:
+- The first checks rankings, reasons, previews, releases, takedowns and the conflicts between two open drafts. It runs on four articles, and on sixteen, whose ties cross the end of the first page.
+- The second checks forms, corrections and their previews, with words that are forms and slips of one another.
+- The third takes requests one at a time, and checks whatever races a takedown.
+
+Scripts also run the built server with the largest and costliest data, with 100 takedowns at once, and with its memory full before and after a restart. They're in test/, and each begins by saying what it tries.
